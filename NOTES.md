@@ -1,0 +1,35 @@
+# Notes
+
+## Open questions for the owner
+- **May a forester accept a tree of their own?** For now they may, since a cooperative may have only one forester. Each decision shows who made it.
+- **Who is a member?** For now anyone with an email address can join and read the table. Nothing that they enter counts until it's accepted. To go by invitation only, change share/joining.stet.
+- **How large is a cell?** The brief gives no units or steps. For now a cell is 4 cm of trunk width by 2 m of height, and volumes are in cubic meters.
+- **Can an estimate be suspicious?** For now it can, since a grower reads it off the table like any other figure.
+
+## Rules that must always hold
+
+### Who may see and do what
+- A visitor sees only the forms for signing in.
+- A grower sees the table, with the volumes behind each cell, and their own trees. They never see whose the other trees are, their notes, or another's tree that hasn't been accepted.
+- Only its grower can enter, edit or remove a tree. A forester or an admin can't.
+- Only a forester can accept or exclude a tree, and only in their own name. Foresters see every tree.
+- An admin is a forester who also gives out roles.
+
+### Trees
+- A new or edited tree stays out of the table until a forester accepts it.
+- The table never counts numbers other than those that a forester accepted.
+- Nobody accepts, excludes or removes a tree that has changed since they saw it.
+
+### The table
+- A cell that has accepted trees shows their middle volume, and is never estimated.
+- A gap is estimated only on the straight line between the nearest measured cells on both sides of it, at the same height. Any other gap stays blank.
+- An estimate is labeled as one wherever it's shown.
+- Wherever a larger size shows less wood than a smaller one, both figures are flagged.
+
+## Other rules
+- A tree goes in the cell of the nearest size, and one that's exactly halfway goes in the larger.
+- With an even number of trees, the middle volume is halfway between the two in the middle. That and each estimate are rounded to the nearest 0.001 m³, and a half goes up.
+- A size is larger if it's wider or taller, and neither narrower nor shorter. Equal volumes aren't flagged.
+- A tree is 6 to 150 cm wide and 3 to 60 m tall, and holds 0.001 to 100 m³. It can't be felled on a day that hasn't begun anywhere on Earth.
+- Changing anything about a tree, even its note, is an edit. Saving it unchanged isn't.
+- Excluding a tree takes a reason, which its grower sees. A forester can reverse a decision later.
