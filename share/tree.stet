@@ -14,3 +14,24 @@ pub data Details {
 }
 
 pub fn Details.title(self) -> Text { "{@width} cm × {@height} m" }
+
+pub table Status | label: Str | tone: Literal {
+  waiting        | "Waiting"  | "warning"
+  accepted       | "Accepted" | "success"
+  excluded       | "Excluded" | "danger"
+}
+
+pub type Reason = Text
+  where not it.is_blank() and it.char_count() <= 300,
+    "Tell the grower why, in up to 300 characters."
+
+pub type Verdict = accepted | excluded(Reason)
+
+pub table Verdict.status(self) -> Status {
+  :accepted    => :accepted
+  :excluded(_) => :excluded
+}
+
+// A decision names the version of the tree that was on the screen. Every change makes a new one,
+// so a decision that arrives late can't undo a newer one.
+pub data Version { id: Text, revision: Text }

@@ -1,12 +1,39 @@
 // Who may see and do what. Trees are private rows, and only this file's functions can open one for
 // a query or a mutation (see the claim in main.stet).
+import calls { Seen }
 import server/backend { User }
 import server/private_rows { Private }
+import ../share/tree { Version }
 import ./roles { Role }
 import ./state { State, Tree }
 
 // A tree that the user may see.
 pub data Entry { id: Text, grower_id: Text, tree: Tree }
+
+pub fn Entry.version(self) -> Version { Version { id: @id, revision: @tree.revision } }
+
+pub fn Entry.check_unchanged(self, seen: Seen<Version>) {
+  seen.check_unchanged(
+    @version(),
+    "This tree has changed since you saw it. Look at it again first.",
+  )
+}
+
+pub type Action = see | change | review
+
+// Returns why the user may not do this to a tree that they can see, or none if they may. The page
+// is sent these answers, so it offers only what the server would allow.
+pub fn refusal(user: User, entry: Entry, action: Action) -> Str? {
+  refusal_for(action, is_own: entry.grower_id == user.id, by_forester: is_forester(user))
+}
+
+table refusal_for(action: Action, is_own: Bool, by_forester: Bool) -> Str? {
+  :see    | _     | _     => none
+  :change | true  | _     => none
+  :change | false | _     => "Only the grower who entered a tree can change it."
+  :review | _     | true  => none
+  :review | _     | false => "Only a forester can review trees."
+}
 
 pub fn is_forester(user: User) -> Bool { user.role >= Role.forester.rank() }
 
@@ -16,6 +43,15 @@ pub fn open(user: User, id: Str, stored: Private<Tree>) -> Entry? {
 
   reader = private_rows.read_as(if is_forester(user) { stored.owner } else { user.id })
   Entry { id, grower_id: stored.owner, tree: try stored.read(reader) }
+}
+
+// Someone else's tree gets the same answer as one that doesn't exist.
+pub fn tree(db: State, user: User, id: Str, action: Action) -> Entry {
+  missing = calls.not_found("That tree has been removed, or isn't one of yours.")
+  stored = db.trees.get(id) else fail missing
+  entry = open(user, id, stored) else fail missing
+  if refusal(user, entry, action) is some(reason) { fail calls.forbidden(reason) }
+  entry
 }
 
 // The newest comes first.

@@ -4,14 +4,28 @@ import server/members
 import server/private_rows { Private }
 import server/saved_state
 import server/store
-import ../share/tree { Details }
+import ../share/tree { Details, Status, Verdict }
 import ./roles { Role }
 
 // A form shows the message that follows each `where`.
 pub type UserName = Text
   where not it.is_blank() and it.char_count() <= 100, "Enter a name of up to 100 characters."
 
-pub data Tree { details: Details }
+// A forester's decision, with the details that they decided on.
+pub data Review { verdict: Verdict, forester_id: Text, at: Moment, details: Details }
+
+// An edited tree keeps its last review, so that the forester can see what has changed. Any tree
+// that isn't waiting has just the details and the status that its review gave it.
+pub data Tree {
+  details: Details,
+  revision: Text,
+  status: Status = :waiting,
+  last_review: Review? = none,
+}
+  where status is :waiting
+    or (last_review is some(review)
+      and review.details == details
+      and review.verdict.status() == status)
 
 pub data TreeIndexes { grower: store.Index<Text> }
 
@@ -68,5 +82,27 @@ pub State is saved_state.Stored {
     kept_own_trees =
       tx.keeps_rule("only its grower enters or removes a tree, and it stays theirs", only_own_trees)
     proved require kept_own_trees
+
+    only_foresters = trees.all_changes(before.trees, (_, was, now) => {
+      tree = contents(now) else return true
+      not is_decided(contents(was), tree)
+        or (tx.role >= Role.forester.rank() and tree.last_review?.forester_id == tx.user_id)
+    })
+
+    kept_decisions =
+      tx.keeps_rule("only a forester accepts or excludes, in their own name", only_foresters)
+    proved require kept_decisions
   }
+}
+
+// The rules look inside every grower's trees. The claim in main.stet keeps other code from using
+// this.
+fn contents(row: Private<Tree>?) -> Tree? {
+  stored = try row
+  stored.read(private_rows.read_as(stored.owner))
+}
+
+// Whether a change gives a tree another review, or any new status but waiting.
+fn is_decided(was: Tree?, now: Tree) -> Bool {
+  now.last_review != was?.last_review or (now.status != :waiting and was?.status != now.status)
 }

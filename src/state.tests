@@ -2,7 +2,12 @@
 // would notice if a rule were weakened or removed.
 import ./helpers { felled }
 
-fn cedar() -> Tree { Tree { details: felled(24, 16, 0.35) } }
+fn cedar() -> Tree { Tree { details: felled(24, 16, 0.35), revision: "1" } }
+
+fn decided(forester_id: Str, verdict: Verdict = :accepted) -> Tree {
+  review = Review { verdict, forester_id, at: Moment.epoch(), details: cedar().details }
+  Tree { ..cedar(), status: verdict.status(), last_review: review }
+}
 
 fn anns(tree: Tree) -> Private<Tree>? { Private("ann", tree) }
 
@@ -34,4 +39,23 @@ test "only its grower enters or removes a tree, and it stays theirs" {
   expect may_change(user_id, none, anns(cedar())) == (user_id == "ann")
   expect may_change(user_id, anns(cedar()), none) == (user_id == "ann")
   expect not may_change(user_id, anns(cedar()), Private("bo", cedar()))
+}
+
+test "only a forester accepts or excludes, in their own name" {
+  verdict = each(Verdict.accepted, Verdict.excluded("It was hollow."))
+  expect may_change("fern", anns(cedar()), anns(decided("fern", verdict)))
+  expect not may_change("fern", anns(cedar()), anns(decided("gil", verdict)))
+  expect not may_change(
+    "ann",
+    each(none, anns(cedar())),
+    anns(decided(each("ann", "fern"), verdict)),
+  )
+}
+
+test "a grower can't bring back an acceptance that an edit took away" {
+  expect not may_change(
+    "ann",
+    anns(Tree { ..decided("fern"), status: :waiting }),
+    anns(decided("fern")),
+  )
 }

@@ -3,19 +3,53 @@ import calls
 import time
 import server/backend { Tx, User }
 import server/private_rows { Private }
-import ../share/tree { Details }
-import ./access
+import ../share/tree { Details, Status, Verdict, Version }
+import ./access { Entry }
+import ./account
 import ./state { State, Tree }
+
+pub data ShownReview { verdict: Verdict, forester: Text, at: Moment, details: Details }
+
+pub data ShownTree {
+  version: Version,
+  grower: Text,
+  details: Details,
+  status: Status,
+  last_review: ShownReview?,
+  may_change: Bool,
+  may_review: Bool,
+}
+
+pub fn shown(db: State, user: User, entry: Entry) -> ShownTree {
+  ShownTree {
+    version: entry.version(),
+    grower: account.name_of(db, entry.grower_id),
+    details: entry.tree.details,
+    status: entry.tree.status,
+    last_review: entry.tree.last_review.map(review => ShownReview {
+      verdict: review.verdict,
+      forester: account.name_of(db, review.forester_id),
+      at: review.at,
+      details: review.details,
+    }),
+    may_change: access.refusal(user, entry, :change) is none,
+    may_review: access.refusal(user, entry, :review) is none,
+  }
+}
 
 export query mine(user: User, db: State) -> List<Details> {
   access.own_trees(db, user).map(entry => entry.tree.details)
+}
+
+export query one(user: User, db: State, id: Text) -> ShownTree {
+  shown(db, user, access.tree(db, user, id, :see))
 }
 
 // Returns the new tree's id.
 export mutation add(edit db: State, edit tx: Tx, details: Details) -> Text {
   check_felled(details, tx.now)
   id = tx.new_id()
-  db.trees.insert(id, Private(tx.user_id, Tree { details }))
+  db.trees.insert(id, Private(tx.user_id, Tree { details, revision: id }))
   id
 }
 
