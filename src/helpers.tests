@@ -1,10 +1,11 @@
 // What the tests of several features share.
-import calls { Seen }
+import calls { Edit, Seen }
 import time
 import server/scenarios { TestClient }
 import ../share/measures { Height, Volume, Width }
 import ../share/tree { Details, Status, Version }
 import ./people { invited }
+import ./review
 import ./trees
 
 pub fn day(text: Str) -> time.Date { time.Date.parse(text) else panic("that isn't a date") }
@@ -26,3 +27,10 @@ pub fn seen(viewer: TestClient, id: Str) -> Seen<Version> {
 }
 
 pub fn status_of(viewer: TestClient, id: Str) -> Status { viewer.send(Server.trees.one(id)).status }
+
+pub fn accept(by: TestClient, id: Str) { by.send(Server.review.accept(seen(by, id))) }
+
+pub fn remeasure(grower: TestClient, id: Str, volume: Volume) {
+  was = grower.send(Server.trees.one(id)).details
+  _ = grower.send(Server.trees.update(id, Edit.of(was, Details { ..was, volume })))
+}

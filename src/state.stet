@@ -83,6 +83,19 @@ pub State is saved_state.Stored {
       tx.keeps_rule("only its grower enters or removes a tree, and it stays theirs", only_own_trees)
     proved require kept_own_trees
 
+    edits_wait = trees.all_changes(before.trees, (_, was, now) => {
+      tree = contents(now) else return true
+      if tree.status is :waiting {
+        now?.owner == tx.user_id
+      } else {
+        contents(was)?.details == tree.details
+      }
+    })
+
+    kept_edits =
+      tx.keeps_rule("only its grower edits a tree, and a new or edited one waits", edits_wait)
+    proved require kept_edits
+
     only_foresters = trees.all_changes(before.trees, (_, was, now) => {
       tree = contents(now) else return true
       not is_decided(contents(was), tree)

@@ -59,3 +59,21 @@ test "a grower can't bring back an acceptance that an edit took away" {
     anns(decided("fern")),
   )
 }
+
+test "only its grower edits a tree, and a new or edited one waits" {
+  edited = Tree { ..decided("fern"), details: felled(24, 16, 0.9), status: :waiting }
+  expect may_change("ann", anns(decided("fern")), anns(edited))
+  expect not may_change(each("bo", "fern"), anns(decided("fern")), anns(edited))
+
+  // Even a forester's own tree can't skip the wait.
+  review = Review {
+    verdict: :accepted,
+    forester_id: "fern",
+    at: Moment.epoch(),
+    details: edited.details,
+  }
+
+  accepted = Private("fern", Tree { ..edited, status: :accepted, last_review: review })
+  expect not may_change("fern", none, accepted)
+  expect not may_change("fern", Private("fern", decided("fern")), accepted)
+}

@@ -1,5 +1,5 @@
 // The trees that a grower has felled.
-import calls
+import calls { Edit, Seen }
 import time
 import server/backend { Tx, User }
 import server/private_rows { Private }
@@ -51,6 +51,30 @@ export mutation add(edit db: State, edit tx: Tx, details: Details) -> Text {
   id = tx.new_id()
   db.trees.insert(id, Private(tx.user_id, Tree { details, revision: id }))
   id
+}
+
+// An edited tree waits for a forester again. Saving the form as it was changes nothing.
+export mutation update(
+  user: User,
+  edit db: State,
+  edit tx: Tx,
+  id: Text,
+  change: Edit<Details>,
+) -> Details {
+  saved = access.tree(db, user, id, :change).tree
+  details = change.over(saved.details)
+  if details == saved.details { return details }
+
+  check_felled(details, tx.now)
+  edited = Tree { ..saved, details, revision: tx.new_id(), status: :waiting }
+  db.trees.put(id, Private(tx.user_id, edited))
+  details
+}
+
+export mutation remove(user: User, edit db: State, seen: Seen<Version>) {
+  entry = access.tree(db, user, seen.value.id, :change)
+  entry.check_unchanged(seen)
+  db.trees.remove(entry.id)
 }
 
 // The server doesn't know the grower's time zone, so it goes by the one that's furthest ahead.
