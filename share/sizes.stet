@@ -1,0 +1,29 @@
+// The sizes that the table has a cell for.
+import ./measures { Height, Width }
+
+pub const width_step = 4
+pub const height_step = 2
+
+// A column's width in centimeters, and a row's height in meters.
+pub type ColumnWidth = Int
+  where 8 <= it <= 152 and it % width_step == 0, "Choose one of the table's widths."
+
+pub type RowHeight = Int
+  where 4 <= it <= 60 and it % height_step == 0, "Choose one of the table's heights."
+
+pub data TreeSize { width: ColumnWidth, height: RowHeight }
+
+pub fn TreeSize.nearest(width: Width, height: Height) -> TreeSize {
+  // A tree that's exactly halfway goes in the larger size. The units are tenths.
+  claim -20 <= width.units - result.width * 10 < 20
+  claim -10 <= height.units - result.height * 10 < 10
+
+  TreeSize {
+    width: nearest_step(width.units, width_step),
+    height: nearest_step(height.units, height_step),
+  }
+}
+
+fn nearest_step(tenths: Int, step: Int) -> Int { (tenths + step * 5) / (step * 10) * step }
+
+pub fn TreeSize.title(self) -> Text { "{@width} cm × {@height} m" }

@@ -1,0 +1,4 @@
+expect TreeSize.nearest(25.9, 16.9) == TreeSize { width: 24, height: 16 }
+expect TreeSize.nearest(26, 17) == TreeSize { width: 28, height: 18 }
+expect TreeSize.nearest(6, 3) == TreeSize { width: 8, height: 4 }
+expect TreeSize.nearest(150, 60) == TreeSize { width: 152, height: 60 }
