@@ -27,3 +27,39 @@ pub fn TreeSize.nearest(width: Width, height: Height) -> TreeSize {
 fn nearest_step(tenths: Int, step: Int) -> Int { (tenths + step * 5) / (step * 10) * step }
 
 pub fn TreeSize.title(self) -> Text { "{@width} cm × {@height} m" }
+
+// A block of the table, with its edges included.
+pub data Extent {
+  narrowest: ColumnWidth = 12,
+  widest: ColumnWidth = 56,
+  shortest: RowHeight = 10,
+  tallest: RowHeight = 28,
+}
+  where narrowest <= widest and shortest <= tallest,
+    "Each range has to run from the smaller size to the larger."
+
+pub fn Extent.has(self, size: TreeSize) -> Bool {
+  @narrowest <= size.width <= @widest and @shortest <= size.height <= @tallest
+}
+
+pub fn Extent.including(self, size: TreeSize) -> Extent {
+  Extent {
+    narrowest: min(@narrowest, size.width),
+    widest: max(@widest, size.width),
+    shortest: min(@shortest, size.height),
+    tallest: max(@tallest, size.height),
+  }
+}
+
+pub fn Extent.widths(self) -> List<ColumnWidth> {
+  List.filled_by((@widest - @narrowest) / width_step + 1, i => @narrowest + i * width_step)
+}
+
+pub fn Extent.heights(self) -> List<RowHeight> {
+  List.filled_by((@tallest - @shortest) / height_step + 1, i => @shortest + i * height_step)
+}
+
+// These go row by row, starting with the smallest.
+pub fn Extent.sizes(self) -> List<TreeSize> {
+  @heights().flat_map(height => @widths().map(width => TreeSize { width, height }))
+}

@@ -1,6 +1,7 @@
 // A felled tree, as both the server and the page know it.
 import time
 import ./measures { Height, Volume, Width }
+import ./sizes { TreeSize }
 
 pub type Note = Text where it.char_count() <= 300, "Keep the note to 300 characters."
 
@@ -14,6 +15,13 @@ pub data Details {
 }
 
 pub fn Details.title(self) -> Text { "{@width} cm × {@height} m" }
+
+pub fn Details.size(self) -> TreeSize { TreeSize.nearest(@width, @height) }
+
+// All that the table takes from a tree. It doesn't say whose that is.
+pub data Sample { size: TreeSize, volume: Volume }
+
+pub fn Details.sample(self) -> Sample { Sample { size: @size(), volume: @volume } }
 
 pub table Status | label: Str | tone: Literal {
   waiting        | "Waiting"  | "warning"

@@ -3,9 +3,10 @@
 import calls { Seen }
 import server/backend { User }
 import server/private_rows { Private }
-import ../share/tree { Version }
+import ../share/tree { Sample, Version }
 import ./roles { Role }
 import ./state { State, Tree }
+import ../share/sizes
 
 // A tree that the user may see.
 pub data Entry { id: Text, grower_id: Text, tree: Tree }
@@ -58,4 +59,25 @@ pub fn tree(db: State, user: User, id: Str, action: Action) -> Entry {
 pub fn own_trees(db: State, user: User) -> List<Entry> {
   rows = db.trees.all_with_key(it => it.grower, user.id).reversed().to_list()
   rows.filter_map(((id, stored)) => open(user, id, stored))
+}
+
+// This much of everyone's trees is for all members to see.
+pub fn accepted_samples(db: State) -> List<Sample> { db.trees.all().values().filter_map(sample_of) }
+
+pub fn sample_of(stored: Private<Tree>) -> Sample? {
+  // A tree counts just while it's accepted, and then with the numbers that the forester saw.
+  claim if stored.read(private_rows.read_as(stored.owner)) is some(saved) {
+    if saved.status is :accepted {
+      saved.last_review is some(review)
+        and result == Sample {
+          size: sizes.TreeSize.nearest(review.details.width, review.details.height),
+          volume: review.details.volume,
+        }
+    } else {
+      result is none
+    }
+  }
+
+  felled = try stored.read(private_rows.read_as(stored.owner))
+  if felled.status is :accepted { felled.details.sample() } else { none }
 }

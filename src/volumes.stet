@@ -1,0 +1,17 @@
+// The volume table, which every member may read.
+import server/backend { User }
+import ../share/cells { VolumeTable }
+import ../share/measures { Volume }
+import ../share/sizes { Extent, TreeSize }
+import ./access
+import ./state { State }
+import ./tabulate
+
+export query current(_user: User, db: State) -> VolumeTable {
+  tabulate.table_of(access.accepted_samples(db), Extent {})
+}
+
+// The accepted volumes in one cell, starting with the least.
+export query behind(_user: User, db: State, size: TreeSize) -> List<Volume> {
+  tabulate.volumes_at(access.accepted_samples(db), size).sorted()
+}
