@@ -30,6 +30,6 @@
 - A tree goes in the cell of the nearest size, and one that's exactly halfway goes in the larger.
 - With an even number of trees, the middle volume is halfway between the two in the middle. That and each estimate are rounded to the nearest 0.001 m³, and a half goes up.
 - A size is larger if it's wider or taller, and neither narrower nor shorter. Equal volumes aren't flagged.
-- A tree is 6 to 150 cm wide and 3 to 60 m tall, and holds 0.001 to 100 m³. It can't be felled on a day that hasn't begun anywhere on Earth.
+- A tree is 6 to 152 cm wide and 3 to 60 m tall, and holds 0.001 to 100 m³. It can't be felled on a day that hasn't begun anywhere on Earth.
 - Changing anything about a tree, even its note, is an edit. Saving it unchanged isn't.
 - Excluding a tree takes a reason, which its grower sees. A forester can reverse a decision later.

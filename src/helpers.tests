@@ -34,3 +34,16 @@ pub fn remeasure(grower: TestClient, id: Str, volume: Volume) {
   was = grower.send(Server.trees.one(id)).details
   _ = grower.send(Server.trees.update(id, Edit.of(was, Details { ..was, volume })))
 }
+
+// The tests of the screens work out their answers by hand from these accepted trees:
+//
+//            20 cm            24 cm   28 cm   32 cm
+//     16 m   0.2, 0.24, 0.9                   0.58, 0.62
+//     18 m                    0.4
+pub fn accept_small_stand(grower: TestClient, by: TestClient) {
+  ids = [
+    enter(grower, 20, 16, 0.9), enter(grower, 18.5, 15.2, 0.2), enter(grower, 21, 16.4, 0.24),
+    enter(grower, 32, 16, 0.62), enter(grower, 31, 16, 0.58), enter(grower, 24, 18, 0.4),
+  ]
+  for id in ids { accept(by, id) }
+}

@@ -1,7 +1,8 @@
+import test_tabs { css }
 import server/scenarios { TestClient, anonymous }
 import ../share/figure { Figure }
 import ./account { joined }
-import ./helpers { accept, enter, forester, remeasure, seen }
+import ./helpers { accept, accept_small_stand, enter, forester, remeasure, seen }
 import ./main { play }
 import ./review
 import ./trees
@@ -53,5 +54,49 @@ test "the table grows to hold the smallest and the largest tree" {
     for id in [enter(fern, 6, 3, 0.005), enter(fern, 150, 60, 40)] { accept(fern, id) }
     expect figure(fern, 8, 4) == :measured(0.005) and figure(fern, 152, 60) == :measured(40)
     expect fern.send(Server.volumes.current()).cells.size == 37 * 29
+  })
+}
+
+// ## Through the page
+
+test "the table shows each figure in its place, and labels each estimate" with test_tabs {
+  play(() => {
+    ann = joined("ann")
+    tab = ann.open_tab("/")
+    expect tab.has_text(css("main"), "The table fills in") and tab.count(css(".tile b")) == 0
+
+    accept_small_stand(ann, forester())
+    tab.reload()
+    expect tab.texts(css(".tile b")) == ["0.240", "0.360", "0.480", "0.600", "0.400"]
+    expect tab.texts(css(".tile b + small"))
+      == ["3 trees", "estimate", "estimate", "2 trees", "1 tree"]
+    expect tab.texts(css("th"))[3..5] == ["20 cm", "24 cm"]
+    expect tab.texts(css("td:nth-child(5) .tile b")) == ["0.360", "0.400"]
+    expect tab.texts(css("tr:has(.estimated) .height")) == ["16 m"]
+    expect tab.texts(css(".legend b"))[..2] == ["3 measured", "2 estimated"]
+    expect tab.has_text(css("hgroup"), "from 6 accepted trees")
+  })
+}
+
+test "a grower looks up a standing tree, by its measurements or by its cell" with test_tabs {
+  play(() => {
+    ann = joined("ann")
+    accept_small_stand(ann, forester())
+    (tab, answer) = (ann.open_tab("/"), css(".answer strong, .answer .badge"))
+    tab.type("Trunk width (cm)", "26.3")
+    tab.type("Height (m)", "15")
+    expect tab.is_visible("Nearest size: 28 cm × 16 m")
+    expect tab.texts(answer) == ["0.480 m³", "Estimate"]
+
+    tab.click("24 cm × 18 m: 0.400 m³")
+    expect tab.texts(answer) == ["0.400 m³", "Measured"] and tab.value("Height (m)") == "18"
+    tab.press("arrowup")
+    tab.press("enter")
+    expect tab.texts(answer) == ["0.360 m³", "Estimate"]
+
+    tab.type("Trunk width (cm)", "90")
+    expect tab.texts(answer) == ["No figure yet"]
+    tab.type("Trunk width (cm)", "900")
+    expect tab.has_text(css(".answer"), "Enter a width from 6 to 152 cm")
   })
 }

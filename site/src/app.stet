@@ -2,12 +2,13 @@
 // import that file here.
 import calls { CallError }
 import site
-import ./layout { VisitorLayout }
 import ./account_screen
-import ./tree_forms
+import ./layout { VisitorLayout }
 import ./people_screen
 import ./reset_screens
 import ./sign_in { SignInForm }
+import ./table_screen
+import ./tree_forms
 
 // The page's settings, which an ordinary app leaves as they are.
 const config = site.Config {}

@@ -19,7 +19,7 @@ pub view Shell(children: view()) in Layout {
     <header>
       <a class="brand" href="/"><Icon name={icons.tree_pine}/>"Growers' Volume Table"</a>
       <nav>
-        <a href="/" aria-current={current("")}><Icon name={icons.trees}/>"My trees"</a>
+        <a href="/" aria-current={current("")}><Icon name={icons.grid_3x3}/>"Table"</a>
       </nav>
       <div class="row"><AccountMenu name={@name} is_forester={@is_forester}/></div>
     </header>

@@ -5,7 +5,7 @@ import ../../src/trees
 import ./layout { Field }
 import ./shell { NarrowShell }
 
-view NewTreeScreen() at "/" in NarrowShell {
+view NewTreeScreen() at "/trees/new" in NarrowShell {
   live mine = await Server.trees.mine()
   var draft = Draft<Details>.blank()
 

@@ -1,0 +1,79 @@
+// The first screen, where a grower looks up a standing tree.
+import icons { Icon }
+import ../../share/cells { Cell }
+import ../../share/measures { Centimeters, Height, Meters, Width }
+import ../../share/sizes { TreeSize }
+import ../../src/volumes
+import ./figure_views { FigureBadges }
+import ./shell { Shell }
+import ./volume_grid { Legend, VolumeGrid }
+
+// The tree that's being looked up is kept in the address, so other screens can link to a cell.
+view TableScreen(edit width: Text = "", edit height: Text = "") at "/" in Shell {
+  live current = await Server.volumes.current()
+  live tree_count = @current.cells.sum(cell => cell.tree_count)
+  live chosen = size_for(@width, @height)
+
+  fn choose(size: TreeSize) { (@width, @height) = ("{size.width}", "{size.height}") }
+
+  <title>"Cedar volume table"</title>
+  <main class="flow">
+    <header>
+      <hgroup>
+        <h1>"Cedar volume table"</h1>
+        <p>
+          "Cubic meters of wood in one tree, from {@tree_count.with_noun("accepted tree", "accepted trees")}"
+        </p>
+      </hgroup>
+      <a class="button primary" href="/trees/new"><Icon name={icons.plus}/>"Enter a felled tree"</a>
+    </header>
+    if @tree_count == 0 {
+      <p class="alert">
+        "The table fills in as members enter the trees that they fell, and a forester accepts them."
+      </p>
+    }
+    <div class="workbench">
+      <div class="card stack lookup">
+        <h2>"Look up a standing tree"</h2>
+        <div class="pair">
+          <label>"Trunk width (cm)" <input inputmode="decimal" value={edit @width}/></label>
+          <label>"Height (m)" <input inputmode="decimal" value={edit @height}/></label>
+        </div>
+        <div role="status" class="answer">
+          if @chosen is some(size) {
+            <Answer cell={@current.cell(size)}/>
+          } else if @width.is_blank() or @height.is_blank() {
+            <p class="muted">
+              "Enter its width at breast height and its height, or choose a cell."
+            </p>
+          } else {
+            <p class="muted">
+              "Enter a width from 6 to 152 cm and a height from 3 to 60 m, as in 24.5."
+            </p>
+          }
+        </div>
+      </div>
+      <div class="stack sheet">
+        <VolumeGrid current={@current} chosen={@chosen} on.choose={choose(value)}/>
+        <Legend cells={@current.cells}/>
+      </div>
+    </div>
+  </main>
+}
+
+fn size_for(width: Str, height: Str) -> TreeSize? {
+  TreeSize.nearest(
+    try Width.of(try Centimeters.read(width.trim())),
+    try Height.of(try Meters.read(height.trim())),
+  )
+}
+
+view Answer(cell: Cell) {
+  <p class="muted">"Nearest size: {cell.size.title()}"</p>
+  <p class="row">
+    <strong>
+      if cell.figure.volume() is some(volume) { "{volume} m³" } else { "No figure yet" }
+    </strong>
+    <FigureBadges cell={cell}/>
+  </p>
+}

@@ -1,0 +1,34 @@
+.axis { max-width: none; margin-block-end: -.6rem; text-align: center; font-size: .8rem; color: var(--muted-foreground) }
+.volumes :global(td), .volumes :global(th) { padding: 2px; text-align: center }
+.height { font-weight: 600 }
+@media screen { .volumes { max-height: max(85vh, 38rem) } }
+
+/* The columns share any spare room, and the grid's cursor only shows while it's in use. */
+.volumes :global(th), .volumes :global(col) { width: auto !important }
+.volumes:not(:focus-within) :global(td) { outline: none }
+
+.tile {
+  position: relative;
+  display: grid;
+  place-content: center;
+  gap: 0;
+  width: 100%;
+  height: 2.85rem;
+  padding: 0;
+  border-radius: 5px;
+  text-align: center;
+  line-height: 1.2;
+  font-variant-numeric: tabular-nums;
+}
+.tile small { font-size: .68rem; color: inherit; opacity: .85 }
+.tile:hover { outline: 1px solid var(--foreground) }
+.tile[aria-pressed=true] { outline: 2px solid var(--foreground) }
+
+.measured { background: var(--measured-fill); color: var(--measured) }
+.estimated { background: var(--estimated-fill); color: var(--estimated); border: 1px dashed var(--estimated-edge) }
+.estimated b { font-weight: 400; font-style: italic }
+
+.legend { display: grid; grid-template-columns: repeat(auto-fit, minmax(10rem, 1fr)); gap: 1rem; padding: 0 }
+.legend li { display: flex; gap: .5rem; margin: 0; font-size: .8rem; color: var(--muted-foreground) }
+.legend b { display: block; font-size: .9rem; color: var(--foreground) }
+.swatch { flex: none; display: grid; place-content: center; width: 1.4rem; height: 1.4rem; border-radius: 5px }
