@@ -33,3 +33,4 @@
 - A tree is 6 to 152 cm wide and 3 to 60 m tall, and holds 0.001 to 100 m³. It can't be felled on a day that hasn't begun anywhere on Earth.
 - Changing anything about a tree, even its note, is an edit. Saving it unchanged isn't.
 - Excluding a tree takes a reason, which its grower sees. A forester can reverse a decision later.
+- A volume under 25% or over 80% of a solid cylinder of the tree's size gets a warning, but isn't refused.

@@ -18,6 +18,16 @@ pub fn Details.title(self) -> Text { "{@width} cm × {@height} m" }
 
 pub fn Details.size(self) -> TreeSize { TreeSize.nearest(@width, @height) }
 
+// Foresters call this the form factor. A misplaced decimal point or a girth entered as a width
+// takes it far from the usual half.
+pub fn Details.percent_of_cylinder(self) -> Int {
+  (radius, length) = (F64(@width.units) / 2000.0, F64(@height.units) / 10.0)
+  cylinder = 3.14159 * radius * radius * length
+  (F64(@volume.units) / 10.0 / cylinder).round().to_int() else panic("a tree has a size")
+}
+
+pub fn Details.has_usual_shape(self) -> Bool { 25 <= @percent_of_cylinder() <= 80 }
+
 // All that the table takes from a tree. It doesn't say whose that is.
 pub data Sample { size: TreeSize, volume: Volume }
 

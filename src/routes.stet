@@ -7,6 +7,7 @@ import ./people
 import ./reset
 import ./review
 import ./state { database }
+import ./tree_lists
 import ./trees
 import ./volumes
 
@@ -23,6 +24,7 @@ pub fn add(edit router: backend.Router) {
   people.add_routes(edit router)
   reset.add_routes(edit router)
   review.add_routes(edit router)
+  tree_lists.add_routes(edit router)
   trees.add_routes(edit router)
   volumes.add_routes(edit router)
   backend.add_sign_out(edit router, database)

@@ -37,10 +37,6 @@ pub fn shown(db: State, user: User, entry: Entry) -> ShownTree {
   }
 }
 
-export query mine(user: User, db: State) -> List<Details> {
-  access.own_trees(db, user).map(entry => entry.tree.details)
-}
-
 export query one(user: User, db: State, id: Text) -> ShownTree {
   shown(db, user, access.tree(db, user, id, :see))
 }

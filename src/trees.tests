@@ -1,8 +1,10 @@
+import test_tabs { BrowserTab, css }
 import server/scenarios { anonymous }
 import ./account { joined, signed_in }
 import ./helpers { accept, day, enter, felled, forester, remeasure, seen, status_of }
 import ./main { play }
 import ./review
+import ./tree_lists
 
 with scenarios
 
@@ -12,8 +14,9 @@ test "a grower's list has just their own trees, newest first" {
     _ = ann.send(Server.trees.add(felled(24, 16, 0.35)))
     _ = bo.send(Server.trees.add(felled(28, 16, 0.48)))
     _ = ann.send(Server.trees.add(felled(32, 18, 0.7)))
-    expect ann.send(Server.trees.mine()) == [felled(32, 18, 0.7), felled(24, 16, 0.35)]
-    expect anonymous().send(Server.trees.mine()) fails e and e.kind is :signed_out
+    expect ann.send(Server.tree_lists.mine()).map(row => row.details)
+      == [felled(32, 18, 0.7), felled(24, 16, 0.35)]
+    expect anonymous().send(Server.tree_lists.mine()) fails e and e.kind is :signed_out
   })
 }
 
@@ -69,7 +72,7 @@ test "only its grower can edit or remove a tree" {
     expect bo.send(editing) fails e and e.kind is :not_found
     expect bo.send(removing) fails e and e.kind is :not_found
     ann.send(removing)
-    expect ann.send(Server.trees.mine()).is_empty()
+    expect ann.send(Server.tree_lists.mine()).is_empty()
   })
 }
 
@@ -82,5 +85,77 @@ test "a tree that was edited, even back again, isn't accepted or removed from an
     remeasure(ann, id, each(3.5, 0.35))
     expect fern.send(Server.review.accept(as_it_was)) fails e and e.code == "changed_elsewhere"
     expect ann.send(Server.trees.remove(as_it_was)) fails e and e.code == "changed_elsewhere"
+  })
+}
+
+// ## Through the page
+
+pub fn fill_in(tab: BrowserTab, width: Str, height: Str, volume: Str) {
+  tab.type("Trunk width (cm)", width)
+  tab.type("Height (m)", height)
+  tab.type("Measured volume (m³)", volume)
+}
+
+test "a grower enters a day's trees, and finds them listed" with test_tabs {
+  play(() => {
+    ann = joined("ann")
+    accept(forester(), enter(ann, 40, 22, 1.25))
+    tab = ann.open_tab("/trees/new")
+    expect tab.value("Felled on") == "2027-03-01"
+    tab.type("Felled on", "2027-02-20")
+    fill_in(tab, "24.5", "16", "0.35")
+    tab.click("Send to the forester")
+    expect tab.value("Height (m)") == "" and tab.value("Felled on") == "2027-02-20"
+    fill_in(tab, "31", "18.2", "0.64")
+    tab.type("Note (optional)", "North slope")
+    tab.click("Send to the forester")
+
+    tab.click("See my trees")
+    expect tab.texts(css(".stats dd")) == ["2", "1", "0"]
+    expect tab.texts(css("td")) == [
+      "31.0 cm × 18.2 m", "0.640 m³", "Waiting", "Feb 20, 2027", "North slope",
+      "24.5 cm × 16.0 m", "0.350 m³", "Waiting", "Feb 20, 2027", "",
+      "40.0 cm × 22.0 m", "1.250 m³", "Accepted", "Feb 10, 2027", "",
+    ]
+  })
+}
+
+test "a mistake is explained, and what was typed stays" with test_tabs {
+  play(() => {
+    tab = joined("ann").open_tab("/trees/new")
+    fill_in(tab, "245", "16", "0.35")
+    tab.click("Send to the forester")
+    expect tab.is_visible("Enter a width from 6 to 152 cm.") and tab.value("Height (m)") == "16"
+
+    // A cylinder of this size holds 0.314 m³.
+    fill_in(tab, "20", "10", "1.57")
+    expect tab.has_text(css(".shape"), "is 500% of a solid cylinder")
+    fill_in(tab, "20", "10", "0.157")
+    expect tab.count(css(".shape")) == 0
+
+    tab.type("Felled on", "2027-04-01")
+    tab.click("Send to the forester")
+    expect tab.has_text(css(".field-error"), "That day hasn't come yet.")
+  })
+}
+
+test "a grower reads why a tree was excluded, corrects it, and later removes it" with test_tabs {
+  play(() => {
+    (ann, fern) = (joined("ann"), forester())
+    fern.send(Server.review.exclude(seen(fern, enter(ann, 24, 16, 3.5)), "Check the point."))
+    tab = ann.open_tab("/trees")
+    tab.click("24.0 cm × 16.0 m")
+    expect tab.is_visible("Excluded by fern on Mar 1, 2027. “Check the point.”")
+
+    tab.click("Edit")
+    tab.type("Measured volume (m³)", "0.35")
+    tab.click("Save")
+    expect tab.is_visible("Waiting")
+    expect tab.texts(css(".facts dd"))
+      == ["24.0 cm", "16.0 m", "0.350 m³", "was 3.500 m³", "Feb 10, 2027"]
+
+    tab.click("Remove")
+    tab.click("Remove it")
+    expect tab.is_visible("You haven't entered a tree yet.")
   })
 }

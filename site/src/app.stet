@@ -9,6 +9,8 @@ import ./reset_screens
 import ./sign_in { SignInForm }
 import ./table_screen
 import ./tree_forms
+import ./tree_list_screens
+import ./tree_screen
 
 // The page's settings, which an ordinary app leaves as they are.
 const config = site.Config {}

@@ -1,6 +1,5 @@
 .workbench { display: grid; gap: 1.25rem; grid-template-columns: minmax(0, 1fr); align-items: start }
 .lookup { --gap: .75rem }
-.pair { display: grid; grid-template-columns: 1fr 1fr; gap: .75rem }
 .answer strong { font: 600 1.9rem/1.3 var(--font-heading) }
 
 @media screen and (min-width: 70rem) {

@@ -1,28 +1,102 @@
-// The forms in which a grower enters a tree.
+// The forms in which a grower enters a tree, or edits one.
+import calls
 import editing { Draft }
+import locale
+import widgets/toasts
 import ../../share/tree { Details }
-import ../../src/trees
+import ../../src/trees { ShownTree }
 import ./layout { Field }
 import ./shell { NarrowShell }
+import ./tree_views { ShapeWarning }
 
 view NewTreeScreen() at "/trees/new" in NarrowShell {
-  live mine = await Server.trees.mine()
-  var draft = Draft<Details>.blank()
+  // Trees come in batches, so the next one starts with the same day.
+  var day = locale.local_date(Clock.now())
+  var draft =
+    Draft<Details>.blank().preset((edit new) => if @day is some(day) { new.felled_on.set(day) })
 
-  <h1>"Enter a felled tree"</h1>
+  <title>"Enter a felled tree"</title>
+  <hgroup>
+    <h1>"Enter a felled tree"</h1>
+    <p>"It counts in the table once a forester has accepted it."</p>
+  </hgroup>
   <form
+    class="card"
     edits={edit @draft}
     key={1}
     on.submit={
+      felled_on = @draft.felled_on.value()
       _ = await Server.trees.add(form)
+      @day = felled_on
       form.reset()
+      toasts.show("Sent to the forester. You can enter another.", kind: :success)
+      Window.focus("tree-width")
     }
   >
-    <Field label="Trunk width (cm)" inputmode="decimal" value={edit @draft.width} required/>
-    <Field label="Height (m)" inputmode="decimal" value={edit @draft.height} required/>
-    <Field label="Measured volume (m³)" inputmode="decimal" value={edit @draft.volume} required/>
-    <Field label="Felled on" type="date" value={edit @draft.felled_on} required/>
-    <button class="primary">"Send to the forester"</button>
+    <TreeFields draft={edit @draft}/>
+    <footer>
+      <button class="primary">"Send to the forester"</button>
+      <a class="button ghost" href="/trees">"See my trees"</a>
+    </footer>
   </form>
-  <p>"You've entered {@mine.size.with_noun("tree", "trees")}."</p>
+}
+
+pub view TreeEditor(tree: ShownTree, on.close) {
+  var draft = Draft.of(tree.details)
+
+  <form
+    class="card"
+    edits={edit @draft}
+    key={tree.version.id}
+    on.submit={
+      await Server.trees.update(tree.version.id, form)
+      on.close()
+    }
+  >
+    if tree.status is :accepted {
+      <p class="alert warning">
+        "If you change anything, this tree leaves the table until it's accepted again."
+      </p>
+    }
+    <TreeFields draft={edit @draft}/>
+    <footer>
+      <button class="primary">"Save"</button>
+      <button type="button" on.click={on.close()}>"Cancel"</button>
+    </footer>
+  </form>
+}
+
+view TreeFields(edit draft: Draft<Details>) {
+  <div class="pair">
+    <Field
+      label="Trunk width (cm)"
+      hint="The diameter at breast height"
+      id="tree-width"
+      inputmode="decimal"
+      value={edit @draft.width}
+      required
+      autofocus
+    />
+    <Field
+      label="Height (m)"
+      hint="From the ground to the tip"
+      inputmode="decimal"
+      value={edit @draft.height}
+      required
+    />
+    <Field
+      label="Measured volume (m³)"
+      hint="The whole stem, as in 0.425"
+      inputmode="decimal"
+      value={edit @draft.volume}
+      required
+    />
+    <Field label="Felled on" type="date" value={edit @draft.felled_on} required/>
+  </div>
+  if @draft.value() is some(details) { <ShapeWarning details={details}/> }
+  <Field
+    label="Note (optional)"
+    hint="Where it stood, or anything unusual. Other growers can't see this."
+    value={edit @draft.note}
+  />
 }

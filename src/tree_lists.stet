@@ -1,0 +1,23 @@
+// Lists of trees, which the page sorts and filters.
+import fields
+import server/backend { User }
+import ../share/tree { Details, Status }
+import ./access { Entry }
+import ./account
+import ./state { State }
+
+pub data TreeRow { id: Text, grower: Text, details: Details, status: Status }
+pub TreeRow is fields.Fields
+
+fn row_for(db: State, entry: Entry) -> TreeRow {
+  TreeRow {
+    id: entry.id,
+    grower: account.name_of(db, entry.grower_id),
+    details: entry.tree.details,
+    status: entry.tree.status,
+  }
+}
+
+export query mine(user: User, db: State) -> List<TreeRow> {
+  access.own_trees(db, user).map(entry => row_for(db, entry))
+}
