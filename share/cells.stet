@@ -1,8 +1,20 @@
 // The volume table, as the server sends it to the page.
 import ./figure { Figure }
+import ./measures { CubicMeters }
 import ./sizes { Extent, TreeSize }
 
-pub data Cell { size: TreeSize, figure: Figure, tree_count: Int }
+pub data Cell { size: TreeSize, figure: Figure, tree_count: Int, is_suspicious: Bool = false }
+
+// How much less wood this holds than a smaller size. It's none unless there's such a reversal.
+pub fn Cell.shortfall_from(self, other: Cell) -> CubicMeters? {
+  if not @size.is_larger_than(other.size) { return none }
+  (own, others) = (try @figure.volume(), try other.figure.volume())
+  if own < others { others - own } else { none }
+}
+
+pub fn Cell.conflicts_with(self, other: Cell) -> Bool {
+  @shortfall_from(other) is not none or other.shortfall_from(self) is not none
+}
 
 // It has a cell for each size in its extent.
 pub data VolumeTable { extent: Extent, cells: List<Cell> }

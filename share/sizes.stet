@@ -28,6 +28,11 @@ fn nearest_step(tenths: Int, step: Int) -> Int { (tenths + step * 5) / (step * 1
 
 pub fn TreeSize.title(self) -> Text { "{@width} cm × {@height} m" }
 
+// Of a short, thick tree and a tall, thin one, neither is the larger.
+pub fn TreeSize.is_larger_than(self, other: TreeSize) -> Bool {
+  @width >= other.width and @height >= other.height and self != other
+}
+
 // A block of the table, with its edges included.
 pub data Extent {
   narrowest: ColumnWidth = 12,

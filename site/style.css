@@ -12,6 +12,8 @@
   --estimated: light-dark(#6f4d0c, #ecd096);
   --estimated-fill: light-dark(#fdf7e7, #2e2817);
   --estimated-edge: light-dark(#c9a557, #87702f);
+  --suspicious: light-dark(#962a17, #ffb9a8);
+  --suspicious-fill: light-dark(#fadfd6, #4d231b);
 }
 
 .pair { display: grid; grid-template-columns: repeat(2, minmax(0, 1fr)); gap: 1rem }

@@ -5,6 +5,7 @@ import ../share/sizes { Extent, TreeSize }
 import ../share/tree { Sample }
 import ./estimates { Medians, figure_at }
 import ./median { median }
+import ./suspicion
 
 // The table covers the `usual` sizes, and grows to hold any tree outside them.
 pub fn table_of(samples: [Sample], usual: Extent) -> VolumeTable {
@@ -16,7 +17,7 @@ pub fn table_of(samples: [Sample], usual: Extent) -> VolumeTable {
     tree_count: samples.count(sample => sample.size == size),
   })
 
-  VolumeTable { extent, cells }
+  VolumeTable { extent, cells: suspicion.flagged(cells) }
 }
 
 pub fn volumes_at(samples: [Sample], size: TreeSize) -> List<Volume> {

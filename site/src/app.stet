@@ -7,6 +7,7 @@ import ./layout { VisitorLayout }
 import ./people_screen
 import ./reset_screens
 import ./sign_in { SignInForm }
+import ./suspicious_screen
 import ./table_screen
 import ./tree_forms
 import ./tree_list_screens

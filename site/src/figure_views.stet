@@ -1,7 +1,32 @@
 // How a figure is labeled outside the grid.
 import ../../share/cells { Cell }
+import ../../share/sizes { TreeSize }
 
 pub view FigureBadges(cell: Cell) {
   if cell.figure is :measured(_) { <span class="badge success">"Measured"</span> }
-  if cell.figure is :estimated(_) { <span class="badge warning">"Estimate"</span> }
+  if cell.figure is :estimated(_) {
+    <span class="badge warning">"Estimate"</span>
+  }
+  if cell.is_suspicious { <span class="badge danger">"Suspicious"</span> }
+}
+
+pub view FigureText(cell: Cell) {
+  <span>
+    match cell.figure {
+      :measured(volume) => {
+        "{volume} m³ "
+        <small class="muted">"from {cell.tree_count.with_noun("tree", "trees")}"</small>
+      }
+      :estimated(estimate) => {
+        "{estimate.volume} m³ "
+        <span class="badge warning">"Estimate"</span>
+      }
+      :blank => <span class="muted">"No figure"</span>
+    }
+  </span>
+}
+
+// Opens the table at this size's cell.
+pub view SizeLink(size: TreeSize) {
+  <a href="/?width={size.width}&height={size.height}">{size.title()}</a>
 }

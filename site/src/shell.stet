@@ -20,6 +20,9 @@ pub view Shell(children: view()) in Layout {
       <a class="brand" href="/"><Icon name={icons.tree_pine}/>"Growers' Volume Table"</a>
       <nav>
         <a href="/" aria-current={current("")}><Icon name={icons.grid_3x3}/>"Table"</a>
+        <a href="/suspicious" aria-current={current("suspicious")}>
+          <Icon name={icons.flag}/>"Suspicious"
+        </a>
         <a href="/trees" aria-current={current("trees")}><Icon name={icons.trees}/>"My trees"</a>
       </nav>
       <div class="row"><AccountMenu name={@name} is_forester={@is_forester}/></div>

@@ -61,8 +61,6 @@ view TableScreen(edit width: Text = "", edit height: Text = "") at "/" in Shell 
   </main>
 }
 
-pub fn cell_address(size: TreeSize) -> Href { "/?width={size.width}&height={size.height}" }
-
 fn size_for(width: Str, height: Str) -> TreeSize? {
   TreeSize.nearest(
     try Width.of(try Centimeters.read(width.trim())),

@@ -3,15 +3,14 @@ import calls
 import router
 import widgets/dialog
 import ../../src/trees
+import ./figure_views { SizeLink }
 import ./shell { NarrowShell }
-import ./table_screen { cell_address }
 import ./tree_forms { TreeEditor }
 import ./tree_views { LastReview, ShapeWarning, StatusBadge, TreeFacts }
 
 view TreeScreen(id: Text) at "/trees/{id}" in NarrowShell {
   live tree = await Server.trees.one(id)
   live decision = calls.deciding_on(@tree.version)
-  live size = @tree.details.size()
   var is_editing = false
 
   fn remove() {
@@ -32,7 +31,7 @@ view TreeScreen(id: Text) at "/trees/{id}" in NarrowShell {
     <hgroup>
       <h1>{@tree.details.title()}</h1>
       <p>
-        "Entered by {@tree.grower}, for the cell " <a href={cell_address(@size)}>{@size.title()}</a>
+        "Entered by {@tree.grower}, for the cell " <SizeLink size={@tree.details.size()}/>
       </p>
     </hgroup>
     <StatusBadge status={@tree.status}/>

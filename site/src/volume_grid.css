@@ -27,6 +27,9 @@
 .measured { background: var(--measured-fill); color: var(--measured) }
 .estimated { background: var(--estimated-fill); color: var(--estimated); border: 1px dashed var(--estimated-edge) }
 .estimated b { font-weight: 400; font-style: italic }
+.suspicious { background: var(--suspicious-fill); color: var(--suspicious); border-color: currentColor }
+.flag { width: .7rem; height: .7rem; fill: currentColor }
+.tile .flag { position: absolute; inset-block-start: 2px; inset-inline-end: 1px; width: .55rem; height: .55rem }
 
 .legend { display: grid; grid-template-columns: repeat(auto-fit, minmax(10rem, 1fr)); gap: 1rem; padding: 0 }
 .legend li { display: flex; gap: .5rem; margin: 0; font-size: .8rem; color: var(--muted-foreground) }

@@ -1,5 +1,6 @@
 // The table itself, with a row for each height and a column for each width.
 import fields
+import icons { Icon }
 import extra/data_table
 import extra/data_table/grid
 import ../../share/cells { Cell, VolumeTable }
@@ -53,10 +54,13 @@ fn size_at(row: HeightRow, field: Str) -> TreeSize? {
 }
 
 view CellButton(cell: Cell, ...button) {
+  live warning = if cell.is_suspicious { ", suspicious" } else { "" }
+
   <button
     class="plain tile {kind(cell.figure)}"
+    class.suspicious={cell.is_suspicious}
     tabindex="-1"
-    aria-label="{cell.size.title()}: {cell.figure.describe()}"
+    aria-label="{cell.size.title()}: {cell.figure.describe()}{@warning}"
     ...
   >
     if cell.figure.volume() is some(volume) {
@@ -69,6 +73,7 @@ view CellButton(cell: Cell, ...button) {
         }
       </small>
     }
+    if cell.is_suspicious { <Icon name={icons.flag} class="flag"/> }
   </button>
 }
 
@@ -92,6 +97,13 @@ pub view Legend(cells: [Cell]) {
       <p>
         <b>"{cells.count(cell => cell.figure is :estimated(_))} estimated"</b>
         "On a straight line between measured cells of that height."
+      </p>
+    </li>
+    <li>
+      <span class="swatch suspicious"><Icon name={icons.flag} class="flag"/></span>
+      <p>
+        <b>"{cells.count(cell => cell.is_suspicious)} suspicious"</b>
+        "A larger tree appears to hold less wood."
       </p>
     </li>
   </ul>

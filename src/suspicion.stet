@@ -1,0 +1,26 @@
+// Flags the places where a larger tree appears to hold less wood.
+import ../share/cells { Cell }
+
+// Every two cells are compared, so a reversal is found across blanks, and along a diagonal too.
+pub fn flagged(cells: [Cell]) -> List<Cell> {
+  claim result.size == cells.size
+  claim every i in 0..cells.size {
+    result[i] == Cell {
+      ..cells[i],
+      is_suspicious: any other in cells {
+        is_reversed(cells[i], other) or is_reversed(other, cells[i])
+      },
+    }
+  }
+
+  cells.map(cell => Cell { ..cell, is_suspicious: cells.any(other => cell.conflicts_with(other)) })
+}
+
+pub spec fn is_reversed(smaller: Cell, larger: Cell) -> Bool {
+  smaller.size != larger.size
+    and smaller.size.width <= larger.size.width
+    and smaller.size.height <= larger.size.height
+    and smaller.figure.volume() is some(more)
+    and larger.figure.volume() is some(less)
+    and less < more
+}
