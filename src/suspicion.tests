@@ -44,5 +44,12 @@ test "the table marks each suspicious figure, and the list has the worst pair fi
     expect tab.texts(css(".tile.suspicious b")) == ["0.480", "0.400", "0.390"]
     expect tab.texts(css(".tile.suspicious small")) == ["estimate", "1 tree", "1 tree"]
     expect tab.is_visible("3 suspicious")
+    expect tab.texts(css(".conflicts li")) == ["28 cm × 20 m is larger, but holds less: 0.390 m³."]
+
+    tab.click("28 cm × 20 m")
+    expect tab.texts(css(".conflicts li")) == [
+      "28 cm × 16 m is smaller, but holds more: an estimated 0.480 m³.",
+      "24 cm × 18 m is smaller, but holds more: 0.400 m³.",
+    ]
   })
 }

@@ -100,3 +100,33 @@ test "a grower looks up a standing tree, by its measurements or by its cell" wit
     expect tab.has_text(css(".answer"), "Enter a width from 6 to 152 cm")
   })
 }
+
+test "a cell says where its figure comes from" with test_tabs {
+  play(() => {
+    ann = joined("ann")
+    accept_small_stand(ann, forester())
+    tab = ann.open_tab("/?width=20&height=16")
+    expect tab.texts(css(".details li")) == ["0.200", "0.240", "0.900"]
+    expect tab.texts(css(".source, .middle")) == ["It's the middle of 3 accepted trees.", "0.240"]
+
+    tab.click("32 cm × 16 m: 0.600 m³")
+    expect tab.texts(css(".middle")) == ["0.580", "0.620"]
+    tab.click("24 cm × 16 m: an estimated 0.360 m³")
+    expect tab.has_text(css(".source"), "from 0.240 m³ at 20 cm to 0.600 m³ at 32 cm")
+    tab.click("36 cm × 26 m: no figure")
+    expect tab.has_text(css(".source"), "on both sides") and tab.count(css("figure")) == 0
+  })
+}
+
+test "the chart draws a row to scale, with its estimates hollow" with test_tabs {
+  play(() => {
+    ann = joined("ann")
+    accept_small_stand(ann, forester())
+    tab = ann.open_tab("/?width=24&height=16")
+    expect tab.texts(css(".scale")) == ["0.0", "0.3", "0.6", "12", "20", "28", "36", "44", "52"]
+    expect tab.count(css(".dot")) == 4 and tab.count(css(".dot.estimated")) == 2
+
+    // This cell is 3/11 of the way from 34 to 264, and 0.36/0.6 of the way up from 120 to 20.
+    expect tab.attribute(css(".ring"), "cx") == "97" and tab.attribute(css(".ring"), "cy") == "60"
+  })
+}

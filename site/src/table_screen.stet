@@ -4,6 +4,7 @@ import ../../share/cells { Cell }
 import ../../share/measures { Centimeters, Height, Meters, Width }
 import ../../share/sizes { TreeSize }
 import ../../src/volumes
+import ./cell_details { CellDetails }
 import ./figure_views { FigureBadges }
 import ./shell { Shell }
 import ./volume_grid { Legend, VolumeGrid }
@@ -57,6 +58,7 @@ view TableScreen(edit width: Text = "", edit height: Text = "") at "/" in Shell 
         <VolumeGrid current={@current} chosen={@chosen} on.choose={choose(value)}/>
         <Legend cells={@current.cells}/>
       </div>
+      if @chosen is some(size) { <CellDetails current={@current} size={size}/> }
     </div>
   </main>
 }
