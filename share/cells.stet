@@ -1,6 +1,7 @@
 // The volume table, as the server sends it to the page.
 import ./figure { Figure }
 import ./measures { CubicMeters }
+import ./plan { Plan }
 import ./sizes { Extent, TreeSize }
 
 pub data Cell { size: TreeSize, figure: Figure, tree_count: Int, is_suspicious: Bool = false }
@@ -17,7 +18,7 @@ pub fn Cell.conflicts_with(self, other: Cell) -> Bool {
 }
 
 // It has a cell for each size in its extent.
-pub data VolumeTable { extent: Extent, cells: List<Cell> }
+pub data VolumeTable { plan: Plan, extent: Extent, cells: List<Cell> }
 
 pub fn VolumeTable.cell(self, size: TreeSize) -> Cell {
   @cells.first_where(cell => cell.size == size) else Cell { size, figure: :blank, tree_count: 0 }

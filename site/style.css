@@ -14,6 +14,8 @@
   --estimated-edge: light-dark(#c9a557, #87702f);
   --suspicious: light-dark(#962a17, #ffb9a8);
   --suspicious-fill: light-dark(#fadfd6, #4d231b);
+  --wanted: light-dark(#3f6f9f, #8db7e0);
+  --wanted-fill: light-dark(#e9eff4, #1d2630);
 }
 
 .pair { display: grid; grid-template-columns: repeat(2, minmax(0, 1fr)); gap: 1rem }

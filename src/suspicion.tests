@@ -1,14 +1,14 @@
 import test_tabs { css }
 import server/scenarios
+import ../share/plan { Plan }
 import ../share/tree { Details }
-import ../share/sizes { Extent }
 import ./account { joined }
 import ./helpers { accept, accept_small_stand, enter, felled, forester }
 import ./main { play }
 import ./tabulate
 
 fn flags_for(trees: [Details]) -> List<Text> {
-  cells = tabulate.table_of(trees.map(tree => tree.sample()), Extent {}).cells
+  cells = tabulate.table_of(trees.map(tree => tree.sample()), Plan {}).cells
   cells.filter(cell => cell.is_suspicious).map(cell => cell.size.title())
 }
 

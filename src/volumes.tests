@@ -88,7 +88,7 @@ test "a grower looks up a standing tree, by its measurements or by its cell" wit
     expect tab.is_visible("Nearest size: 28 cm × 16 m")
     expect tab.texts(answer) == ["0.480 m³", "Estimate"]
 
-    tab.click("24 cm × 18 m: 0.400 m³")
+    tab.click("24 cm × 18 m: 0.400 m³, needs measuring")
     expect tab.texts(answer) == ["0.400 m³", "Measured"] and tab.value("Height (m)") == "18"
     tab.press("arrowup")
     tab.press("enter")
@@ -109,11 +109,11 @@ test "a cell says where its figure comes from" with test_tabs {
     expect tab.texts(css(".details li")) == ["0.200", "0.240", "0.900"]
     expect tab.texts(css(".source, .middle")) == ["It's the middle of 3 accepted trees.", "0.240"]
 
-    tab.click("32 cm × 16 m: 0.600 m³")
+    tab.click("32 cm × 16 m: 0.600 m³, needs measuring")
     expect tab.texts(css(".middle")) == ["0.580", "0.620"]
-    tab.click("24 cm × 16 m: an estimated 0.360 m³")
+    tab.click("24 cm × 16 m: an estimated 0.360 m³, needs measuring")
     expect tab.has_text(css(".source"), "from 0.240 m³ at 20 cm to 0.600 m³ at 32 cm")
-    tab.click("36 cm × 26 m: no figure")
+    tab.click("36 cm × 26 m: no figure, needs measuring")
     expect tab.has_text(css(".source"), "on both sides") and tab.count(css("figure")) == 0
   })
 }
@@ -128,5 +128,26 @@ test "the chart draws a row to scale, with its estimates hollow" with test_tabs 
 
     // This cell is 3/11 of the way from 34 to 264, and 0.36/0.6 of the way up from 120 to 20.
     expect tab.attribute(css(".ring"), "cx") == "97" and tab.attribute(css(".ring"), "cy") == "60"
+  })
+}
+
+test "the sizes to measure are marked in the table, and listed with the most urgent first"
+    with test_tabs {
+  play(() => {
+    ann = joined("ann")
+    accept_small_stand(ann, forester())
+
+    // From 10 m up, the rows have 3, 4, 4, 5, 6, 7, 7, 8, 8 and 8 sizes of a likely shape, which
+    // makes 60. Five of those have a figure, and one has enough trees.
+    tab = ann.open_tab("/?width=32&height=16")
+    expect tab.is_visible("59 to measure") and tab.count(css(".tile .wanted")) == 59
+    expect tab.is_visible("Wanted: 1 felled tree of this size.")
+    tab.click("To measure")
+    expect tab.texts(css(".stats dd")) == ["0", "55", "2", "2"]
+    expect tab.texts(css("td"))[..5]
+      == ["12 cm × 10 m", "10–13.9 cm, 9–10.9 m", "Nothing to go by", "No figure", "3"]
+
+    tab.type("Search", "24 18")
+    expect tab.texts(css("td"))[2..] == ["Too few trees", "0.400 m³ from 1 tree", "2"]
   })
 }

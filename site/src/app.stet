@@ -4,6 +4,7 @@ import calls { CallError }
 import site
 import ./account_screen
 import ./layout { VisitorLayout }
+import ./needs_screen
 import ./people_screen
 import ./reset_screens
 import ./sign_in { SignInForm }

@@ -19,6 +19,11 @@ pub view CellDetails(current: VolumeTable, size: TreeSize) {
         "No tree of this size has been accepted, and an estimate needs a measured cell on both sides at this height."
       </p>
     }
+    if current.plan.need_for(@cell) is not none {
+      <p class="muted">
+        "Wanted: {current.plan.trees_to_go(@cell).with_noun("felled tree", "felled trees")} of this size."
+      </p>
+    }
     <RowChart row={current.row(size.height)} chosen={size}/>
     if @cell.is_suspicious { <Conflicts cell={@cell} cells={current.cells}/> }
   </div>

@@ -23,6 +23,9 @@ pub view Shell(children: view()) in Layout {
         <a href="/suspicious" aria-current={current("suspicious")}>
           <Icon name={icons.flag}/>"Suspicious"
         </a>
+        <a href="/to-measure" aria-current={current("to-measure")}>
+          <Icon name={icons.ruler}/>"To measure"
+        </a>
         <a href="/trees" aria-current={current("trees")}><Icon name={icons.trees}/>"My trees"</a>
       </nav>
       <div class="row"><AccountMenu name={@name} is_forester={@is_forester}/></div>

@@ -56,7 +56,7 @@ view TableScreen(edit width: Text = "", edit height: Text = "") at "/" in Shell 
       </div>
       <div class="stack sheet">
         <VolumeGrid current={@current} chosen={@chosen} on.choose={choose(value)}/>
-        <Legend cells={@current.cells}/>
+        <Legend current={@current}/>
       </div>
       if @chosen is some(size) { <CellDetails current={@current} size={size}/> }
     </div>

@@ -30,6 +30,9 @@
 .suspicious { background: var(--suspicious-fill); color: var(--suspicious); border-color: currentColor }
 .flag { width: .7rem; height: .7rem; fill: currentColor }
 .tile .flag { position: absolute; inset-block-start: 2px; inset-inline-end: 1px; width: .55rem; height: .55rem }
+.wanted { width: 6px; height: 6px; border-radius: 50%; background: var(--wanted) }
+.tile:not(.blank) .wanted { position: absolute; inset-block-start: 3px; inset-inline-start: 3px; width: 5px; height: 5px }
+.blank:has(.wanted), .swatch:has(.wanted) { background: var(--wanted-fill) }
 
 .legend { display: grid; grid-template-columns: repeat(auto-fit, minmax(10rem, 1fr)); gap: 1rem; padding: 0 }
 .legend li { display: flex; gap: .5rem; margin: 0; font-size: .8rem; color: var(--muted-foreground) }

@@ -27,6 +27,7 @@ pub view VolumeGrid(current: VolumeTable, chosen: TreeSize?, on.choose: TreeSize
       if size_at(row, field) is some(size) {
         <CellButton
           cell={current.cell(size)}
+          is_wanted={current.plan.need_for(current.cell(size)) is not none}
           aria-pressed={size == chosen}
           on.click={on.choose(size)}
         />
@@ -53,14 +54,15 @@ fn size_at(row: HeightRow, field: Str) -> TreeSize? {
   TreeSize { width: try field.to_int(), height: row.height }
 }
 
-view CellButton(cell: Cell, ...button) {
+view CellButton(cell: Cell, is_wanted: Bool, ...button) {
   live warning = if cell.is_suspicious { ", suspicious" } else { "" }
+  live request = if is_wanted { ", needs measuring" } else { "" }
 
   <button
     class="plain tile {kind(cell.figure)}"
     class.suspicious={cell.is_suspicious}
     tabindex="-1"
-    aria-label="{cell.size.title()}: {cell.figure.describe()}{@warning}"
+    aria-label="{cell.size.title()}: {cell.figure.describe()}{@warning}{@request}"
     ...
   >
     if cell.figure.volume() is some(volume) {
@@ -74,6 +76,7 @@ view CellButton(cell: Cell, ...button) {
       </small>
     }
     if cell.is_suspicious { <Icon name={icons.flag} class="flag"/> }
+    if is_wanted { <span class="wanted"></span> }
   </button>
 }
 
@@ -83,7 +86,9 @@ table kind(figure: Figure) -> Literal {
   :blank        => "blank"
 }
 
-pub view Legend(cells: [Cell]) {
+pub view Legend(current: VolumeTable) {
+  cells = current.cells
+
   <ul class="legend">
     <li>
       <span class="swatch measured"></span>
@@ -104,6 +109,13 @@ pub view Legend(cells: [Cell]) {
       <p>
         <b>"{cells.count(cell => cell.is_suspicious)} suspicious"</b>
         "A larger tree appears to hold less wood."
+      </p>
+    </li>
+    <li>
+      <span class="swatch"><span class="wanted"></span></span>
+      <p>
+        <b>"{cells.count(cell => current.plan.need_for(cell) is not none)} to measure"</b>
+        "Another felled tree of that size would help."
       </p>
     </li>
   </ul>
