@@ -13,6 +13,8 @@
 - A grower sees the table, with the volumes behind each cell, and their own trees. They never see whose the other trees are, their notes, or another's tree that hasn't been accepted.
 - Only its grower can enter, edit or remove a tree. A forester or an admin can't.
 - Only a forester can accept or exclude a tree, and only in their own name. Foresters see every tree.
+- Only a forester can change the measuring plan, and that never changes or hides a figure.
+- Foresters invite and disable growers, whose trees stay.
 - An admin is a forester who also gives out roles.
 
 ### Trees

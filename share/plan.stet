@@ -1,4 +1,5 @@
 // Which sizes the cooperative wants measured, and so which of them still need it.
+import json { Json }
 import ./cells { Cell }
 import ./sizes { Extent, TreeSize }
 
@@ -13,6 +14,9 @@ pub data Plan {
   slenderest: Slenderness = 100,
   trees_wanted: TreesWanted = 3,
 } where stoutest <= slenderest, "The stoutest trees need the lower ratio."
+
+// Every member may see all of it.
+pub Plan is Json
 
 // The most urgent comes first.
 pub table Need | label: Str          | tone: Literal {

@@ -4,6 +4,7 @@ import server/http
 import ./account
 import ./account_mail
 import ./people
+import ./planning
 import ./reset
 import ./review
 import ./state { database }
@@ -22,6 +23,7 @@ pub fn config() -> http.Config {
 pub fn add(edit router: backend.Router) {
   account.add_routes(edit router)
   people.add_routes(edit router)
+  planning.add_routes(edit router)
   reset.add_routes(edit router)
   review.add_routes(edit router)
   tree_lists.add_routes(edit router)

@@ -4,6 +4,7 @@ import server/members
 import server/private_rows { Private }
 import server/saved_state
 import server/store
+import ../share/plan { Plan }
 import ../share/tree { Details, Status, Verdict }
 import ./roles { Role }
 
@@ -39,6 +40,7 @@ pub type State {
 
   // By id. Each is private to its grower.
   pub trees: store.Table<Text, Private<Tree>, store.InMemory, TreeIndexes> = store.Table(),
+  pub plan: Plan = Plan {},
 }
 
 pub State is store.Tables
@@ -64,13 +66,19 @@ pub State is saved_state.Stored {
   // This runs after every change, whichever mutation, job or sign-up made it. If a rule is broken,
   // nothing is saved.
   fn rules(before: State, after: State, edit tx: saved_state.Tx) {
-    State { names, trees } = after
+    State { names, trees, plan } = after
 
     only_own_name = names.all_changes(before.names, (member_id, _, _) => member_id == tx.user_id)
     tx.guard_rule(
       "only a forester can set someone else's name",
       only_own_name or tx.role >= Role.forester.rank(),
     )
+
+    kept_plan = tx.keeps_rule(
+      "only a forester changes the plan",
+      plan == before.plan or tx.role >= Role.forester.rank(),
+    )
+    proved require kept_plan
 
     only_own_trees = trees.all_changes(
       before.trees,

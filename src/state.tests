@@ -77,3 +77,9 @@ test "only its grower edits a tree, and a new or edited one waits" {
   expect not may_change("fern", none, accepted)
   expect not may_change("fern", Private("fern", decided("fern")), accepted)
 }
+
+test "only a forester changes the plan" {
+  user_id = each("ann", "fern")
+  expect is_allowed(user_id, State {}, current => { current.plan = Plan { trees_wanted: 5 } })
+    == (user_id == "fern")
+}

@@ -2,14 +2,13 @@
 import server/backend { User }
 import ../share/cells { VolumeTable }
 import ../share/measures { Volume }
-import ../share/plan { Plan }
 import ../share/sizes { Extent, TreeSize }
 import ./access
 import ./state { State }
 import ./tabulate
 
 export query current(_user: User, db: State) -> VolumeTable {
-  tabulate.table_of(access.accepted_samples(db), Plan {})
+  tabulate.table_of(access.accepted_samples(db), db.plan)
 }
 
 // The accepted volumes in one cell, starting with the least.

@@ -6,6 +6,7 @@ import ./account_screen
 import ./layout { VisitorLayout }
 import ./needs_screen
 import ./people_screen
+import ./plan_screen
 import ./reset_screens
 import ./sign_in { SignInForm }
 import ./suspicious_screen

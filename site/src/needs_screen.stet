@@ -4,6 +4,7 @@ import extra/data_table { DataTable, FilterOption }
 import ../../share/cells { VolumeTable }
 import ../../share/plan { Need }
 import ../../share/sizes { TreeSize }
+import ../../src/account
 import ../../src/volumes
 import ./figure_views { FigureText, SizeLink }
 import ./shell { Shell }
@@ -13,6 +14,7 @@ Wanted is fields.Fields
 
 view NeedsScreen() at "/to-measure" in Shell {
   live current = await Server.volumes.current()
+  live is_forester = await Server.account.is_forester()
   live wanted = wanted_in(@current)
   live columns = need_columns()
   live table = data_table.table(@wanted, row => row.size.title(), @columns)
@@ -26,6 +28,9 @@ view NeedsScreen() at "/to-measure" in Shell {
           "Look out for these when you fell. The aim is {@current.plan.trees_wanted.with_noun("tree", "trees")} of each size."
         </p>
       </hgroup>
+      if @is_forester {
+        <a class="button" href="/to-measure/plan">"Change the plan"</a>
+      }
     </header>
     <dl class="stats">
       for need in Need.all {

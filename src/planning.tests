@@ -1,0 +1,41 @@
+import test_tabs { css }
+import server/scenarios
+import ./account { joined }
+import ./helpers { accept_small_stand, forester }
+import ./main { play }
+
+with scenarios
+
+test "a forester narrows the plan, which changes what's wanted but hides no figure" with test_tabs {
+  play(() => {
+    fern = forester()
+    accept_small_stand(fern, fern)
+    tab = fern.open_tab("/to-measure")
+    tab.click("Change the plan")
+    tab.type("Narrowest", "24")
+    tab.type("Widest", "20")
+    tab.click("Save")
+    expect tab.has_text(css("form"), "from the smaller size to the larger")
+
+    tab.type("Narrowest", "20")
+    tab.type("Widest", "24")
+    tab.type("Shortest", "16")
+    tab.type("Tallest", "18")
+    tab.type("Trees wanted of each size", "4")
+    tab.click("Save")
+    expect tab.texts(css("td a"))
+      == ["20 cm × 18 m", "24 cm × 16 m", "20 cm × 16 m", "24 cm × 18 m"]
+    expect tab.texts(css("td:last-child")) == ["4", "4", "1", "3"]
+    tab.click("Table")
+    expect tab.texts(css(".tile b")) == ["0.240", "0.360", "0.480", "0.600", "0.400"]
+  })
+}
+
+test "a grower can't change the plan" with test_tabs {
+  play(() => {
+    ann = joined("ann")
+    expect not ann.open_tab("/to-measure").is_visible("Change the plan")
+    change = Edit.of(Plan {}, Plan { trees_wanted: 1 })
+    expect ann.send(Server.planning.update(change)) fails e and e.kind is :forbidden
+  })
+}
