@@ -61,6 +61,12 @@ pub fn own_trees(db: State, user: User) -> List<Entry> {
   rows.filter_map(((id, stored)) => open(user, id, stored))
 }
 
+// The earliest comes first.
+pub fn all_trees(db: State, user: User) -> List<Entry> {
+  if not is_forester(user) { fail calls.forbidden("Only a forester can review trees.") }
+  db.trees.all().to_list().filter_map(((id, stored)) => open(user, id, stored))
+}
+
 // This much of everyone's trees is for all members to see.
 pub fn accepted_samples(db: State) -> List<Sample> { db.trees.all().values().filter_map(sample_of) }
 

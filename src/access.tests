@@ -50,7 +50,12 @@ fn set_up_users(name: Str) -> Customer {
   Customer {
     people: [user],
     staff: [copy admin, copy clerk],  // They may see every user's data.
-    staff_only: ["/_calls/people/*", "/_calls/planning/*", "/_calls/review/*"],
+    staff_only: [
+      "/_calls/people/*",
+      "/_calls/planning/*",
+      "/_calls/review/* except /_calls/review/waiting_count",
+      "/_calls/tree_lists/everyones",
+    ],
     refused: [(signed_out, "/_calls/account/my_name"), (clerk, only_for_admins)],
     leavers: [(leaver, admin.new_call(Server.people.set_disabled(leaver_id, true)))],
   }

@@ -2,9 +2,51 @@
 import calls { Seen }
 import server/backend { Tx, User }
 import server/private_rows { Private }
-import ../share/tree { Reason, Verdict, Version }
-import ./access
+import ../share/cells { Cell, VolumeTable }
+import ../share/tree { Reason, Sample, Verdict, Version }
+import ./access { Entry }
 import ./state { Review, State, Tree }
+import ./tabulate
+import ./trees { ShownTree }
+
+// A waiting tree, and what accepting it would do to the table.
+pub data Candidate { tree: ShownTree, cell_now: Cell, cell_if_accepted: Cell, new_flags: Int }
+
+pub data Queue { first: List<Candidate>, total: Int }
+
+// The whole table is worked out again for each of these.
+const candidates_shown = 10
+
+export query queue(user: User, db: State) -> Queue {
+  (entries, samples) = (waiting(db, user), access.accepted_samples(db))
+  current = tabulate.table_of(samples, db.plan)
+  first = entries[..min(entries.size, candidates_shown)].map(
+    entry => try_out(trees.shown(db, user, entry), samples, current)
+  )
+  Queue { first, total: entries.size }
+}
+
+// This is 0 for someone who doesn't review.
+export query waiting_count(user: User, db: State) -> Int {
+  if access.is_forester(user) { waiting(db, user).size } else { 0 }
+}
+
+fn waiting(db: State, user: User) -> List<Entry> {
+  access.all_trees(db, user).filter(entry => entry.tree.status is :waiting)
+}
+
+fn try_out(tree: ShownTree, samples: List<Sample>, current: VolumeTable) -> Candidate {
+  sample = tree.details.sample()
+  trial = tabulate.table_of(samples + [sample], current.plan)
+  Candidate {
+    tree,
+    cell_now: current.cell(sample.size),
+    cell_if_accepted: trial.cell(sample.size),
+    new_flags: trial.cells.count(
+      cell => cell.is_suspicious and not current.cell(cell.size).is_suspicious
+    ),
+  }
+}
 
 export mutation accept(user: User, edit db: State, edit tx: Tx, seen: Seen<Version>) {
   decide(user, edit db, edit tx, seen, :accepted)

@@ -1,6 +1,7 @@
+import test_tabs { css }
 import server/scenarios
 import ./account { joined }
-import ./helpers { enter, forester, seen, status_of }
+import ./helpers { accept_small_stand, enter, forester, seen, status_of }
 import ./main { play }
 import ./trees
 
@@ -41,5 +42,65 @@ test "a decision that arrives late doesn't undo a newer one" {
     fern.send(Server.review.exclude(seen(fern, id), "It was hollow."))
     expect fern.send(late) fails e and e.message.contains("changed since you saw it")
     expect status_of(ann, id) == :excluded
+  })
+}
+
+// ## Through the page
+
+test "a forester sees what each tree would do to the table, and decides" with test_tabs {
+  play(() => {
+    (ann, fern) = (joined("ann"), forester())
+    accept_small_stand(ann, fern)
+    (sound, light) = (enter(ann, 33, 16, 0.7), enter(ann, 28, 20, 0.39))
+    tab = fern.open_tab("/review")
+    expect tab.is_visible("Review (2)")
+    expect tab.texts(css(".effect dd, .effect p")) == [
+      "0.600 m³ from 2 trees", "0.620 m³ from 3 trees", "It would raise no flag.",
+      "No figure", "0.390 m³ from 1 tree", "It would make 3 figures suspicious.",
+    ]
+
+    tab.double_click("Accept 33.0 cm × 16.0 m")
+    expect status_of(ann, sound) == :accepted and status_of(ann, light) == :waiting
+    tab.click("Exclude 28.0 cm × 20.0 m")
+    tab.type("Reason", " ")
+    tab.click("Exclude it")
+    expect tab.is_visible("Tell the grower why, in up to 300 characters.")
+    tab.type("Reason", "The top log is missing.")
+    tab.click("Exclude it")
+    expect status_of(ann, light) == :excluded and tab.has_text(css(".empty"), "nothing to review")
+  })
+}
+
+test "a long queue shows its first ten trees" with test_tabs {
+  play(() => {
+    fern = forester()
+    for _ in 0..12 { _ = enter(fern, 24, 16, 0.35) }
+    tab = fern.open_tab("/review")
+    expect tab.count(css("article")) == 10
+    expect tab.is_visible("2 more will appear as you decide on these.")
+  })
+}
+
+test "a forester goes from a cell to a wild tree in it, and takes that out" with test_tabs {
+  play(() => {
+    fern = forester()
+    accept_small_stand(joined("ann"), fern)
+    tab = fern.open_tab("/?width=20&height=16")
+    tab.click("Review the trees of this size")
+    expect tab.texts(css("td:nth-child(2)")) == ["0.240 m³", "0.200 m³", "0.900 m³"]
+    tab.click("20.0 cm × 16.0 m")
+    expect not tab.is_visible("Edit")
+    tab.click("Exclude 20.0 cm × 16.0 m")
+    tab.type("Reason", "That's more than a cylinder holds.")
+    tab.click("Exclude it")
+    tab.click("20 cm × 16 m")
+    expect tab.texts(css(".answer strong")) == ["0.220 m³"]
+  })
+}
+
+test "a grower who opens a forester's screen is told why they can't" with test_tabs {
+  play(() => {
+    tab = joined("ann").open_tab(each("/review", "/review/all"))
+    expect tab.is_visible("Only a forester can review trees.")
   })
 }

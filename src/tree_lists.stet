@@ -21,3 +21,7 @@ fn row_for(db: State, entry: Entry) -> TreeRow {
 export query mine(user: User, db: State) -> List<TreeRow> {
   access.own_trees(db, user).map(entry => row_for(db, entry))
 }
+
+export query everyones(user: User, db: State) -> List<TreeRow> {
+  access.all_trees(db, user).map(entry => row_for(db, entry)).reversed()
+}

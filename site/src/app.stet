@@ -8,6 +8,7 @@ import ./needs_screen
 import ./people_screen
 import ./plan_screen
 import ./reset_screens
+import ./review_screen
 import ./sign_in { SignInForm }
 import ./suspicious_screen
 import ./table_screen

@@ -1,12 +1,14 @@
 // Explains where one cell's figure comes from.
 import ../../share/cells { Cell, VolumeTable }
 import ../../share/sizes { TreeSize }
+import ../../src/account
 import ../../src/volumes
 import ./figure_views { SizeLink }
 import ./row_chart { RowChart }
 
 pub view CellDetails(current: VolumeTable, size: TreeSize) {
   live cell = current.cell(size)
+  live is_forester = Server.account.is_forester()
 
   <div class="card stack details">
     <h2>"Behind this cell"</h2>
@@ -26,6 +28,9 @@ pub view CellDetails(current: VolumeTable, size: TreeSize) {
     }
     <RowChart row={current.row(size.height)} chosen={size}/>
     if @cell.is_suspicious { <Conflicts cell={@cell} cells={current.cells}/> }
+    if @is_forester == true {
+      <a href="/review/all?cell={size.title()}">"Review the trees of this size"</a>
+    }
   </div>
 }
 

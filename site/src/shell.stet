@@ -6,11 +6,13 @@ import widgets/dialog
 import widgets/menus
 import widgets/toasts
 import ../../src/account
+import ../../src/review
 import ./layout { Layout }
 
 pub view Shell(children: view()) in Layout {
   live name = await Server.account.my_name()
   live is_forester = await Server.account.is_forester()
+  live waiting = await Server.review.waiting_count()
 
   // Shows what other members have done meanwhile.
   task live { await Server.follow_changes() }
@@ -27,6 +29,12 @@ pub view Shell(children: view()) in Layout {
           <Icon name={icons.ruler}/>"To measure"
         </a>
         <a href="/trees" aria-current={current("trees")}><Icon name={icons.trees}/>"My trees"</a>
+        if @is_forester {
+          <a href="/review" aria-current={current("review")}>
+            <Icon name={icons.clipboard_check}/>
+            if @waiting > 0 { "Review ({@waiting})" } else { "Review" }
+          </a>
+        }
       </nav>
       <div class="row"><AccountMenu name={@name} is_forester={@is_forester}/></div>
     </header>

@@ -23,6 +23,19 @@ view MyTreesScreen() at "/trees" in Shell {
   </main>
 }
 
+// A cell links here with its size, so that a forester can find the tree that makes it suspicious.
+view AllTreesScreen(cell: Text? = none) at "/review/all" in Shell {
+  live everyones = await Server.tree_lists.everyones()
+  live rows = @everyones.filter(row => cell is none or row.details.size().title() == cell)
+  live title = if cell is some(size) { "Trees of {size}" } else { "All trees" }
+
+  <title>{@title}</title>
+  <main class="flow">
+    <hgroup><h1>{@title}</h1><p>"Open one to decide on it, or to change a decision."</p></hgroup>
+    <TreeList rows={@rows} shows_grower={true} empty="Nobody has entered one yet."/>
+  </main>
+}
+
 view TreeList(rows: List<TreeRow>, shows_grower: Bool, empty: Str) {
   live columns = tree_columns().filter(column => shows_grower or column.field != "grower")
   live table = data_table.table(rows, row => row.id, @columns)

@@ -3,6 +3,7 @@ import calls
 import router
 import widgets/dialog
 import ../../src/trees
+import ./decision_buttons { DecisionButtons }
 import ./figure_views { SizeLink }
 import ./shell { NarrowShell }
 import ./tree_forms { TreeEditor }
@@ -43,12 +44,13 @@ view TreeScreen(id: Text) at "/trees/{id}" in NarrowShell {
       <TreeFacts tree={@tree}/>
       <LastReview tree={@tree}/>
       <ShapeWarning details={@tree.details}/>
-      if @tree.may_change {
-        <div class="row">
+      <div class="row">
+        if @tree.may_review { <DecisionButtons tree={@tree}/> }
+        if @tree.may_change {
           <button on.click={@is_editing = true}>"Edit"</button>
           <button class="ghost danger" on.click={await remove()}>"Remove"</button>
-        </div>
-      }
+        }
+      </div>
     </div>
   }
 }
