@@ -19,7 +19,9 @@
 }
 
 .pair { display: grid; grid-template-columns: repeat(2, minmax(0, 1fr)); gap: 1rem }
-.alert { max-width: none }
+.alert, form.card { max-width: none }
+.stats { margin-block-end: 1.75rem }
+.account-name { max-width: 10rem; overflow: hidden; text-overflow: ellipsis; white-space: nowrap }
 
 .sign-in { width: 100%; max-width: 24rem; margin-inline: auto }
 .signed-out { visibility: hidden }

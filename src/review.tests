@@ -76,7 +76,7 @@ test "a long queue shows its first ten trees" with test_tabs {
     fern = forester()
     for _ in 0..12 { _ = enter(fern, 24, 16, 0.35) }
     tab = fern.open_tab("/review")
-    expect tab.count(css("article")) == 10
+    expect tab.count(css(".candidate")) == 10
     expect tab.is_visible("2 more will appear as you decide on these.")
   })
 }

@@ -9,12 +9,12 @@ import ./people_screen
 import ./plan_screen
 import ./reset_screens
 import ./review_screen
-import ./sign_in { SignInForm }
 import ./suspicious_screen
 import ./table_screen
 import ./tree_forms
 import ./tree_list_screens
 import ./tree_screen
+import ./welcome { Welcome }
 
 // The page's settings, which an ordinary app leaves as they are.
 const config = site.Config {}
@@ -24,7 +24,7 @@ const config = site.Config {}
 view ErrorPage(error: CallError) at else in VisitorLayout {
   // If a session has just ended, the layout is already offering a sign-in.
   if error.kind is :signed_out and not Server.session_ended {
-    <SignInForm/>
+    <Welcome/>
   } else {
     <h1>{error.message}</h1>
     <a href="/">"Go to the table"</a>

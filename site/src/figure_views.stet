@@ -15,7 +15,7 @@ pub view FigureText(cell: Cell) {
     match cell.figure {
       :measured(volume) => {
         "{volume} m³ "
-        <small class="muted">"from {cell.tree_count.with_noun("tree", "trees")}"</small>
+        <span class="muted">"from {cell.tree_count.with_noun("tree", "trees")}"</span>
       }
       :estimated(estimate) => {
         "{estimate.volume} m³ "

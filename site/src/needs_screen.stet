@@ -62,7 +62,7 @@ fn wanted_in(current: VolumeTable) -> List<Wanted> {
 fn need_columns() -> List<data_table.Column> {
   needs = Need.all.map(need => FilterOption { value: need.name, label: need.label })
   [
-    data_table.column("size.width", "Size", also_shows: ["size.height"]),
+    data_table.column("size.width", "Size", width: 120, also_shows: ["size.height"]),
     data_table.column("range", "Any tree of", has_data: false),
     data_table.column("need", "Why", options: needs, cell_class: "card-top"),
     data_table.column("figure", "In the table now", has_data: false),

@@ -38,7 +38,7 @@ view ReviewScreen() at "/review" in Shell {
 view CandidateCard(candidate: Candidate) {
   live tree = candidate.tree
 
-  <article class="card candidate">
+  <div class="card candidate">
     <div class="stack">
       <h2>{@tree.grower}</h2>
       <TreeFacts tree={@tree}/>
@@ -64,5 +64,5 @@ view CandidateCard(candidate: Candidate) {
       }
     </div>
     <div class="row"><DecisionButtons tree={@tree}/></div>
-  </article>
+  </div>
 }

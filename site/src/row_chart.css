@@ -6,3 +6,4 @@ text { font-size: 10px; fill: var(--muted-foreground) }
 .segment.estimated { stroke-dasharray: 3 3 }
 .suspicious { color: var(--suspicious) }
 .ring { fill: none; stroke: var(--foreground) }
+figcaption { font-size: .8rem; color: var(--muted-foreground) }

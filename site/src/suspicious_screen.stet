@@ -15,7 +15,7 @@ view SuspiciousScreen() at "/suspicious" in Shell {
   live current = await Server.volumes.current()
   live reversals = reversals_in(@current)
   live columns = [
-    data_table.column("larger.width", "Larger size"),
+    data_table.column("larger.width", "Larger size", width: 120),
     data_table.column("larger_figure", "Holds only", has_data: false),
     data_table.column("smaller.width", "Smaller size"),
     data_table.column("smaller_figure", "Yet holds", has_data: false),

@@ -61,7 +61,9 @@ view TreeList(rows: List<TreeRow>, shows_grower: Bool, empty: Str) {
 fn tree_columns() -> List<data_table.Column> {
   statuses = Status.all.map(status => FilterOption { value: status.name, label: status.label })
   [
-    data_table.column("details.width", "Width × height", also_shows: ["details.height"]),
+    data_table.column("details.width", "Width × height", width: 145, also_shows: [
+      "details.height",
+    ]),
     data_table.column("details.volume", "Volume"),
     data_table.column("status", "Status", options: statuses, cell_class: "card-top"),
     data_table.column("grower", "Grower", filter: true),

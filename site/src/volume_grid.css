@@ -13,8 +13,8 @@
   place-content: center;
   gap: 0;
   width: 100%;
-  height: 2.85rem;
-  padding: 0;
+  height: 3.1rem;
+  padding: .3rem 0 0;
   border-radius: 5px;
   text-align: center;
   line-height: 1.2;
@@ -34,7 +34,7 @@
 .tile:not(.blank) .wanted { position: absolute; inset-block-start: 3px; inset-inline-start: 3px; width: 5px; height: 5px }
 .blank:has(.wanted), .swatch:has(.wanted) { background: var(--wanted-fill) }
 
-.legend { display: grid; grid-template-columns: repeat(auto-fit, minmax(10rem, 1fr)); gap: 1rem; padding: 0 }
+.legend { display: grid; grid-template-columns: repeat(auto-fit, minmax(10rem, 1fr)); gap: 1rem; margin-block-start: -1.25rem; padding: 0 }
 .legend li { display: flex; gap: .5rem; margin: 0; font-size: .8rem; color: var(--muted-foreground) }
 .legend b { display: block; font-size: .9rem; color: var(--foreground) }
 .swatch { flex: none; display: grid; place-content: center; width: 1.4rem; height: 1.4rem; border-radius: 5px }
