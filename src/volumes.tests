@@ -151,3 +151,22 @@ test "the sizes to measure are marked in the table, and listed with the most urg
     expect tab.texts(css("td"))[2..] == ["Too few trees", "0.400 m³ from 1 tree", "2"]
   })
 }
+
+test "the downloaded table labels its estimates and its suspicious figures" with test_tabs {
+  play(() => {
+    fern = forester()
+    accept_small_stand(fern, fern)
+    accept(fern, enter(fern, 28, 20, 0.45))
+    tab = fern.open_tab("/")
+    tab.click("Download")
+    expect tab.downloads()[0].text().lines() == [
+      "Width (cm),Height (m),Volume (m3),Basis,Trees,Suspicious",
+      "20,16,0.240,measured,3,no",
+      "24,16,0.360,estimate,0,no",
+      "28,16,0.480,estimate,0,yes",
+      "32,16,0.600,measured,2,no",
+      "24,18,0.400,measured,1,no",
+      "28,20,0.450,measured,1,yes",
+    ]
+  })
+}

@@ -6,3 +6,5 @@
   .workbench { grid-template-columns: minmax(0, 1fr) 20rem; grid-template-rows: auto 1fr }
   .sheet { grid-area: 1 / 1 / 3 / 2 }
 }
+
+@media print { .tools, .lookup { display: none } }

@@ -1,4 +1,5 @@
 // The first screen, where a grower looks up a standing tree.
+import browser
 import icons { Icon }
 import ../../share/cells { Cell }
 import ../../share/measures { Centimeters, Height, Meters, Width }
@@ -7,6 +8,7 @@ import ../../src/volumes
 import ./cell_details { CellDetails }
 import ./figure_views { FigureBadges }
 import ./shell { Shell }
+import ./table_file
 import ./volume_grid { Legend, VolumeGrid }
 
 // The tree that's being looked up is kept in the address, so other screens can link to a cell.
@@ -17,6 +19,10 @@ view TableScreen(edit width: Text = "", edit height: Text = "") at "/" in Shell 
 
   fn choose(size: TreeSize) { (@width, @height) = ("{size.width}", "{size.height}") }
 
+  fn download() {
+    Files.download(File([table_file.as_csv(@current)], "cedar-volumes.csv"))
+  }
+
   <title>"Cedar volume table"</title>
   <main class="flow">
     <header>
@@ -26,7 +32,17 @@ view TableScreen(edit width: Text = "", edit height: Text = "") at "/" in Shell 
           "Cubic meters of wood in one tree, from {@tree_count.with_noun("accepted tree", "accepted trees")}"
         </p>
       </hgroup>
-      <a class="button primary" href="/trees/new"><Icon name={icons.plus}/>"Enter a felled tree"</a>
+      <div class="row tools">
+        <button class="ghost" aria-label="Download" on.click={download()}>
+          <Icon name={icons.download}/><span class="wide-only">"Download"</span>
+        </button>
+        <button class="ghost" aria-label="Print" on.click={Window.print()}>
+          <Icon name={icons.printer}/><span class="wide-only">"Print"</span>
+        </button>
+        <a class="button primary" href="/trees/new">
+          <Icon name={icons.plus}/>"Enter a felled tree"
+        </a>
+      </div>
     </header>
     if @tree_count == 0 {
       <p class="alert">

@@ -38,3 +38,10 @@
 .legend li { display: flex; gap: .5rem; margin: 0; font-size: .8rem; color: var(--muted-foreground) }
 .legend b { display: block; font-size: .9rem; color: var(--foreground) }
 .swatch { flex: none; display: grid; place-content: center; width: 1.4rem; height: 1.4rem; border-radius: 5px }
+
+@media print {
+  .tile, .swatch { print-color-adjust: exact }
+
+  /* A sheet has room for 13 columns, so a wider table shrinks to fit. */
+  .volumes :global(table) { min-width: 0 !important; zoom: min(1, 13 / var(--columns)) }
+}

@@ -22,7 +22,13 @@ pub view VolumeGrid(current: VolumeTable, chosen: TreeSize?, on.choose: TreeSize
   }
 
   <p class="axis">"Trunk width at breast height"</p>
-  <grid.Grid table={@table} cursor={@cursor} label="Volume table" class="pin-first volumes">
+  <grid.Grid
+    table={@table}
+    cursor={@cursor}
+    label="Volume table"
+    class="pin-first volumes"
+    style.--columns="{@columns.size}"
+  >
     view cell(row, field) {
       if size_at(row, field) is some(size) {
         <CellButton
