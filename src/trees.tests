@@ -1,4 +1,4 @@
-import test_tabs { BrowserTab, css }
+import test_tabs { BrowserTab, css, open_tab }
 import server/scenarios { anonymous }
 import ./account { joined, signed_in }
 import ./helpers { accept, day, enter, felled, forester, remeasure, seen, status_of }
@@ -157,5 +157,15 @@ test "a grower reads why a tree was excluded, corrects it, and later removes it"
     tab.click("Remove")
     tab.click("Remove it")
     expect tab.is_visible("You haven't entered a tree yet.")
+  })
+}
+
+test "a link to someone else's tree shows a refusal, or the form to sign in" with test_tabs {
+  play(() => {
+    address = "/trees/{enter(joined("ann"), 24, 16, 0.35)}"
+    (visitor, bo) = (open_tab(address), joined("bo").open_tab(address))
+    expect visitor.has_text(css("main"), "Sign in")
+    expect bo.has_text(css("main"), "That tree has been removed, or isn't one of yours.")
+    expect bo.count(css("main")) == 1
   })
 }

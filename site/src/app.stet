@@ -3,7 +3,7 @@
 import calls { CallError }
 import site
 import ./account_screen
-import ./layout { VisitorLayout }
+import ./layout { Layout }
 import ./needs_screen
 import ./people_screen
 import ./plan_screen
@@ -21,12 +21,14 @@ const config = site.Config {}
 
 // This takes a screen's place if there's no such address, or if a query that the screen awaits is
 // refused.
-view ErrorPage(error: CallError) at else in VisitorLayout {
-  // If a session has just ended, the layout is already offering a sign-in.
-  if error.kind is :signed_out and not Server.session_ended {
-    <Welcome/>
-  } else {
-    <h1>{error.message}</h1>
-    <a href="/">"Go to the table"</a>
-  }
+view ErrorPage(error: CallError) at else in Layout {
+  <main class="flow narrow">
+    // If a session has just ended, the layout is already offering a sign-in.
+    if error.kind is :signed_out and not Server.session_ended {
+      <Welcome/>
+    } else {
+      <h1>{error.message}</h1>
+      <a href="/">"Go to the table"</a>
+    }
+  </main>
 }

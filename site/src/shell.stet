@@ -58,6 +58,3 @@ view AccountMenu(name: Str, is_forester: Bool) {
     <menus.MenuItem on.click={Server.sign_out("/")}>"Sign out"</menus.MenuItem>
   </menus.Menu>
 }
-
-// Goes around a screen that's mostly one form.
-pub view NarrowShell(children: view()) in Shell { <main class="flow narrow">children()</main> }

@@ -6,39 +6,41 @@ import widgets/toasts
 import ../../share/tree { Details }
 import ../../src/trees { ShownTree }
 import ./layout { Field }
-import ./shell { NarrowShell }
+import ./shell { Shell }
 import ./tree_views { ShapeWarning }
 
-view NewTreeScreen() at "/trees/new" in NarrowShell {
+view NewTreeScreen() at "/trees/new" in Shell {
   // Trees come in batches, so the next one starts with the same day.
   var day = locale.local_date(Clock.now())
   var draft =
     Draft<Details>.blank().preset((edit new) => if @day is some(day) { new.felled_on.set(day) })
 
   <title>"Enter a felled tree"</title>
-  <hgroup>
-    <h1>"Enter a felled tree"</h1>
-    <p>"It counts in the table once a forester has accepted it."</p>
-  </hgroup>
-  <form
-    class="card"
-    edits={edit @draft}
-    key={1}
-    on.submit={
-      felled_on = @draft.felled_on.value()
-      _ = await Server.trees.add(form)
-      @day = felled_on
-      form.reset()
-      toasts.show("Sent to the forester. You can enter another.", kind: :success)
-      Window.focus("tree-width")
-    }
-  >
-    <TreeFields draft={edit @draft}/>
-    <footer>
-      <button class="primary">"Send to the forester"</button>
-      <a class="button ghost" href="/trees">"See my trees"</a>
-    </footer>
-  </form>
+  <main class="flow narrow">
+    <hgroup>
+      <h1>"Enter a felled tree"</h1>
+      <p>"It counts in the table once a forester has accepted it."</p>
+    </hgroup>
+    <form
+      class="card"
+      edits={edit @draft}
+      key={1}
+      on.submit={
+        felled_on = @draft.felled_on.value()
+        _ = await Server.trees.add(form)
+        @day = felled_on
+        form.reset()
+        toasts.show("Sent to the forester. You can enter another.", kind: :success)
+        Window.focus("tree-width")
+      }
+    >
+      <TreeFields draft={edit @draft}/>
+      <footer>
+        <button class="primary">"Send to the forester"</button>
+        <a class="button ghost" href="/trees">"See my trees"</a>
+      </footer>
+    </form>
+  </main>
 }
 
 pub view TreeEditor(tree: ShownTree, on.close) {
