@@ -1,12 +1,15 @@
+import calls { Edit }
 import server/access_test { Customer }
-import server/scenarios { anonymous }
+import server/scenarios { TestClient, anonymous }
 import server/two_worlds
+import ../share/sizes { TreeSize }
 import ../share/tree { Details }
 import ./account { joined, signed_in }
-import ./helpers { felled }
+import ./helpers { accept, enter, felled, forester, remeasure }
 import ./main { play }
 import ./people { invited }
 import ./trees
+import ./volumes
 
 // This fails if a user can see or change what's another's, or use what's only for staff. It finds
 // each export by itself. What the app is meant to share is listed here.
@@ -15,6 +18,7 @@ test "each route keeps users apart" with scenarios {
   access_test.run(play, set_up_users, [
     :shared("/_calls/account/join"),
     :shared("/_calls/reset/*"),
+    :shared("/_calls/volumes/*"),
   ])
 }
 
@@ -30,7 +34,44 @@ test "only a forester can tell what a member's email address is" with scenarios 
       () => admin.post_call(Server.people.invite("Ann", "ann@example.com", :grower)),
       () => admin.post_call(Server.people.invite("Ann", "amy@example.com", :grower)),
     )
+    look_around(bo)
   })
+}
+
+test "a grower can't tell what's in another's tree that isn't accepted" with scenarios {
+  set_time_limit(5m)
+  two_worlds.run(play, worlds => {
+    (ann, bo) = (joined("ann"), joined("bo"))
+    _ = worlds.secretly_either(
+      owner: ann,
+      outsiders: [copy bo, anonymous()],
+      () => ann.post_call(Server.trees.add(felled(24, 16, 0.35))),
+      () => ann.post_call(Server.trees.add(felled(90, 40, 11))),
+    )
+    look_around(bo)
+  })
+}
+
+test "a grower can't tell the note or the exact size of another's accepted tree" with scenarios {
+  set_time_limit(5m)
+  two_worlds.run(play, worlds => {
+    (ann, bo, fern) = (joined("ann"), joined("bo"), forester())
+    (id, was) = (enter(ann, 24, 16, 0.35), felled(24, 16, 0.35))
+    _ = worlds.secretly_either(
+      owner: ann,
+      outsiders: [copy bo, anonymous()],
+      () => ann.post_call(Server.trees.update(id, Edit.of(was, Details { ..was, note: "Ridge" }))),
+      () => ann.post_call(Server.trees.update(id, Edit.of(was, felled(25, 15.5, 0.35)))),
+    )
+    accept(fern, id)
+    look_around(bo)
+  })
+}
+
+// These are the calls whose arguments two_worlds can't make up.
+fn look_around(outsider: TestClient) {
+  remeasure(outsider, enter(outsider, 24, 16, 0.35), 0.4)
+  _ = outsider.send(Server.volumes.behind(TreeSize { width: 24, height: 16 }))
 }
 
 // List what a lower role may use after `except`, so that a route that's added later is refused too.

@@ -1,6 +1,15 @@
 // Scenes run the real main on a simulated network, disk and clock.
-import server/scenarios
-import ./account { joined }  // so that stet eval has it
+import calls { Edit }
+import tasks
+import test_tabs { css }
+import server/scenarios { becomes_true, kill, start, wait }
+import ../share/sizes { TreeSize }
+import ./account { joined, signed_in }
+import ./helpers { accept, enter, felled, forester, remeasure, seen, status_of }
+import ./review
+import ./tree_lists
+import ./trees { fill_in }
+import ./volumes
 
 // Starts the server and runs a scene. Put any settings that the server needs here, as in "LIMIT=5".
 pub fn play(scene: fn()) {
@@ -13,4 +22,108 @@ pub fn play(scene: fn()) {
   ]
 
   scenarios.run(main, settings: settings, scene)
+}
+
+test "the server starts with no settings and no data" with scenarios {
+  scenarios.run(main, () => { expect scenarios.anonymous().get("/healthz").status() == 200 })
+}
+
+// ## What happens between people
+
+const cell = TreeSize { width: 24, height: 16 }
+
+test "if an edit races an acceptance, the new volume doesn't get into the table" with scenarios {
+  play(() => {
+    (ann, fern) = (joined("ann"), forester())
+    id = enter(ann, 24, 16, 0.35)
+    accepting = Server.review.accept(seen(fern, id))
+    editing = Server.trees.update(id, Edit.of(felled(24, 16, 0.35), felled(24, 16, 3.5)))
+    _ = simulate(only: [], () => {
+      tasks.map_index(2, i => if i == 0 {
+        fern.post_call(accepting)
+      } else {
+        ann.post_call(editing)
+      })
+    })
+
+    expect status_of(ann, id) == :waiting and ann.send(Server.volumes.behind(cell)).is_empty()
+  })
+}
+
+test "of two foresters who decide at once, just one succeeds" with scenarios {
+  play(() => {
+    (ann, foresters) = (joined("ann"), [forester(), signed_in("admin")])
+    id = enter(ann, 24, 16, 0.35)
+    decisions = [Server.review.accept(seen(ann, id)), Server.review.exclude(seen(ann, id), "No.")]
+    replies =
+      simulate(only: [], () => tasks.map_index(2, i => foresters[i].post_call(decisions[i])))
+    expect replies.count(reply => reply.status() == 200) == 1
+    expect (status_of(ann, id) == :accepted) == (replies[0].status() == 200)
+  })
+}
+
+test "a tree counts once, even if the server crashes or its disk fails" with scenarios {
+  set_time_limit(5m)
+  play(() => {
+    (ann, fern) = (joined("ann"), forester())
+    (same_call, adding) =
+      (ann.with_header("idempotency-key", "k1"), Server.trees.add(felled(24, 16, 0.35)))
+    _ = simulate(() => same_call.post_call(adding))
+    accept(fern, same_call.send(adding))
+    kill()
+    start([])
+    expect ann.send(Server.tree_lists.mine()).size == 1
+    expect ann.send(Server.volumes.behind(cell)) == [0.35]
+  })
+}
+
+test "a tree is entered once, whatever the network does" with scenarios, test_tabs {
+  play(() => {
+    ann = joined("ann")
+    tab = ann.open_tab("/trees/new")
+    fill_in(tab, "24", "16", "0.35")
+    tab.set_network(each(:lost_request(1), :lost_reply(1), :repeat(5s)))
+    tab.click("Send to the forester")
+    wait(45s)
+    expect ann.send(Server.tree_lists.mine()).size == 1 and tab.value("Height (m)") == ""
+  })
+}
+
+test "Accept is stopped once if the grower has just changed the tree" with scenarios, test_tabs {
+  play(() => {
+    ann = joined("ann")
+    id = enter(ann, 24, 16, 0.35)
+    tab = forester().open_tab("/review")
+    remeasure(ann, id, 0.4)
+    expect becomes_true(15s, () => tab.is_visible("0.400 m³"))
+    tab.click("Accept 24.0 cm × 16.0 m")
+    expect tab.has_text(css("body"), "has changed since") and status_of(ann, id) == :waiting
+    tab.click("Accept 24.0 cm × 16.0 m")
+    expect status_of(ann, id) == :accepted
+  })
+}
+
+test "an edit doesn't overwrite one from the grower's other device" with scenarios, test_tabs {
+  play(() => {
+    ann = joined("ann")
+    id = enter(ann, 24, 16, 0.35)
+    tab = ann.open_tab("/trees/{id}")
+    tab.click("Edit")
+    tab.type("Measured volume (m³)", "0.36")
+    remeasure(ann, id, 0.4)
+    tab.click("Save")
+    expect tab.has_text(css("body"), "while you were editing")
+    expect ann.send(Server.trees.one(id)).details.volume == 0.4
+  })
+}
+
+test "an open table follows what other members do" with scenarios, test_tabs {
+  play(() => {
+    (ann, fern, tab) = (joined("ann"), forester(), joined("bo").open_tab("/"))
+    id = enter(ann, 24, 16, 0.35)
+    accept(fern, id)
+    expect becomes_true(15s, () => tab.texts(css(".tile b")) == ["0.350"])
+    remeasure(ann, id, 0.4)
+    expect becomes_true(15s, () => tab.count(css(".tile b")) == 0)
+  })
 }
