@@ -71,6 +71,17 @@ test "a forester sees what each tree would do to the table, and decides" with te
   })
 }
 
+test "a waiting tree isn't blamed for flags that are there already" with test_tabs {
+  play(() => {
+    fern = forester()
+    accept_small_stand(fern, fern)
+    helpers.accept(fern, enter(fern, 28, 20, 0.39))
+    _ = enter(fern, 28, 20, 0.39)
+    tab = fern.open_tab("/review")
+    expect tab.texts(css(".effect p")) == ["The cell would still be suspicious."]
+  })
+}
+
 test "a long queue shows its first ten trees" with test_tabs {
   play(() => {
     fern = forester()

@@ -1,5 +1,5 @@
 import test_tabs { BrowserTab, css, open_tab }
-import server/scenarios { anonymous }
+import server/scenarios { anonymous, wait }
 import ./account { joined, signed_in }
 import ./helpers { accept, day, enter, felled, forester, remeasure, seen, status_of }
 import ./main { play }
@@ -26,6 +26,10 @@ test "a tree can be felled today, but not tomorrow" {
     _ = ann.send(Server.trees.add(Details { ..details, felled_on: day("2027-03-01") }))
     expect ann.send(Server.trees.add(Details { ..details, felled_on: day("2027-03-02") })) fails e
       and e.message.contains("hasn't come yet")
+
+    // At 10:00 UTC, the next day begins in Kiribati.
+    wait(1h)
+    _ = ann.send(Server.trees.add(Details { ..details, felled_on: day("2027-03-02") }))
   })
 }
 
@@ -150,7 +154,7 @@ test "a grower reads why a tree was excluded, corrects it, and later removes it"
     tab.click("Edit")
     tab.type("Measured volume (m³)", "0.35")
     tab.click("Save")
-    expect tab.is_visible("Waiting")
+    expect tab.is_visible("Waiting") and tab.texts(css("main button")) == ["Edit", "Remove"]
     expect tab.texts(css(".facts dd"))
       == ["24.0 cm", "16.0 m", "0.350 m³", "was 3.500 m³", "Feb 10, 2027"]
 

@@ -125,6 +125,7 @@ test "the chart draws a row to scale, with its estimates hollow" with test_tabs 
     tab = ann.open_tab("/?width=24&height=16")
     expect tab.texts(css(".scale")) == ["0.0", "0.3", "0.6", "12", "20", "28", "36", "44", "52"]
     expect tab.count(css(".dot")) == 4 and tab.count(css(".dot.estimated")) == 2
+    expect tab.count(css(".segment.estimated")) == 3
 
     // This cell is 3/11 of the way from 34 to 264, and 0.36/0.6 of the way up from 120 to 20.
     expect tab.attribute(css(".ring"), "cx") == "97" and tab.attribute(css(".ring"), "cy") == "60"
