@@ -38,3 +38,4 @@
 - A volume under 25% or over 80% of a solid cylinder of the tree's size gets a warning, but isn't refused.
 - The table shows the sizes in the measuring plan, and grows to hold any accepted tree outside them. The plan starts at 12 to 56 cm and 10 to 28 m, with 3 trees wanted of each size.
 - A size needs measuring if it's suspicious, or if it's in the plan and is estimated, short of trees or blank. A blank only counts if its height is within the plan's ratios to its width, which start at 45 and 100.
+- A grower can remove their tree at any time, even once it's accepted, and it then leaves the table.

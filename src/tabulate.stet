@@ -16,7 +16,7 @@ pub fn table_of(samples: [Sample], plan: Plan) -> VolumeTable {
       == (any other in result.cells { is_reversed(cell, other) or is_reversed(other, cell) })
   }
 
-  // No plan can hide an accepted tree.
+  // Whatever the plan, the table's extent takes in every accepted tree.
   claim every sample in samples { result.extent.has(sample.size) }
 
   medians = medians_of(samples)
