@@ -57,14 +57,67 @@ pub fn Extent.including(self, size: TreeSize) -> Extent {
 }
 
 pub fn Extent.widths(self) -> List<ColumnWidth> {
+  claim every width: ColumnWidth { result.has(width) == (@narrowest <= width <= @widest) } by {
+    prove if @narrowest <= width <= @widest { result[(width - @narrowest) / width_step] == width }
+  }
+
+  claim every i, width in result {
+    every j in 0..i { result[j] < width }
+  }
+
   List.filled_by((@widest - @narrowest) / width_step + 1, i => @narrowest + i * width_step)
 }
 
 pub fn Extent.heights(self) -> List<RowHeight> {
+  claim every height: RowHeight { result.has(height) == (@shortest <= height <= @tallest) } by {
+    prove if @shortest <= height <= @tallest {
+      result[(height - @shortest) / height_step] == height
+    }
+  }
+
+  claim every i, height in result {
+    every j in 0..i { result[j] < height }
+  }
+
   List.filled_by((@tallest - @shortest) / height_step + 1, i => @shortest + i * height_step)
 }
 
 // These go row by row, starting with the smallest.
 pub fn Extent.sizes(self) -> List<TreeSize> {
-  @heights().flat_map(height => @widths().map(width => TreeSize { width, height }))
+  claim every size: TreeSize {
+    result.has(size)
+      == (@narrowest <= size.width <= @widest and @shortest <= size.height <= @tallest)
+  }
+
+  claim every i, size in result {
+    every j, other in result { i == j or size != other }
+  }
+
+  (widths, heights) = (@widths(), @heights())
+  var sizes = List<TreeSize>()
+  for row, height in heights {
+    invariant every size: TreeSize {
+      sizes.has(size) == (heights[..row].has(size.height) and widths.has(size.width))
+    }
+
+    invariant every i, size in sizes {
+      every j, other in sizes { i == j or size != other }
+    }
+
+    for column, width in widths {
+      invariant every size: TreeSize {
+        sizes.has(size)
+          == ((heights[..row].has(size.height) and widths.has(size.width))
+            or (size.height == height and widths[..column].has(size.width)))
+      }
+
+      invariant every i, size in sizes {
+        every j, other in sizes { i == j or size != other }
+      }
+
+      sizes.push(TreeSize { width, height })
+    }
+  }
+
+  sizes
 }
