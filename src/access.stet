@@ -68,7 +68,12 @@ pub fn all_trees(db: State, user: User) -> List<Entry> {
 }
 
 // This much of everyone's trees is for all members to see.
-pub fn accepted_samples(db: State) -> List<Sample> { db.trees.all().values().filter_map(sample_of) }
+pub fn accepted_samples(db: State) -> List<Sample> {
+  // Each accepted tree is there once, even if another has the same numbers, and nothing else is.
+  claim result == db.trees.entries().filter_map(((_, stored)) => sample_of(stored))
+
+  db.trees.all().values().filter_map(sample_of)
+}
 
 pub fn sample_of(stored: Private<Tree>) -> Sample? {
   // A tree counts just while it's accepted, and then with the numbers that the forester saw.

@@ -29,6 +29,17 @@ test "a cell is the middle of everyone's accepted trees, and no others" {
   })
 }
 
+test "trees with the same numbers each count, and one that's accepted twice counts once" {
+  play(() => {
+    fern = forester()
+    ids = [enter(fern, 24, 16, 0.3), enter(fern, 24, 16, 0.3), enter(fern, 24, 16, 0.5)]
+    for id in ids { accept(fern, id) }
+    accept(fern, ids[2])
+    cell = fern.send(Server.volumes.current()).cell(TreeSize { width: 24, height: 16 })
+    expect cell.figure == :measured(0.3) and cell.tree_count == 3
+  })
+}
+
 test "an edited tree, and the estimates that rest on it, leave the table until it's accepted again" {
   play(() => {
     (ann, fern) = (joined("ann"), forester())
