@@ -67,6 +67,7 @@ fn decide(user: User, edit db: State, edit tx: Tx, seen: Seen<Version>, verdict:
   entry.check_unchanged(seen)
   details = entry.tree.details
   review = Review { verdict, forester_id: tx.user_id, at: tx.now, details }
-  decided = Tree { details, revision: tx.new_id(), status: verdict.status(), last_review: review }
+  revision = entry.tree.next_revision(tx.new_id())
+  decided = Tree { details, revision, status: verdict.status(), last_review: review }
   db.trees.put(entry.id, Private(entry.grower_id, decided))
 }

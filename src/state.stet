@@ -28,6 +28,14 @@ pub data Tree {
       and review.details == details
       and review.verdict.status() == status)
 
+// The store's ids go up, but a proof doesn't know that. One that doesn't is added to the end, so
+// that the tree can still be changed.
+pub fn Tree.next_revision(self, new_id: Str) -> Text {
+  claim result > @revision
+
+  if new_id > @revision { new_id } else { "{@revision}-{new_id}" }
+}
+
 pub data TreeIndexes { grower: store.Index<Text> }
 
 pub TreeIndexes is store.Indexes<Text, Private<Tree>> {
@@ -113,6 +121,15 @@ pub State is saved_state.Stored {
     kept_decisions =
       tx.keeps_rule("only a forester accepts or excludes, in their own name", only_foresters)
     proved require kept_decisions
+
+    // A revision that only differed from the last could come round again, and match an old screen.
+    revisions_advance = trees.all_changes(before.trees, (_, was, now) => {
+      (some(earlier), some(later)) = (contents(was), contents(now)) else return true
+      later == earlier or later.revision > earlier.revision
+    })
+
+    kept_revisions = tx.keeps_rule("each change gives a tree a later revision", revisions_advance)
+    proved require kept_revisions
   }
 }
 

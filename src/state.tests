@@ -6,7 +6,7 @@ fn cedar() -> Tree { Tree { details: felled(24, 16, 0.35), revision: "1" } }
 
 fn decided(forester_id: Str, verdict: Verdict = :accepted) -> Tree {
   review = Review { verdict, forester_id, at: Moment.epoch(), details: cedar().details }
-  Tree { ..cedar(), status: verdict.status(), last_review: review }
+  Tree { ..cedar(), revision: "2", status: verdict.status(), last_review: review }
 }
 
 fn anns(tree: Tree) -> Private<Tree>? { Private("ann", tree) }
@@ -56,12 +56,12 @@ test "a grower can't bring back an acceptance that an edit took away" {
   expect not may_change(
     "ann",
     anns(Tree { ..decided("fern"), status: :waiting }),
-    anns(decided("fern")),
+    anns(Tree { ..decided("fern"), revision: "3" }),
   )
 }
 
 test "only its grower edits a tree, and a new or edited one waits" {
-  edited = Tree { ..decided("fern"), details: felled(24, 16, 0.9), status: :waiting }
+  edited = Tree { ..decided("fern"), details: felled(24, 16, 0.9), revision: "3", status: :waiting }
   expect may_change("ann", anns(decided("fern")), anns(edited))
   expect not may_change(each("bo", "fern"), anns(decided("fern")), anns(edited))
 
@@ -76,6 +76,18 @@ test "only its grower edits a tree, and a new or edited one waits" {
   accepted = Private("fern", Tree { ..edited, status: :accepted, last_review: review })
   expect not may_change("fern", none, accepted)
   expect not may_change("fern", Private("fern", decided("fern")), accepted)
+}
+
+test "each change gives a tree a later revision" {
+  (was, revision) = (decided("fern"), each("1", "2", "3"))
+  edited = Tree { ..was, details: felled(24, 16, 0.9), revision, status: :waiting }
+  excluded = Tree { ..decided("fern", :excluded("It was hollow.")), revision }
+  expect may_change("ann", anns(was), anns(edited)) == (revision == "3")
+  expect may_change("fern", anns(was), anns(excluded)) == (revision == "3")
+}
+
+test "a revision is the new id, unless that wouldn't come later" {
+  expect ["2", "1", "0"].map(id => cedar().next_revision(id)) == ["2", "1-1", "1-0"]
 }
 
 test "only a forester changes the plan" {

@@ -62,7 +62,7 @@ export mutation update(
   if details == saved.details { return details }
 
   check_felled(details, tx.now)
-  edited = Tree { ..saved, details, revision: tx.new_id(), status: :waiting }
+  edited = Tree { ..saved, details, revision: saved.next_revision(tx.new_id()), status: :waiting }
   db.trees.put(id, Private(tx.user_id, edited))
   details
 }
