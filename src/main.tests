@@ -62,6 +62,18 @@ test "of two foresters who decide at once, just one succeeds" with scenarios {
   })
 }
 
+test "if a removal races an acceptance, just one succeeds" with scenarios {
+  play(() => {
+    (ann, fern) = (joined("ann"), forester())
+    as_seen = seen(ann, enter(ann, 24, 16, 0.35))
+    (callers, sent) =
+      ([copy ann, fern], [Server.trees.remove(as_seen), Server.review.accept(as_seen)])
+    replies = simulate(only: [], () => tasks.map_index(2, i => callers[i].post_call(sent[i])))
+    expect replies.count(reply => reply.status() == 200) == 1
+    expect ann.send(Server.volumes.behind(cell)).is_empty() == (replies[0].status() == 200)
+  })
+}
+
 test "a tree counts once, even if the server crashes or its disk fails" with scenarios {
   set_time_limit(5m)
   play(() => {
@@ -100,6 +112,39 @@ test "Accept is stopped once if the grower has just changed the tree" with scena
     expect tab.has_text(css("body"), "has changed since") and status_of(ann, id) == :waiting
     tab.click("Accept 24.0 cm × 16.0 m")
     expect status_of(ann, id) == :accepted
+  })
+}
+
+test "Exclude is stopped once if the tree changes as the reason is typed"
+    with scenarios, test_tabs {
+  play(() => {
+    ann = joined("ann")
+    id = enter(ann, 24, 16, 3.5)
+    tab = forester().open_tab("/review")
+    tab.click("Exclude 24.0 cm × 16.0 m")
+    tab.type("Reason", "Check the point.")
+    remeasure(ann, id, 0.35)
+    expect becomes_true(15s, () => tab.is_visible("24.0 cm × 16.0 m, with 0.350 m³"))
+    tab.click("Exclude it")
+    expect tab.has_text(css("body"), "has changed since") and status_of(ann, id) == :waiting
+    tab.click("Exclude it")
+    expect status_of(ann, id) == :excluded
+  })
+}
+
+test "Remove is stopped once if the tree is accepted while it asks" with scenarios, test_tabs {
+  play(() => {
+    (ann, fern) = (joined("ann"), forester())
+    id = enter(ann, 24, 16, 0.35)
+    tab = ann.open_tab("/trees/{id}")
+    tab.click("Remove")
+    accept(fern, id)
+    expect becomes_true(15s, () => tab.has_text(css("body"), "Accepted by fern"))
+    tab.click("Remove it")
+    expect tab.has_text(css("body"), "has changed since") and status_of(ann, id) == :accepted
+    tab.click("Remove")
+    tab.click("Remove it")
+    expect ann.send(Server.tree_lists.mine()).is_empty()
   })
 }
 

@@ -3,8 +3,9 @@ import calls { Seen }
 import server/backend { Tx, User }
 import server/private_rows { Private }
 import ../share/cells { Cell, VolumeTable }
-import ../share/tree { Reason, Sample, Verdict, Version }
+import ../share/tree { Reason, Sample, Status, Verdict, Version }
 import ./access { Entry }
+import ./roles { Role }
 import ./state { Review, State, Tree }
 import ./tabulate
 import ./trees { ShownTree }
@@ -49,6 +50,9 @@ fn try_out(tree: ShownTree, samples: List<Sample>, current: VolumeTable) -> Cand
 }
 
 export mutation accept(user: User, edit db: State, edit tx: Tx, seen: Seen<Version>) {
+  claim succeeds == may_decide(old db, user, seen.value)
+  claim if succeeds { has_decided(old db, db, seen.value.id, :accepted) }
+
   decide(user, edit db, edit tx, seen, :accepted)
 }
 
@@ -59,6 +63,9 @@ export mutation exclude(
   seen: Seen<Version>,
   reason: Reason,
 ) {
+  claim succeeds == may_decide(old db, user, seen.value)
+  claim if succeeds { has_decided(old db, db, seen.value.id, :excluded(reason)) }
+
   decide(user, edit db, edit tx, seen, :excluded(reason))
 }
 
@@ -70,4 +77,17 @@ fn decide(user: User, edit db: State, edit tx: Tx, seen: Seen<Version>, verdict:
   revision = entry.tree.next_revision(tx.new_id())
   decided = Tree { details, revision, status: verdict.status(), last_review: review }
   db.trees.put(entry.id, Private(entry.grower_id, decided))
+}
+
+spec fn may_decide(db: State, user: User, seen: Version) -> Bool {
+  user.role >= Role.forester.rank() and db.is_current(seen)
+}
+
+// That tree has the verdict, on the details that it had, and no other tree has changed.
+spec fn has_decided(before: State, after: State, id: Str, verdict: Verdict) -> Bool {
+  after.trees.differs_only_at(before.trees, id)
+    and after.tree_at(id) is some(tree)
+    and tree.details == before.tree_at(id)?.details
+    and tree.last_review?.verdict == verdict
+    and tree.status == if verdict is :accepted { Status.accepted } else { Status.excluded }
 }

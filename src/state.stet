@@ -5,7 +5,7 @@ import server/private_rows { Private }
 import server/saved_state
 import server/store
 import ../share/plan { Plan }
-import ../share/tree { Details, Status, Verdict }
+import ../share/tree { Details, Status, Verdict, Version }
 import ./roles { Role }
 
 // A form shows the message that follows each `where`.
@@ -131,6 +131,15 @@ pub State is saved_state.Stored {
     kept_revisions = tx.keeps_rule("each change gives a tree a later revision", revisions_advance)
     proved require kept_revisions
   }
+}
+
+// What claims call the tree that's saved under an id, and its grower.
+pub spec fn State.tree_at(self, id: Str) -> Tree? { contents(@trees.row(id)) }
+pub spec fn State.grower_of(self, id: Str) -> Text? { @trees.row(id)?.owner }
+
+// Revisions only go up, so the tree hasn't changed since it had this version.
+pub spec fn State.is_current(self, version: Version) -> Bool {
+  @tree_at(version.id)?.revision == version.revision
 }
 
 // The rules look inside every grower's trees. The claim in main.stet keeps other code from using

@@ -20,6 +20,14 @@ pub data ShownTree {
   may_review: Bool,
 }
 
+// What someone sees of a tree is what its version stands for.
+pub spec fn ShownTree.is_as_saved(self, db: State) -> Bool {
+  db.is_current(@version)
+    and db.tree_at(@version.id) is some(saved)
+    and saved.details == @details
+    and saved.status == @status
+}
+
 pub fn shown(db: State, user: User, entry: Entry) -> ShownTree {
   ShownTree {
     version: entry.version(),
@@ -38,6 +46,8 @@ pub fn shown(db: State, user: User, entry: Entry) -> ShownTree {
 }
 
 export query one(user: User, db: State, id: Text) -> ShownTree {
+  claim if succeeds { result.version.id == id and result.is_as_saved(db) }
+
   shown(db, user, access.tree(db, user, id, :see))
 }
 
@@ -68,6 +78,12 @@ export mutation update(
 }
 
 export mutation remove(user: User, edit db: State, seen: Seen<Version>) {
+  spec id = seen.value.id
+  claim succeeds == ((old db).grower_of(id) == user.id and (old db).is_current(seen.value))
+  claim if succeeds {
+    db.tree_at(id) is none and db.trees.differs_only_at(old db.trees, id)
+  }
+
   entry = access.tree(db, user, seen.value.id, :change)
   entry.check_unchanged(seen)
   db.trees.remove(entry.id)
