@@ -53,6 +53,11 @@ export query one(user: User, db: State, id: Text) -> ShownTree {
 
 // Returns the new tree's id.
 export mutation add(edit db: State, edit tx: Tx, details: Details) -> Text {
+  claim succeeds == has_begun(details.felled_on, old tx.now)
+  claim if succeeds {
+    db.tree_at(result)?.details == details and db.trees.differs_only_at(old db.trees, result)
+  }
+
   check_felled(details, tx.now)
   id = tx.new_id()
   db.trees.insert(id, Private(tx.user_id, Tree { details, revision: id }))
@@ -67,6 +72,17 @@ export mutation update(
   id: Text,
   change: Edit<Details>,
 ) -> Details {
+  // Its grower's edit is saved as it was typed, unless it moves the felling to a day to come.
+  claim if (old db).grower_of(id) == user.id
+      and (old db).tree_at(id) is some(was)
+      and change.over(was.details) returns typed {
+    succeeds == (typed == was.details or has_begun(typed.felled_on, old tx.now))
+      and (fails or db.tree_at(id)?.details == typed)
+      and (typed != was.details or db.tree_at(id) == was)
+  }
+
+  claim db.trees.differs_only_at(old db.trees, id)
+
   saved = access.tree(db, user, id, :change).tree
   details = change.over(saved.details)
   if details == saved.details { return details }
@@ -98,3 +114,5 @@ fn check_felled(details: Details, now: Moment) {
     )
   }
 }
+
+spec fn has_begun(day: time.Date, now: Moment) -> Bool { day <= time.date(now + 14h) }

@@ -33,6 +33,15 @@ test "a tree can be felled today, but not tomorrow" {
   })
 }
 
+test "a felling day begins at 10:00 UTC on the day before, which is midnight in Kiribati" {
+  (eve, felled_on) =
+    each(("2027-03-01", "2027-03-02"), ("2027-12-31", "2028-01-01"), ("2028-02-28", "2028-02-29"))
+  details = Details { ..felled(24, 16, 0.35), felled_on: day(felled_on) }
+  begins = time.parse("{eve}T10:00:00Z") else panic("that isn't a time")
+  expect check_felled(details, begins - 1ms) fails e and e.message.contains("hasn't come yet")
+  expect check_felled(details, begins) succeeds
+}
+
 test "any edit makes an accepted tree wait again, but saving it unchanged doesn't" {
   play(() => {
     (ann, fern, was) = (joined("ann"), forester(), felled(24, 16, 0.35))
