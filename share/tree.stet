@@ -1,4 +1,5 @@
 // A felled tree, as both the server and the page know it.
+import math
 import time
 import ./measures { Height, Volume, Width }
 import ./sizes { TreeSize }
@@ -20,13 +21,13 @@ pub fn Details.size(self) -> TreeSize { TreeSize.nearest(@width, @height) }
 
 // Foresters call this the form factor. A misplaced decimal point or a girth entered as a width
 // takes it far from the usual half.
-pub fn Details.percent_of_cylinder(self) -> Int {
+pub fn Details.percent_of_cylinder(self) -> F64 {
   (radius, length) = (F64(@width.units) / 2000.0, F64(@height.units) / 10.0)
-  cylinder = 3.14159 * radius * radius * length
-  (F64(@volume.units) / 10.0 / cylinder).round().to_int() else panic("a tree has a size")
+  cylinder = math.pi * radius * radius * length
+  F64(@volume.units) / 10.0 / cylinder
 }
 
-pub fn Details.has_usual_shape(self) -> Bool { 25 <= @percent_of_cylinder() <= 80 }
+pub fn Details.has_usual_shape(self) -> Bool { 25.0 <= @percent_of_cylinder() <= 80.0 }
 
 // All that the table takes from a tree. It doesn't say whose that is.
 pub data Sample { size: TreeSize, volume: Volume }

@@ -152,6 +152,21 @@ test "a mistake is explained, and what was typed stays" with test_tabs {
   })
 }
 
+test "a volume that's just odd warns the grower and the forester, but isn't refused"
+    with test_tabs {
+  // A cylinder of 20 cm by 10 m holds 0.3142 m³.
+  (usual, odd, percent) = each(("0.079", "0.078", 25), ("0.251", "0.252", 80))
+  play(() => {
+    tab = joined("ann").open_tab("/trees/new")
+    fill_in(tab, "20", "10", usual)
+    expect tab.count(css(".shape")) == 0
+    fill_in(tab, "20", "10", odd)
+    expect tab.has_text(css(".shape"), "is {percent}% of a solid cylinder")
+    tab.click("Send to the forester")
+    expect forester().open_tab("/review").has_text(css(".shape"), "is {percent}% of")
+  })
+}
+
 test "a grower reads why a tree was excluded, corrects it, and later removes it" with test_tabs {
   play(() => {
     (ann, fern) = (joined("ann"), forester())

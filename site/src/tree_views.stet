@@ -42,7 +42,7 @@ pub view LastReview(tree: ShownTree) {
 pub view ShapeWarning(details: Details) {
   if not details.has_usual_shape() {
     <p class="alert warning shape">
-      "Check the numbers. This volume is {details.percent_of_cylinder()}% of a solid cylinder of the same width and height, and most stems are about half."
+      "Check the numbers. This volume is {details.percent_of_cylinder().to_fixed(0)}% of a solid cylinder of the same width and height, and most stems are about half."
     </p>
   }
 }
