@@ -5,9 +5,10 @@ import server/two_worlds
 import ../share/sizes { TreeSize }
 import ../share/tree { Details }
 import ./account { joined, signed_in }
-import ./helpers { accept, enter, felled, forester, remeasure }
+import ./helpers { accept, enter, felled, forester, remeasure, seen }
 import ./main { play }
 import ./people { invited }
+import ./review
 import ./trees
 import ./volumes
 
@@ -48,6 +49,26 @@ test "a grower can't tell what's in another's tree that isn't accepted" with sce
       () => ann.post_call(Server.trees.add(felled(24, 16, 0.35))),
       () => ann.post_call(Server.trees.add(felled(90, 40, 11))),
     )
+    look_around(bo)
+  })
+}
+
+// `waiting_count` has nothing of a grower's own in it, so the first test has nothing to compare
+// there. This one fails if it, or any other route, lets a grower count another's trees.
+test "a grower can't tell that another has a waiting or excluded tree" with scenarios {
+  set_time_limit(5m)
+  is_excluded = each(false, true)
+  two_worlds.run(play, worlds => {
+    (ann, bo, fern) = (joined("ann"), joined("bo"), forester())
+    _ = worlds.secretly(owner: fern, outsiders: [copy bo, anonymous()], () => {
+      id = enter(ann, 24, 16, 0.35)
+      if is_excluded {
+        fern.send(Server.review.exclude(seen(fern, id), "It was hollow."))
+      }
+
+      ann.post_call(Server.trees.one(id))
+    })
+
     look_around(bo)
   })
 }

@@ -29,6 +29,8 @@ export query queue(user: User, db: State) -> Queue {
 
 // This is 0 for someone who doesn't review.
 export query waiting_count(user: User, db: State) -> Int {
+  claim succeeds and (user.role >= Role.forester.rank() or result == 0)
+
   if access.is_forester(user) { waiting(db, user).size } else { 0 }
 }
 

@@ -1,6 +1,6 @@
 import test_tabs { css }
 import server/scenarios
-import ./account { joined }
+import ./account { joined, signed_in }
 import ./helpers { accept_small_stand, enter, forester, seen, status_of }
 import ./main { play }
 import ./trees
@@ -42,6 +42,22 @@ test "a decision that arrives late doesn't undo a newer one" {
     fern.send(Server.review.exclude(seen(fern, id), "It was hollow."))
     expect fern.send(late) fails e and e.message.contains("changed since you saw it")
     expect status_of(ann, id) == :excluded
+  })
+}
+
+test "only a forester is told how many trees are waiting" {
+  play(() => {
+    (ann, bo, fern) = (joined("ann"), joined("bo"), forester())
+    ids = List.filled_by(4, _ => enter(ann, 24, 16, 0.35))
+    _ = enter(bo, 24, 16, 0.35)
+    fern.send(Server.review.exclude(seen(fern, ids[0]), "It was hollow."))
+    for id in ids[1..3] { helpers.accept(fern, id) }
+    helpers.remeasure(ann, ids[2], 0.4)
+
+    counting = Server.review.waiting_count()
+    expect fern.send(counting) == 3 and signed_in("admin").send(counting) == 3
+    expect ann.send(counting) == 0 and bo.send(counting) == 0
+    expect scenarios.anonymous().send(counting) fails e and e.kind is :signed_out
   })
 }
 
