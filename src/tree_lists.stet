@@ -19,6 +19,17 @@ fn row_for(db: State, entry: Entry) -> TreeRow {
 }
 
 export query mine(user: User, db: State) -> List<TreeRow> {
+  claim succeeds and every row in result {
+    db.grower_of(row.id) == user.id
+      and db.tree_at(row.id) is some(saved)
+      and row == TreeRow {
+        id: row.id,
+        grower: account.name_of(db, user.id),
+        details: saved.details,
+        status: saved.status,
+      }
+  }
+
   access.own_trees(db, user).map(entry => row_for(db, entry))
 }
 
