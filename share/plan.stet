@@ -27,6 +27,17 @@ pub table Need | label: Str          | tone: Literal {
 }
 
 pub fn Plan.need_for(self, cell: Cell) -> Need? {
+  spec is_short = match cell.figure {
+    :measured(_) => cell.tree_count < @trees_wanted
+    :estimated(_) => true
+    :blank => @stoutest * cell.size.width <= cell.size.height * 100 <= @slenderest * cell.size.width
+  }
+
+  claim (result is not none) == (cell.is_suspicious or (@extent.has(cell.size) and is_short))
+
+  // No plan keeps a suspicious figure from being looked at again.
+  claim (result == :recheck) == cell.is_suspicious
+
   if cell.is_suspicious { return :recheck }
   if not @extent.has(cell.size) { return none }
 

@@ -19,6 +19,13 @@ pub data Queue { first: List<Candidate>, total: Int }
 const candidates_shown = 10
 
 export query queue(user: User, db: State) -> Queue {
+  claim succeeds == (user.role >= Role.forester.rank())
+  claim if succeeds {
+    every candidate in result.first {
+      candidate.tree.is_as_saved(db) and candidate.tree.status is :waiting
+    }
+  }
+
   (entries, samples) = (waiting(db, user), access.accepted_samples(db))
   current = tabulate.table_of(samples, db.plan)
   first = entries[..min(entries.size, candidates_shown)].map(
