@@ -1,9 +1,11 @@
 import test_tabs { css }
 import server/scenarios
+import ../share/measures { Centimeters, CubicMeters }
 import ./account { joined, signed_in }
 import ./helpers { accept_small_stand, enter, forester, seen, status_of }
 import ./main { play }
 import ./trees
+import ./volumes
 
 with scenarios
 
@@ -59,6 +61,35 @@ test "only a forester is told how many trees are waiting" {
     expect ann.send(counting) == 0 and bo.send(counting) == 0
     expect scenarios.anonymous().send(counting) fails e and e.kind is :signed_out
   })
+}
+
+// These are small, so that trees share cells, leave gaps and raise flags.
+type Column = Int where 5 <= it <= 8
+type Tenths = Int where 1 <= it <= 6
+type Stand = List<(Column, Tenths)> where 1 <= it.size <= 6
+
+test "each preview is what accepting that tree then does" (stand: Stand) {
+  set_time_limit(5m)
+  play(() => {
+    fern = signed_in("admin")
+    ids = stand.map(((column, tenths)) => {
+      enter(fern, Centimeters.units(column * 40), 16, CubicMeters.units(tenths * 100))
+    })
+
+    for id in ids {
+      (queued, before) = (fern.send(Server.review.queue()), fern.send(Server.volumes.current()))
+      helpers.accept(fern, id)
+      (preview, after) = (queued.first[0], fern.send(Server.volumes.current()))
+      size = preview.tree.details.size()
+      expect preview.tree.version.id == id
+      expect preview.cell_now == before.cell(size) and preview.cell_if_accepted == after.cell(size)
+      expect preview.new_flags == flags_in(after).count(it => not flags_in(before).has(it))
+    }
+  })
+}
+
+fn flags_in(made: VolumeTable) -> List<Text> {
+  made.cells.filter(cell => cell.is_suspicious).map(cell => cell.size.title())
 }
 
 // ## Through the page
