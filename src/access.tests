@@ -89,6 +89,15 @@ test "a grower can't tell the note or the exact size of another's accepted tree"
   })
 }
 
+// The table is listed as `:shared` above, but that's only among members.
+test "a visitor is refused the table, and the volumes behind it" with scenarios {
+  play(() => {
+    behind = Server.volumes.behind(TreeSize { width: 24, height: 16 })
+    expect anonymous().send(Server.volumes.current()) fails e and e.kind is :signed_out
+    expect anonymous().send(behind) fails e and e.kind is :signed_out
+  })
+}
+
 // These are the calls whose arguments two_worlds can't make up.
 fn look_around(outsider: TestClient) {
   remeasure(outsider, enter(outsider, 24, 16, 0.35), 0.4)

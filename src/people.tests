@@ -1,10 +1,13 @@
 import test_tabs { open_tab }
 import server/scenarios { TestClient, anonymous, checkpoint }
+import ../share/sizes { TreeSize }
 import ./account { mailed_code, signed_in }
+import ./helpers { accept, enter, forester }
 import ./main { play }
 import ./people
 import ./reset
 import ./roles { Role }
+import ./volumes
 
 // Returns someone whom the admin has invited, and their account's id.
 pub fn invited(name: Str, role: Role = :grower) -> (TestClient, Text) {
@@ -37,6 +40,33 @@ test "an admin invites someone as a forester, demotes them, and disables them"
     expect ann.send(Server.people.list()) fails e and e.kind is :forbidden
     office.click("Disable ann@example.com")
     expect ann.send(Server.people.list()) fails e and e.kind is :signed_out
+  })
+}
+
+test "a forester invites and disables a grower, whose trees stay in the table" with scenarios {
+  play(() => {
+    (fern, since) = (forester(), checkpoint())
+    fern.send(Server.people.invite("ann", "ann@example.com", :grower))
+    anonymous().send(Server.reset.set_password(mailed_code("ann", since), "a-password"))
+    ann = signed_in("ann")
+    accept(fern, enter(ann, 24, 16, 0.35))
+
+    fern.send(Server.people.set_disabled(id_of(fern, "ann"), true))
+    expect ann.send(Server.volumes.current()) fails e and e.kind is :signed_out
+    expect fern.send(Server.volumes.behind(TreeSize { width: 24, height: 16 })) == [0.35]
+  })
+}
+
+test "only an admin makes a grower a forester" with scenarios {
+  play(() => {
+    ((ann, ann_id), fern) = (invited("ann"), forester())
+    promoting = Server.people.set_role(ann_id, :forester)
+    for caller in [copy ann, fern] {
+      expect caller.send(promoting) fails e and e.kind is :forbidden
+    }
+
+    signed_in("admin").send(promoting)
+    expect ann.send(Server.people.list()).size == 3
   })
 }
 

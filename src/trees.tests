@@ -1,5 +1,5 @@
 import test_tabs { BrowserTab, css, open_tab }
-import server/scenarios { anonymous, wait }
+import server/scenarios { TestClient, anonymous, wait }
 import ./account { joined, signed_in }
 import ./helpers { accept, day, enter, felled, forester, remeasure, seen, status_of }
 import ./main { play }
@@ -18,6 +18,24 @@ test "a grower's list has just their own trees, newest first" {
       == [felled(32, 18, 0.7), felled(24, 16, 0.35)]
     expect anonymous().send(Server.tree_lists.mine()) fails e and e.kind is :signed_out
   })
+}
+
+// The page wouldn't send these, so the request is written out.
+test "the server takes each measurement up to its limits, and no further" {
+  play(() => {
+    ann = joined("ann")
+    expect status_for(ann, "6", "3", "0.001") == 200 and status_for(ann, "152", "60", "100") == 200
+    for width in ["5.9", "152.1"] { expect status_for(ann, width, "16", "0.35") == 400 }
+    for height in ["2.9", "60.1"] { expect status_for(ann, "24", height, "0.35") == 400 }
+    for volume in ["0", "100.001"] { expect status_for(ann, "24", "16", volume) == 400 }
+    expect ann.send(Server.tree_lists.mine()).size == 2
+  })
+}
+
+fn status_for(grower: TestClient, width: Str, height: Str, volume: Str) -> Int {
+  numbers = "\"width\":{width},\"height\":{height},\"volume\":{volume}"
+  grower.post("/_calls/trees/add", `{"details":{"felled_on":"2027-02-10",` + numbers + `}}`)
+    .status()
 }
 
 test "a tree can be felled today, but not tomorrow" {
