@@ -21,6 +21,7 @@
 - A new or edited tree stays out of the table until a forester accepts it.
 - The table never counts numbers other than those that a forester accepted.
 - Nobody accepts, excludes or removes a tree that has changed since they saw it.
+- Each change gives a tree a later revision.
 
 ### The table
 - A cell that has accepted trees shows their middle volume, and is never estimated.

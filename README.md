@@ -20,33 +20,54 @@ Then open http://127.0.0.1:8081 and sign in. Anyone can join as a grower, with a
 
 ## What's proved
 
+These are about calls that return. They trust Stet's store, and that signing in gives a call its real user and role.
+
 Whichever mutation is called, and by whomever:
 - Only its grower enters, edits or removes a tree, and it stays theirs.
 - A new or edited tree waits. Only a forester accepts or excludes it, in their own name.
+- Each change to a tree gives it a later revision, so editing it back doesn't bring back an old one.
 - Only a forester changes the measuring plan.
 
-Of the functions that open a saved tree for a query:
-- The whole tree is given only to its grower or a forester.
-- Its size and volume are given to the table just while it's accepted, and are those that its review recorded. Its size is the nearest one.
+Of the five mutations that change trees today, though not of one that's added:
+- Accepting, excluding or removing succeeds just if the right person asks, and names the tree's current revision. It then does what was asked, and to no other tree.
+- Entering or editing saves what its grower typed, and changes no other tree. A felling day is refused if it's later than the date at UTC+14.
 
-Of every cell in the table, for any list of accepted trees:
+Of what the queries give:
+- The whole tree is given only to its grower or a forester. On a tree's own screen and in the queue, its details, status and revision are all those that are saved. A grower's list has only their own trees.
+- A grower who asks for a tree, everyone's trees, the queue or its count gets the same reply or refusal, whatever happens to another's tree.
+- The table, and the volumes behind a cell, are made from each accepted tree once, and from no other. A tree counts with the numbers that its review recorded, in the nearest size. Nothing else about it, such as its grower or its note, makes any difference to them.
+
+Of the table, for any list of accepted trees:
+- Each size in the plan has exactly one cell, as does each size that has a tree, and every other size within the table's edges.
+- A cell's count is the number of trees of its size.
 - It's measured just if it has trees, and then shows their middle volume.
 - Otherwise it's estimated just if there's a measured cell on both sides at its height. The estimate is on the line between the nearest two, to the nearest liter, and is never beyond them.
 - It's flagged just if a larger size holds less, or a smaller one holds more.
+- No plan changes or hides a size's figure, count or flag.
+- A cell needs measuring just when NOTES.md says, so a suspicious one always does.
+
+## What's checked as it runs
+
+Each change is refused if it sets someone else's name and isn't a forester's. That isn't proved.
 
 ## What's only tested
 
-- That all the accepted trees are gathered, that each size gets a cell, and each cell's count of trees. The table is compared with a plain model on generated trees.
-- That each query asks as the real user, and that no reply gives away a note or an unaccepted tree's measurements.
-- That a decision from an out-of-date screen is refused, and what happens in a race, a lost reply, a crash or a restart.
-- Which sizes need measuring, the forester's preview, the felling date and the warning about an odd volume.
-- The page, including that it labels estimates. Its layout and the printout were only looked at.
+- That a visitor is refused, that each call is made as the real user, and who may invite, disable or promote people or see their addresses.
+- That the lists of trees and the queue leave none out and are in order, and that a grower's own list and the replies to mutations give nothing away.
+- That the page sends the revision that was seen, that an edit doesn't overwrite a newer one, and what happens in a race, a lost reply, a crash or a restart.
+- The forester's preview, which is compared with what accepting then does, their count of waiting trees, and the list of sizes to measure.
+- A tree's limits, the millisecond at which a felling day begins, and the warning about an odd volume, which is tried at both edges for every width and height.
+- The page, including that it labels estimates in the table, the lookup, a cell's explanation and chart, the two lists, the preview, the download and the printout. The table is tested to fit an A4 sheet's width, though the widest is then very small. Page breaks aren't tested, and the colors and the rest of the layout were only looked at.
+
+The table and the server are also compared with plain models, on generated trees and steps.
+
+`stet test` notes that the access test has nothing to compare in `review/waiting_count`. That's because it gives every grower 0, which is proved, and tested by a scene with and without another's tree. It also notes that the leak test for addresses can't call `reset/set_password`, so a leak there wouldn't be noticed.
 
 The largest table, with 1,073 cells and about 3,200 trees, is run through the built server. It's worked out afresh for each query, and a list of trees is sent whole, so tens of thousands of trees would call for a cache and paging.
 
 ## Reading the code
 
-Start with src/state.stet, which has the saved data and its rules, and src/access.stet, which says who may see and do what. src/tabulate.stet makes the table, using median, estimates and suspicion.stet. The page starts in site/src/app.stet, and share/ has what both sides use.
+Start with src/state.stet, which has the saved data and its rules, and src/access.stet, which says who may see and do what. src/tabulate.stet makes the table, using median, estimates and suspicion.stet. src/privacy.stet proves what a grower can't learn. The page starts in site/src/app.stet, and share/ has what both sides use.
 
 The page uses Stet's look, data tables and their grid, dialogs, toasts, menus and icons. It leaves out tooltips, since a cell's explanation has to work on a phone, and tabs, since each screen has an address. The plan's ranges are selects and not range sliders, so that an exact size is easy to pick. Stet has no part for charts, so a row's chart is drawn by hand.
 
