@@ -1,0 +1,59 @@
+"""Runs the built server for the scripts beside this file, and calls it as its page would."""
+import http.client
+import json
+import os
+import subprocess
+import time
+from contextlib import contextmanager
+
+PASSWORD = "a-long-password"
+ADMIN_EMAIL = "admin@example.com"
+
+
+class Client:
+    def __init__(self):
+        self.headers = {"content-type": "application/json", "origin": os.environ["URL"]}
+
+    def call(self, export, **arguments):
+        connection = http.client.HTTPConnection("127.0.0.1", int(os.environ["PORT"]), timeout=60)
+        connection.request("POST", f"/_calls/{export}", json.dumps(arguments), self.headers)
+        reply = connection.getresponse()
+        body = reply.read()
+        connection.close()
+        assert reply.status == 200, f"{export}: {reply.status} {body}"
+        if cookies := reply.headers.get_all("set-cookie"):
+            self.headers["cookie"] = "; ".join(cookie.split(";")[0] for cookie in cookies)
+        return json.loads(body)
+
+    def timed(self, export, **arguments):
+        began = time.monotonic()
+        result = self.call(export, **arguments)
+        print(f"{export}: {time.monotonic() - began:.3f} s")
+        return result
+
+    def accept(self, tree_id):
+        self.call("review/accept", seen=self.call("trees/one", id=tree_id)["version"])
+
+
+def signed_in_admin():
+    admin = Client()
+    for _ in range(300):
+        try:
+            admin.call("account/sign_in", email=ADMIN_EMAIL, password=PASSWORD)
+            return admin
+        except ConnectionError:
+            time.sleep(0.1)
+    raise TimeoutError("the server didn't start")
+
+
+@contextmanager
+def server(**settings):
+    """Gives the admin's client. A second start has the data of the first."""
+    settings |= {"ADMIN_EMAIL": ADMIN_EMAIL, "ADMIN_PASSWORD": PASSWORD}
+    with open("server.log", "a") as log:
+        process = subprocess.Popen([os.environ["PROGRAM"]], env=os.environ | settings, stderr=log)
+    try:
+        yield signed_in_admin()
+    finally:
+        process.terminate()
+        process.wait()
