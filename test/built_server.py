@@ -2,6 +2,7 @@
 import http.client
 import json
 import os
+import re
 import subprocess
 import time
 from contextlib import contextmanager
@@ -46,10 +47,28 @@ def signed_in_admin():
     raise TimeoutError("the server didn't start")
 
 
+def joined(name):
+    member, email = Client(), f"{name}@example.com"
+    form = {"name": name, "email": email, "password": PASSWORD}
+    member.call("account/join", code=None, **form)
+    member.call("account/join", code=mailed_code(email), **form)
+    return member
+
+
+def mailed_code(email):
+    """The server logs each mail, whose first line is the code."""
+    for _ in range(300):
+        with open("server.log") as log:
+            if mail := re.search(rf'to "{email}".*\n(?:.*\n)*?.* mail: +(\S+)\n', log.read()):
+                return mail[1]
+        time.sleep(0.1)
+    raise TimeoutError(f"no code was mailed to {email}")
+
+
 @contextmanager
 def server(**settings):
     """Gives the admin's client. A second start has the data of the first."""
-    settings |= {"ADMIN_EMAIL": ADMIN_EMAIL, "ADMIN_PASSWORD": PASSWORD}
+    settings |= {"ADMIN_EMAIL": ADMIN_EMAIL, "ADMIN_PASSWORD": PASSWORD, "SMTP": "log"}
     with open("server.log", "a") as log:
         process = subprocess.Popen([os.environ["PROGRAM"]], env=os.environ | settings, stderr=log)
     try:

@@ -1,0 +1,29 @@
+#!/usr/bin/env python3
+"""Strangers join, and enter trees that nobody will accept. Members have to be able to carry on."""
+from concurrent.futures import ThreadPoolExecutor
+
+from built_server import joined, server
+
+# The server can hold this many trees in that much memory, but not a copy of them too.
+MEMORY, STRANGERS, TREES_EACH = "100M", 22, 1000
+
+TREE = {"width": 24, "height": 16, "volume": 0.35, "felled_on": "2020-01-01"}
+LONGEST_NOTE = "🌲" * 300
+
+
+def flood(stranger):
+    for _ in range(TREES_EACH):
+        stranger.call("trees/add", details=TREE | {"note": LONGEST_NOTE})
+
+
+with server(STET_MEMORY=MEMORY) as admin, ThreadPoolExecutor(8) as pool:
+    ann = joined("ann")
+    admin.accept(ann.call("trees/add", details=TREE))
+    list(pool.map(flood, [joined(f"stranger{number}") for number in range(STRANGERS)]))
+
+    assert sum(cell["tree_count"] for cell in ann.timed("volumes/current")["cells"]) == 1
+    assert ann.timed("volumes/behind", size={"width": 24, "height": 16}) == [0.35]
+
+    # Each of a forester's screens waits for this count, even the one that disables an account.
+    assert admin.timed("review/waiting_count") == STRANGERS * TREES_EACH
+    assert admin.timed("review/queue")["total"] == STRANGERS * TREES_EACH
