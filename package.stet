@@ -9,6 +9,8 @@ limits src/main.stet
   may edit ($DATA or data) including $MORE_DATA
   // So that every change is proved to keep the rules in src/state.stet.
   nobody may use saved_state.Tx.skip_proof
+  // It copies a whole table (see src/main.stet). These three use it for the library's queue of mail.
+  only src/account, src/reset, src/routes may use store.Iter.values
 
 // The sites that the page may load from or send to. It checks each address against this as it runs (stet doc NEEDS, Pages).
 limits site

@@ -12,14 +12,20 @@ import server/earlier_pages
 import server/http
 import server/private_rows
 import server/saved_state
+import server/store
 import ./access
 import ./people
 import ./privacy
 import ./routes
 import ./state { database }
+import ./tree_lists
 
 // Nothing else can look inside a saved tree.
 claim never uses private_rows.read_as except [access.open, access.sample_of, state.State.rules]
+
+// Anyone can enter trees, so a copy of them all may not fit in memory. Only the two lists take one,
+// and other code goes through them one at a time. package.stet limits `values` for the same reason.
+claim never uses store.Iter.to_list except [tree_lists.mine, tree_lists.everyones]
 
 fn main() {
   system.private_file_modes()  // so that this machine's other users can't read what it saves
