@@ -63,8 +63,29 @@ pub fn own_trees(db: State, user: User) -> List<Entry> {
 
 // The earliest comes first.
 pub fn all_trees(db: State, user: User) -> List<Entry> {
-  if not is_forester(user) { fail calls.forbidden("Only a forester can review trees.") }
+  check_is_forester(user)
   db.trees.all().to_list().filter_map(((id, stored)) => open(user, id, stored))
+}
+
+// The earliest comes first. There may be too many to open them all at once.
+pub fn waiting_ids(db: State, user: User) -> List<Text> {
+  claim succeeds == (user.role >= Role.forester.rank())
+  claim if succeeds {
+    result == db.trees.entries().map(((id, _)) => id).filter(id => db.is_waiting(id))
+  }
+
+  claim if succeeds {
+    every id in result { db.is_waiting(id) }
+  }
+
+  check_is_forester(user)
+  db.trees.all().keys().filter(id => open(user, id, listed(db, id))?.tree.status == :waiting)
+}
+
+fn listed(db: State, id: Str) -> Private<Tree> { db.trees.get(id) else panic("each key has a row") }
+
+fn check_is_forester(user: User) {
+  if not is_forester(user) { fail calls.forbidden("Only a forester can review trees.") }
 }
 
 // This much of everyone's trees is for all members to see.
@@ -72,7 +93,7 @@ pub fn accepted_samples(db: State) -> List<Sample> {
   // Each accepted tree is there once, even if another has the same numbers, and nothing else is.
   claim result == db.trees.entries().filter_map(((_, stored)) => sample_of(stored))
 
-  db.trees.all().values().filter_map(sample_of)
+  db.trees.all().keys().filter_map(id => sample_of(listed(db, id)))
 }
 
 pub fn sample_of(stored: Private<Tree>) -> Sample? {

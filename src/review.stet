@@ -4,7 +4,7 @@ import server/backend { Tx, User }
 import server/private_rows { Private }
 import ../share/cells { Cell, VolumeTable }
 import ../share/tree { Reason, Sample, Status, Verdict, Version }
-import ./access { Entry }
+import ./access
 import ./roles { Role }
 import ./state { Review, State, Tree }
 import ./tabulate
@@ -26,23 +26,18 @@ export query queue(user: User, db: State) -> Queue {
     }
   }
 
-  (entries, samples) = (waiting(db, user), access.accepted_samples(db))
+  (waiting, samples) = (access.waiting_ids(db, user), access.accepted_samples(db))
   current = tabulate.table_of(samples, db.plan)
-  first = entries[..min(entries.size, candidates_shown)].map(
-    entry => try_out(trees.shown(db, user, entry), samples, current)
-  )
-  Queue { first, total: entries.size }
+  shown = waiting[..min(waiting.size, candidates_shown)].map(id => trees.one(user, db, id))
+  first = shown.map(tree => try_out(tree, samples, current))
+  Queue { first, total: waiting.size }
 }
 
 // This is 0 for someone who doesn't review.
 export query waiting_count(user: User, db: State) -> Int {
   claim succeeds and (user.role >= Role.forester.rank() or result == 0)
 
-  if access.is_forester(user) { waiting(db, user).size } else { 0 }
-}
-
-fn waiting(db: State, user: User) -> List<Entry> {
-  access.all_trees(db, user).filter(entry => entry.tree.status is :waiting)
+  if access.is_forester(user) { access.waiting_ids(db, user).size } else { 0 }
 }
 
 fn try_out(tree: ShownTree, samples: List<Sample>, current: VolumeTable) -> Candidate {

@@ -136,6 +136,7 @@ pub State is saved_state.Stored {
 // What claims call the tree that's saved under an id, and its grower.
 pub spec fn State.tree_at(self, id: Str) -> Tree? { contents(@trees.row(id)) }
 pub spec fn State.grower_of(self, id: Str) -> Text? { @trees.row(id)?.owner }
+pub spec fn State.is_waiting(self, id: Str) -> Bool { @tree_at(id)?.status == :waiting }
 
 // Revisions only go up, so the tree hasn't changed since it had this version.
 pub spec fn State.is_current(self, version: Version) -> Bool {
