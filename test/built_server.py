@@ -11,6 +11,10 @@ PASSWORD = "a-long-password"
 ADMIN_EMAIL = "admin@example.com"
 
 
+class Refused(Exception):
+    pass
+
+
 class Client:
     def __init__(self):
         self.headers = {"content-type": "application/json", "origin": os.environ["URL"]}
@@ -21,7 +25,8 @@ class Client:
         reply = connection.getresponse()
         body = reply.read()
         connection.close()
-        assert reply.status == 200, f"{export}: {reply.status} {body}"
+        if reply.status != 200:
+            raise Refused(f"{export}: {reply.status} {body.decode()}")
         if cookies := reply.headers.get_all("set-cookie"):
             self.headers["cookie"] = "; ".join(cookie.split(";")[0] for cookie in cookies)
         return json.loads(body)
