@@ -36,10 +36,17 @@ pub fn Tree.next_revision(self, new_id: Str) -> Text {
   if new_id > @revision { new_id } else { "{@revision}-{new_id}" }
 }
 
-pub data TreeIndexes { grower: store.Index<Text> }
+// Anyone can join, and only its grower can remove a tree, so this limits what a stranger can save.
+pub const max_waiting_trees = 1000
+
+// Both are by grower. Any code can search them, so they hold nothing else of a tree.
+pub data TreeIndexes { grower: store.Index<Text>, waiting: store.Index<Text> }
 
 pub TreeIndexes is store.Indexes<Text, Private<Tree>> {
-  fn add_keys(edit self, _id: Text, stored: Private<Tree>) { @grower.add(stored.owner) }
+  fn add_keys(edit self, _id: Text, stored: Private<Tree>) {
+    @grower.add(stored.owner)
+    if stored.read_for_index(@waiting).status is :waiting { @waiting.add(stored.owner) }
+  }
 }
 
 pub type State {
@@ -130,6 +137,15 @@ pub State is saved_state.Stored {
 
     kept_revisions = tx.keeps_rule("each change gives a tree a later revision", revisions_advance)
     proved require kept_revisions
+
+    // An edit isn't held to this, so that a mistake can always be corrected.
+    has_room = trees.all_changes(before.trees, (_, was, now) => {
+      (none, some(entered)) = (was, now) else return true
+      trees.count_by(it => it.waiting, entered.owner) <= max_waiting_trees
+    })
+
+    kept_room = tx.keeps_rule("a new tree doesn't leave its grower with too many waiting", has_room)
+    proved require kept_room
   }
 }
 

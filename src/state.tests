@@ -86,6 +86,19 @@ test "each change gives a tree a later revision" {
   expect may_change("fern", anns(was), anns(excluded)) == (revision == "3")
 }
 
+test "a new tree doesn't leave its grower with too many waiting" {
+  (waiting, grower) = (each(999, 1000), each("ann", "bo"))
+  var before = State {}
+  for id in 0..waiting { before.trees.put("{id}", Private("ann", cedar())) }
+  before.trees.put("accepted", Private("ann", decided("fern")))
+  before.trees.put("excluded", Private("ann", decided("fern", :excluded("It was hollow."))))
+  expect is_allowed(grower, before, current => current.trees.put("new", Private(grower, cedar())))
+    == (grower == "bo" or waiting == 999)
+
+  edited = Tree { ..decided("fern"), details: felled(24, 16, 0.9), revision: "3", status: :waiting }
+  expect is_allowed("ann", before, current => current.trees.put("accepted", Private("ann", edited)))
+}
+
 test "a revision is the new id, unless that wouldn't come later" {
   expect ["2", "1", "0"].map(id => cedar().next_revision(id)) == ["2", "1-1", "1-0"]
 }
