@@ -3,6 +3,7 @@
 ## Open questions for the owner
 - **May a forester accept a tree of their own?** For now they may, since a cooperative may have only one forester. Each decision shows who made it.
 - **Who is a member?** For now anyone with an email address can join and read the table. Nothing that they enter counts until it's accepted. To go by invitation only, change share/joining.stet.
+- **Are 1,000 waiting trees enough for one grower?** The brief sets no limit, but without one a stranger can fill the server. It's `max_waiting_trees` in src/state.stet. Accepted and excluded trees don't count.
 - **How large is a cell?** The brief gives no units or steps. For now a cell is 4 cm of trunk width by 2 m of height, and volumes are in cubic meters.
 - **Can an estimate be suspicious?** For now it can, since a grower reads it off the table like any other figure.
 
@@ -22,6 +23,7 @@
 - The table never counts numbers other than those that a forester accepted.
 - Nobody accepts, excludes or removes a tree that has changed since they saw it.
 - Each change gives a tree a later revision.
+- A grower who has 1,000 trees waiting can't enter another, though they can still edit any of theirs.
 
 ### The table
 - A cell that has accepted trees shows their middle volume, and is never estimated.

@@ -6,7 +6,7 @@ import server/private_rows { Private }
 import ../share/tree { Details, Status, Verdict, Version }
 import ./access { Entry }
 import ./account
-import ./state { State, Tree }
+import ./state { State, Tree, max_waiting_trees }
 
 pub data ShownReview { verdict: Verdict, forester: Text, at: Moment, details: Details }
 
@@ -53,12 +53,14 @@ export query one(user: User, db: State, id: Text) -> ShownTree {
 
 // Returns the new tree's id.
 export mutation add(edit db: State, edit tx: Tx, details: Details) -> Text {
-  claim succeeds == has_begun(details.felled_on, old tx.now)
+  spec waiting = (old db).trees.rows_with(it => it.waiting, old tx.user_id)
+  claim succeeds == (has_begun(details.felled_on, old tx.now) and waiting.size() < 1000)
   claim if succeeds {
     db.tree_at(result)?.details == details and db.trees.differs_only_at(old db.trees, result)
   }
 
   check_felled(details, tx.now)
+  check_room(db, tx.user_id)
   id = tx.new_id()
   db.trees.insert(id, Private(tx.user_id, Tree { details, revision: id }))
   id
@@ -111,6 +113,14 @@ fn check_felled(details: Details, now: Moment) {
     fail calls.invalid(
       "That day hasn't come yet. Enter a tree once it's felled.",
       field: "felled_on",
+    )
+  }
+}
+
+fn check_room(db: State, grower_id: Text) {
+  if db.trees.count_by(it => it.waiting, grower_id) >= max_waiting_trees {
+    fail calls.invalid(
+      "You can have {max_waiting_trees.with_commas()} trees waiting at a time. Enter this one once a forester has reviewed some."
     )
   }
 }

@@ -185,6 +185,27 @@ test "a volume that's just odd warns the grower and the forester, but isn't refu
   })
 }
 
+test "a grower enters 1,000 trees, and more as they're reviewed" with test_tabs {
+  set_time_limit(5m)
+  play(() => {
+    (ann, fern) = (joined("ann"), forester())
+    ids = List.filled_by(1000, _ => enter(ann, 24, 16, 0.35))
+    tab = ann.open_tab("/trees/new")
+    fill_in(tab, "31", "18", "0.64")
+    tab.click("Send to the forester")
+    expect tab.has_text(css("form"), "You can have 1,000 trees waiting at a time.")
+
+    // What was typed is still there.
+    accept(fern, ids[0])
+    tab.click("Send to the forester")
+    expect ann.send(Server.tree_lists.mine())[0].details.title() == "31.0 cm × 18.0 m"
+
+    // A correction is never refused, though it makes one more wait.
+    remeasure(ann, ids[0], 0.4)
+    expect fern.send(Server.review.waiting_count()) == 1001
+  })
+}
+
 test "a grower reads why a tree was excluded, corrects it, and later removes it" with test_tabs {
   play(() => {
     (ann, fern) = (joined("ann"), forester())
