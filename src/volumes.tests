@@ -1,7 +1,7 @@
-import test_tabs { css }
+import test_tabs { BrowserTab, css, open_blank_tab }
 import server/scenarios { TestClient, anonymous }
 import ../share/figure { Figure }
-import ./account { joined }
+import ./account { joined, sign_in_by_form }
 import ./helpers { accept, accept_small_stand, enter, forester, remeasure, seen }
 import ./main { play }
 import ./review
@@ -109,6 +109,24 @@ test "a grower looks up a standing tree, by its measurements or by its cell" wit
     expect tab.texts(answer) == ["No figure yet"]
     tab.type("Trunk width (cm)", "900")
     expect tab.has_text(css(".answer"), "Enter a width from 6 to 152 cm")
+  })
+}
+
+fn anns_tab_in(language: Str, address: Str) -> BrowserTab {
+  tab = open_blank_tab()
+  tab.set_language(language)
+  tab.visit(address)
+  sign_in_by_form(tab, "ann", "a-password")
+  tab
+}
+
+test "a grower whose keypad has a decimal comma can look up a tree" with test_tabs {
+  play(() => {
+    accept_small_stand(joined("ann"), forester())
+    tab = anns_tab_in("de-DE", "/")
+    tab.type("Trunk width (cm)", "26,3")
+    tab.type("Height (m)", "15,5")
+    expect tab.texts(css(".answer strong, .answer .badge")) == ["0.480 m³", "Estimate"]
   })
 }
 
