@@ -1,4 +1,4 @@
-import test_tabs { BrowserTab, css, open_blank_tab }
+import test_tabs { css, open_blank_tab }
 import server/scenarios { TestClient, anonymous }
 import ../share/figure { Figure }
 import ./account { joined, sign_in_by_form }
@@ -100,7 +100,7 @@ test "a grower looks up a standing tree, by its measurements or by its cell" wit
     expect tab.texts(answer) == ["0.480 m³", "Estimate"]
 
     tab.click("24 cm × 18 m: 0.400 m³, needs measuring")
-    expect tab.texts(answer) == ["0.400 m³", "Measured"] and tab.value("Height (m)") == "18"
+    expect tab.texts(answer) == ["0.400 m³", "Measured"] and tab.value("Height (m)") == "18.0"
     tab.press("arrowup")
     tab.press("enter")
     expect tab.texts(answer) == ["0.360 m³", "Estimate"]
@@ -112,20 +112,17 @@ test "a grower looks up a standing tree, by its measurements or by its cell" wit
   })
 }
 
-fn anns_tab_in(language: Str, address: Str) -> BrowserTab {
-  tab = open_blank_tab()
-  tab.set_language(language)
-  tab.visit(address)
-  sign_in_by_form(tab, "ann", "a-password")
-  tab
-}
-
-test "a grower whose keypad has a decimal comma can look up a tree" with test_tabs {
+test "a grower looks up a tree with the digits and the decimal mark of their language"
+    with test_tabs {
+  (language, width, height) = each(("de-DE", "26,3", "15,5"), ("ja-JP", "２６．３", "１５"))
   play(() => {
     accept_small_stand(joined("ann"), forester())
-    tab = anns_tab_in("de-DE", "/")
-    tab.type("Trunk width (cm)", "26,3")
-    tab.type("Height (m)", "15,5")
+    tab = open_blank_tab()
+    tab.set_language(language)
+    tab.visit("/")
+    sign_in_by_form(tab, "ann", "a-password")
+    tab.type("Trunk width (cm)", width)
+    tab.type("Height (m)", height)
     expect tab.texts(css(".answer strong, .answer .badge")) == ["0.480 m³", "Estimate"]
   })
 }

@@ -12,12 +12,14 @@ import ./table_file
 import ./volume_grid { Legend, VolumeGrid }
 
 // The tree that's being looked up is kept in the address, so other screens can link to a cell.
-view TableScreen(edit width: Text = "", edit height: Text = "") at "/" in Shell {
+view TableScreen(edit width: Centimeters? = none, edit height: Meters? = none) at "/" in Shell {
   live current = await Server.volumes.current()
   live tree_count = @current.cells.sum(cell => cell.tree_count)
   live chosen = size_for(@width, @height)
 
-  fn choose(size: TreeSize) { (@width, @height) = ("{size.width}", "{size.height}") }
+  fn choose(size: TreeSize) {
+    (@width, @height) = (Centimeters.units(size.width * 10), Meters.units(size.height * 10))
+  }
 
   fn download() {
     Files.download(File([table_file.as_csv(@current)], "cedar-volumes.csv"))
@@ -59,9 +61,9 @@ view TableScreen(edit width: Text = "", edit height: Text = "") at "/" in Shell 
         <div role="status" class="answer">
           if @chosen is some(size) {
             <Answer cell={@current.cell(size)}/>
-          } else if @width.is_blank() or @height.is_blank() {
+          } else if @width is none or @height is none {
             <p class="muted">
-              "Enter its width at breast height and its height, or choose a cell."
+              "Enter its width at breast height and its height, as in 24.5, or choose a cell."
             </p>
           } else {
             <p class="muted">
@@ -79,11 +81,8 @@ view TableScreen(edit width: Text = "", edit height: Text = "") at "/" in Shell 
   </main>
 }
 
-fn size_for(width: Str, height: Str) -> TreeSize? {
-  TreeSize.nearest(
-    try Width.of(try Centimeters.read(width.trim())),
-    try Height.of(try Meters.read(height.trim())),
-  )
+fn size_for(width: Centimeters?, height: Meters?) -> TreeSize? {
+  TreeSize.nearest(try Width.of(try width), try Height.of(try height))
 }
 
 view Answer(cell: Cell) {
