@@ -1,5 +1,6 @@
 import test_tabs { css }
 import server/scenarios
+import ../share/sizes { Extent }
 import ./account { joined }
 import ./helpers { accept_small_stand, forester }
 import ./main { play }
@@ -28,6 +29,16 @@ test "a forester narrows the plan, which changes what's wanted but hides no figu
     expect tab.texts(css("td:last-child")) == ["4", "4", "1", "3"]
     tab.click("Table")
     expect tab.texts(css(".tile b")) == ["0.240", "0.360", "0.480", "0.600", "0.400"]
+  })
+}
+
+test "nobody is asked for a tree that's too large to enter" with test_tabs {
+  play(() => {
+    fern = forester()
+    extent = Extent { narrowest: 152, widest: 152, shortest: 60, tallest: 60 }
+    _ = fern.send(Server.planning.update(Edit.of(Plan {}, Plan { extent, stoutest: 1 })))
+    expect fern.open_tab("/to-measure").texts(css("td"))[..2]
+      == ["152 cm × 60 m", "150–152 cm, 59–60 m"]
   })
 }
 
