@@ -1,5 +1,5 @@
 // The sizes that the table has a cell for.
-import ./measures { Height, Width }
+import ./measures { Centimeters, Height, Meters, Width }
 
 pub const width_step = 4
 pub const height_step = 2
@@ -25,6 +25,28 @@ pub fn TreeSize.nearest(width: Width, height: Height) -> TreeSize {
 }
 
 fn nearest_step(tenths: Int, step: Int) -> Int { (tenths + step * 5) / (step * 10) * step }
+
+// The measurements of the trees that a size stands for, with both ends included.
+pub data Bounds { narrowest: Centimeters, widest: Centimeters, shortest: Meters, tallest: Meters }
+
+pub fn TreeSize.bounds(self) -> Bounds {
+  // A tree is within them just if it can be entered, and then counts toward this size.
+  claim every width: Centimeters {
+    every height: Meters {
+      (result.narrowest <= width <= result.widest and result.shortest <= height <= result.tallest)
+        == (Width.of(width) is some(w)
+          and Height.of(height) is some(h)
+          and TreeSize.nearest(w, h) == self)
+    }
+  }
+
+  Bounds {
+    narrowest: Centimeters.units(@width * 10 - width_step * 5),
+    widest: Centimeters.units(@width * 10 + width_step * 5 - 1),
+    shortest: Meters.units(@height * 10 - height_step * 5),
+    tallest: Meters.units(@height * 10 + height_step * 5 - 1),
+  }
+}
 
 pub fn TreeSize.title(self) -> Text { "{@width} cm × {@height} m" }
 

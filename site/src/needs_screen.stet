@@ -3,7 +3,7 @@ import fields
 import extra/data_table { DataTable, FilterOption }
 import ../../share/cells { VolumeTable }
 import ../../share/plan { Need }
-import ../../share/sizes { TreeSize }
+import ../../share/sizes { Bounds, TreeSize }
 import ../../src/account
 import ../../src/volumes
 import ./figure_views { FigureText, SizeLink }
@@ -70,7 +70,7 @@ fn need_columns() -> List<data_table.Column> {
   ]
 }
 
-// These are the measurements that `TreeSize.nearest` rounds to this size.
 fn range_of(size: TreeSize) -> Text {
-  "{size.width - 2}–{size.width + 1}.9 cm, {size.height - 1}–{size.height}.9 m"
+  Bounds { narrowest, widest, shortest, tallest } = size.bounds()
+  "{narrowest}–{widest} cm, {shortest}–{tallest} m".replace(".0", "")
 }
