@@ -42,9 +42,9 @@ pub fn TreeSize.bounds(self) -> Bounds {
 
   Bounds {
     narrowest: Centimeters.units(@width * 10 - width_step * 5),
-    widest: Centimeters.units(@width * 10 + width_step * 5 - 1),
+    widest: min(Centimeters.units(@width * 10 + width_step * 5 - 1), 152),
     shortest: Meters.units(@height * 10 - height_step * 5),
-    tallest: Meters.units(@height * 10 + height_step * 5 - 1),
+    tallest: min(Meters.units(@height * 10 + height_step * 5 - 1), 60),
   }
 }
 
