@@ -1,6 +1,6 @@
 import calls { Edit }
 import server/access_test { Customer }
-import server/scenarios { TestClient, anonymous }
+import server/scenarios { Reply, TestClient, anonymous }
 import server/two_worlds
 import ../share/sizes { TreeSize }
 import ../share/tree { Details }
@@ -87,6 +87,24 @@ test "a grower can't tell the note or the exact size of another's accepted tree"
     accept(fern, id)
     look_around(bo)
   })
+}
+
+test "a grower can't tell whose an accepted tree is" with scenarios {
+  set_time_limit(5m)
+  two_worlds.run(play, worlds => {
+    (ann, bo, cy, fern) = (joined("ann"), joined("bo"), joined("cy"), forester())
+    _ = worlds.secretly_either(
+      owner: fern,
+      outsiders: [copy bo, anonymous()],
+      () => enter_and_accept(ann, fern),
+      () => enter_and_accept(cy, fern),
+    )
+    look_around(bo)
+  })
+}
+
+fn enter_and_accept(grower: TestClient, by: TestClient) -> Reply {
+  by.post_call(Server.review.accept(seen(by, enter(grower, 24, 16, 0.35))))
 }
 
 // The table is listed as `:shared` above, but that's only among members.
