@@ -16,12 +16,23 @@ import server/store
 import ./access
 import ./people
 import ./privacy
+import ./review
 import ./routes
 import ./state { database }
 import ./tree_lists
+import ./trees
 
 // Nothing else can look inside a saved tree.
 claim never uses private_rows.read_as except [access.open, access.sample_of, state.State.rules]
+
+// No rule can see whether a decision was on the version that was shown. These have claims of their
+// own about what they save, so give those to any other that's listed.
+claim never uses private_rows.Private.new except [
+  trees.add,
+  trees.update,
+  review.accept,
+  review.exclude,
+]
 
 // Anyone can enter trees, so a copy of them all may not fit in memory. Only the two lists take one,
 // and other code goes through them one at a time. package.stet limits `values` for the same reason.
