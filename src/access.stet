@@ -70,10 +70,7 @@ pub fn all_trees(db: State, user: User) -> List<Entry> {
 // The earliest comes first. There may be too many to open them all at once.
 pub fn waiting_ids(db: State, user: User) -> List<Text> {
   claim succeeds == (user.role >= Role.forester.rank())
-  claim if succeeds {
-    result == db.trees.entries().map(((id, _)) => id).filter(id => db.is_waiting(id))
-  }
-
+  claim if succeeds { result == db.waiting_ids() }
   claim if succeeds {
     every id in result { db.is_waiting(id) }
   }

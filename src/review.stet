@@ -26,6 +26,13 @@ export query queue(user: User, db: State) -> Queue {
     }
   }
 
+  // It has the ten earliest, and counts them all.
+  claim if succeeds {
+    result.total == db.waiting_ids().size
+      and result.first.size == min(result.total, 10)
+      and (every i, candidate in result.first { candidate.tree.version.id == db.waiting_ids()[i] })
+  }
+
   (waiting, samples) = (access.waiting_ids(db, user), access.accepted_samples(db))
   current = tabulate.table_of(samples, db.plan)
   shown = waiting[..min(waiting.size, candidates_shown)].map(id => trees.one(user, db, id))
@@ -35,7 +42,8 @@ export query queue(user: User, db: State) -> Queue {
 
 // This is 0 for someone who doesn't review.
 export query waiting_count(user: User, db: State) -> Int {
-  claim succeeds and (user.role >= Role.forester.rank() or result == 0)
+  claim succeeds
+    and result == if user.role >= Role.forester.rank() { db.waiting_ids().size } else { 0 }
 
   if access.is_forester(user) { access.waiting_ids(db, user).size } else { 0 }
 }

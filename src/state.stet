@@ -154,6 +154,11 @@ pub spec fn State.tree_at(self, id: Str) -> Tree? { contents(@trees.row(id)) }
 pub spec fn State.grower_of(self, id: Str) -> Text? { @trees.row(id)?.owner }
 pub spec fn State.is_waiting(self, id: Str) -> Bool { @tree_at(id)?.status == :waiting }
 
+// Ids go up, so the earliest comes first.
+pub spec fn State.waiting_ids(self) -> [Text] {
+  @trees.entries().map(((id, _)) => id).filter(id => @is_waiting(id))
+}
+
 // Revisions only go up, so the tree hasn't changed since it had this version.
 pub spec fn State.is_current(self, version: Version) -> Bool {
   @tree_at(version.id)?.revision == version.revision
