@@ -84,10 +84,11 @@ pub State is saved_state.Stored {
     State { names, trees, plan } = after
 
     only_own_name = names.all_changes(before.names, (member_id, _, _) => member_id == tx.user_id)
-    tx.guard_rule(
+    kept_names = tx.keeps_rule(
       "only a forester can set someone else's name",
       only_own_name or tx.role >= Role.forester.rank(),
     )
+    proved require kept_names
 
     kept_plan = tx.keeps_rule(
       "only a forester changes the plan",
