@@ -2,10 +2,14 @@
 
 ## Open questions for the owner
 - **May a forester accept a tree of their own?** For now they may, since a cooperative may have only one forester. Each decision shows who made it.
-- **Who is a member?** For now anyone with an email address can join and read the table. Nothing that they enter counts until it's accepted. To go by invitation only, change share/joining.stet.
+- **Who is a member?** For now anyone with an email address can join and read the table. Nothing that they enter counts until it's accepted. But a stranger who joins under about a hundred addresses can enter enough trees that All trees no longer opens, and with many more can fill the server. To go by invitation only, change share/joining.stet.
+- **May a forester clear out a disabled account's waiting trees?** For now only its grower can remove a tree, so up to 1,000 stay in the queue, ahead of later ones, until each is excluded. A forester can reach the later ones through All trees.
+- **May a grower remove a tree that's been decided on?** For now they may, and it leaves no trace. So they can move a cell's figure by removing their lighter trees, or enter an excluded tree again without its reason. The alternative is to keep a removed tree for foresters to see.
+- **Should names be unique?** For now anyone can join under another member's name, and a tree shows a forester only that name. The alternative is to show foresters the address too.
 - **Are 1,000 waiting trees enough for one grower?** The brief sets no limit, but without one a stranger can fill the server. It's `max_waiting_trees` in src/state.stet. Accepted and excluded trees don't count.
 - **How large is a cell?** The brief gives no units or steps. For now a cell is 4 cm of trunk width by 2 m of height, and volumes are in cubic meters.
 - **Can an estimate be suspicious?** For now it can, since a grower reads it off the table like any other figure.
+- **Should a wide table be printed on several sheets?** For now it shrinks to one sheet's width. One accepted tree of 152 cm shrinks it to about a third, where "estimate" is too small to read.
 
 ## Rules that must always hold
 

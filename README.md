@@ -26,14 +26,16 @@ Whichever mutation is called, and by whomever:
 - Only its grower enters, edits or removes a tree, and it stays theirs.
 - A new or edited tree waits. Only a forester accepts or excludes it, in their own name.
 - Each change to a tree gives it a later revision, so editing it back doesn't bring back an old one.
-- Only a forester changes the measuring plan.
+- Only a forester changes the measuring plan, or sets someone else's name.
+- A new tree never leaves its grower with more than 1,000 waiting. That goes by an index of the waiting trees, which is only tested to have the right ones.
 
-Of the five mutations that change trees today, though not of one that's added:
+Of the five mutations that change trees today. A new one that makes a tree's row doesn't compile until it's listed in src/main.stet, but one that only removes a tree isn't stopped.
 - Accepting, excluding or removing succeeds just if the right person asks, and names the tree's current revision. It then does what was asked, and to no other tree.
-- Entering or editing saves what its grower typed, and changes no other tree. A felling day is refused if it's later than the date at UTC+14.
+- Entering or editing saves what its grower typed, and changes no other tree. A felling day is refused if it's later than the date at UTC+14. A new tree is refused only for that, or for the limit above.
 
 Of what the queries give:
 - The whole tree is given only to its grower or a forester. On a tree's own screen and in the queue, its details, status and revision are all those that are saved. A grower's list has only their own trees.
+- A forester's count of waiting trees is exact, and their queue has the ten with the lowest ids, or all of them if there are fewer.
 - A grower who asks for a tree, everyone's trees, the queue or its count gets the same reply or refusal, whatever happens to another's tree.
 - The table, and the volumes behind a cell, are made from each accepted tree once, and from no other. A tree counts with the numbers that its review recorded, in the nearest size. Nothing else about it, such as its grower or its note, makes any difference to them.
 
@@ -45,25 +47,25 @@ Of the table, for any list of accepted trees:
 - It's flagged just if a larger size holds less, or a smaller one holds more.
 - No plan changes or hides a size's figure, count or flag.
 - A cell needs measuring just when NOTES.md says, so a suspicious one always does.
-
-## What's checked as it runs
-
-Each change is refused if it sets someone else's name and isn't a forester's. That isn't proved.
+- The range of measurements that's worked out for a size holds just the trees that can be entered, and would count toward it.
 
 ## What's only tested
 
 - That a visitor is refused, that each call is made as the real user, and who may invite, disable or promote people or see their addresses.
-- That the lists of trees and the queue leave none out and are in order, and that a grower's own list and the replies to mutations give nothing away.
+- That the lists of trees leave none out and are in order, and that an earlier tree has a lower id.
+- That a grower's own list and the replies to mutations give nothing away. A query that's added later is only tested not to, as by telling whose a tree is.
 - That the page sends the revision that was seen, that an edit doesn't overwrite a newer one, and what happens in a race, a lost reply, a crash or a restart.
-- The forester's preview, which is compared with what accepting then does, their count of waiting trees, and the list of sizes to measure.
+- The forester's preview, which is compared with what accepting then does, and the list of sizes to measure.
 - A tree's limits, the millisecond at which a felling day begins, and the warning about an odd volume, which is tried at both edges for every width and height.
 - The page, including that it labels estimates in the table, the lookup, a cell's explanation and chart, the two lists, the preview, the download and the printout. The table is tested to fit an A4 sheet's width, though the widest is then very small. Page breaks aren't tested, and the colors and the rest of the layout were only looked at.
 
 The table and the server are also compared with plain models, on generated trees and steps.
 
-`stet test` notes that the access test has nothing to compare in `review/waiting_count`. That's because it gives every grower 0, which is proved, and tested by a scene with and without another's tree. It also notes that the leak test for addresses can't call `reset/set_password`, so a leak there wouldn't be noticed.
+`stet test` notes that the access test has nothing to compare in `review/waiting_count`. That's because it gives every grower 0, which is proved, and tested by a scene with and without another's tree. It also notes that the leak test for trees that aren't accepted found no arguments for `reset/set_password`. The leak tests do call that with wrong codes, and compare its refusals, but not its reply to a real code.
 
-The largest table, with 1,073 cells and about 3,200 trees, is run through the built server. It's worked out afresh for each query, and a list of trees is sent whole, so tens of thousands of trees would call for a cache and paging.
+Two scripts run the built server. One fills the largest table, with 1,073 cells and about 3,200 trees. In the other, strangers enter more trees than the server has room to copy, and the table and the queue still have to answer.
+
+The table is worked out afresh for each query, which takes 0.1 s with 250,000 trees waiting. A list of trees is sent whole, so All trees stops opening at about 100,000 trees with the longest notes, and would then need paging.
 
 ## Reading the code
 
