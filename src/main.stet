@@ -22,7 +22,7 @@ import ./state { database }
 import ./tree_lists
 import ./trees
 
-// Nothing else can look inside a saved tree.
+// Nothing else can look inside a saved tree, apart from the index of those that are waiting.
 claim never uses private_rows.read_as except [access.open, access.sample_of, state.State.rules]
 
 // No rule can see whether a decision was on the version that was shown. These have claims of their

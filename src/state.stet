@@ -39,7 +39,7 @@ pub fn Tree.next_revision(self, new_id: Str) -> Text {
 // Anyone can join, and only its grower can remove a tree, so this limits what a stranger can save.
 pub const max_waiting_trees = 1000
 
-// Both are by grower. Any code can search them, so they hold nothing else of a tree.
+// Both are by grower. Any code can search them, so put nothing more of a tree in their keys.
 pub data TreeIndexes { grower: store.Index<Text>, waiting: store.Index<Text> }
 
 pub TreeIndexes is store.Indexes<Text, Private<Tree>> {
