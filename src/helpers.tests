@@ -4,6 +4,7 @@ import time
 import server/scenarios { TestClient }
 import ../share/measures { Height, Volume, Width }
 import ../share/tree { Details, Status, Version }
+import ./main { play_on }
 import ./people { invited }
 import ./review
 import ./trees
@@ -47,3 +48,26 @@ pub fn accept_small_stand(grower: TestClient, by: TestClient) {
   ]
   for id in ids { accept(by, id) }
 }
+
+const old_state_0: [u8] = embed "old_data/state.0"
+const old_state_1: [u8] = embed "old_data/state.1"
+const old_state_end: [u8] = embed "old_data/state.end"
+
+// A scene of commit 51f4861 saved this data, at a scene's usual starting time. It gave its calls
+// idempotency keys of its own, so that the scene that opens it doesn't seem to repeat them.
+// - Ann joined by herself, and Fern is a forester. Both have the usual password.
+// - Ann has two accepted trees. One of 24 cm, 18 m and 0.4 m³ was felled on 1026-03-01, and one of
+//   40 cm, 22 m and 1.25 m³ on 0000-01-01.
+// - Bo has just been mailed `old_code_to_join`, and hasn't used it.
+pub fn play_on_old_data(scene: fn()) {
+  play_on(
+    [
+      ("data/state.0", old_state_0),
+      ("data/state.1", old_state_1),
+      ("data/state.end", old_state_end),
+    ],
+    scene,
+  )
+}
+
+pub const old_code_to_join = "59ay-pmaa-styv"

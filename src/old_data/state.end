@@ -1,0 +1,2 @@
+
+288927373 12334 23 2 4499
