@@ -11,6 +11,10 @@ limits src/main.stet
   nobody may use saved_state.Tx.skip_proof
   // It copies a whole table (see src/main.stet). These three use it for the library's queue of mail.
   only src/account, src/reset, src/routes may use store.Iter.values
+  // These are the library's other ways to add an account. src/main.stet limits the two that are left.
+  nobody may use backend.sign_up, backend.sign_up_with_code, members.sign_up, members.sign_up_by_name
+  nobody may use members.sign_up_and_log_in, members.sign_up_with_identity, members.sign_up_as_guest
+  nobody may use members.add_account, members.add_admin_from_env, password_reset.invite_by_hand
 
 // The sites that the page may load from or send to. It checks each address against this as it runs (stet doc NEEDS, Pages).
 limits site

@@ -10,6 +10,8 @@ import server/compression
 import server/config
 import server/earlier_pages
 import server/http
+import server/members
+import server/password_reset
 import server/private_rows
 import server/saved_state
 import server/store
@@ -21,6 +23,11 @@ import ./routes
 import ./state { database }
 import ./tree_lists
 import ./trees
+
+// An account comes from a forester's invitation, or from the server's settings. package.stet rules
+// out the other ways to make one.
+claim never uses password_reset.invite except [people.Invitation.save]
+claim never uses members.add_admin_from_env_with except [people.add_first_admin]
 
 // Nothing else can look inside a saved tree, apart from the index of those that are waiting.
 claim never uses private_rows.read_as except [access.open, access.sample_of, state.State.rules]
