@@ -2,7 +2,6 @@
 
 ## Open questions for the owner
 - **May a forester accept a tree of their own?** For now they may, since a cooperative may have only one forester. Each decision shows who made it.
-- **Who is a member?** For now anyone with an email address can join and read the table. Nothing that they enter counts until it's accepted. But a stranger who joins under about a hundred addresses can enter enough trees that All trees no longer opens, and with many more can fill the server. To go by invitation only, change share/joining.stet.
 - **May a forester clear out a disabled account's waiting trees?** For now only its grower can remove a tree, so up to 1,000 stay in the queue, ahead of later ones, until each is excluded. A forester can reach the later ones through All trees.
 - **May a grower remove a tree that's been decided on?** For now they may, and it leaves no trace. So they can move a cell's figure by removing their lighter trees, or enter an excluded tree again without its reason. The alternative is to keep a removed tree for foresters to see.
 - **Should names be unique?** For now anyone can join under another member's name, and a tree shows a forester only that name. The alternative is to show foresters the address too.
@@ -14,7 +13,8 @@
 ## Rules that must always hold
 
 ### Who may see and do what
-- A visitor sees only the forms for signing in.
+- Apart from an admin named in the server's settings, nobody gets a new account unless a forester or an admin invites them.
+- A visitor sees only the forms for signing in, and is told to ask a forester for an invitation.
 - A grower sees the table, with the volumes behind each cell, and their own trees. They never see whose the other trees are, their notes, or another's tree that hasn't been accepted.
 - Only its grower can enter, edit or remove a tree. A forester or an admin can't.
 - Only a forester can accept or exclude a tree, and only in their own name. Foresters see every tree.

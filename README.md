@@ -12,7 +12,7 @@ NOTES.md has the rules, and the questions that are still open.
 
     ADMIN_EMAIL=you@example.com ADMIN_PASSWORD=a-long-password stet run --watch
 
-Then open http://127.0.0.1:8081 and sign in. Anyone can join as a grower, with a code that's mailed to them, and `stet run` prints that mail. The server also starts with no settings, but then there's nobody to accept trees.
+Then open http://127.0.0.1:8081 and sign in. Joining is by invitation only. To let the first grower in, choose People in the account menu, and invite them by name and address. They're mailed a link at which they choose a password, and `stet run` prints that mail in place of sending it. The server also starts with no settings, but on new data nobody can then sign in.
 
     stet prove --thorough
     stet test --thorough --scripts    # needs Node 22.15 or later, Chromium and Python 3
@@ -49,6 +49,10 @@ Of the table, for any list of accepted trees:
 - A cell needs measuring just when NOTES.md says, so a suspicious one always does.
 - The range of measurements that's worked out for a size holds just the trees that can be entered, and would count toward it.
 
+## What the compiler checks
+
+- Only the invitation that a forester or an admin sends, and the admin in the settings, can make an account. The library's other calls that make one are forbidden by name, in package.stet.
+
 ## What's only tested
 
 - That a visitor is refused, that each call is made as the real user, and who may invite, disable or promote people or see their addresses.
@@ -63,7 +67,7 @@ The table and the server are also compared with plain models, on generated trees
 
 `stet test` notes that the access test has nothing to compare in `review/waiting_count`. That's because it gives every grower 0, which is proved, and tested by a scene with and without another's tree. It also notes that the leak test for trees that aren't accepted found no arguments for `reset/set_password`. The leak tests do call that with wrong codes, and compare its refusals, but not its reply to a real code.
 
-Two scripts run the built server. One fills the largest table, with 1,073 cells and about 3,200 trees. In the other, strangers enter more trees than the server has room to copy, and the table and the queue still have to answer.
+Two scripts run the built server. One fills the largest table, with 1,073 cells and about 3,200 trees. In the other, growers enter more trees than the server has room to copy, and the table and the queue still have to answer.
 
 The table is worked out afresh for each query, which takes 0.1 s with 250,000 trees waiting. A list of trees is sent whole, so All trees stops opening at about 100,000 trees with the longest notes, and would then need paging.
 
@@ -81,4 +85,4 @@ For a hosting service, run `stet release --verify --target x86_64-linux-gnu` and
 - STET_BEHIND_PROXY=https says that a proxy in front of it handles TLS. With no proxy, as on a local network, set it to `none`. Passwords and cookies then travel unencrypted.
 - DATA is the folder that it saves in, which has to be on a disk that lasts. After the first start, set DATA_THERE=1, so that it won't start empty if that disk is missing. Back it up with `out/backup --from FOLDER --to NEW_FOLDER`, and never with cp.
 - ADMIN_EMAIL and ADMIN_PASSWORD add an admin. Use an address that's yours, since its mail can reset the password. If no admin can sign in, a new address adds another.
-- SMTP is the mail relay's HOST:PORT, and SMTP_LOGIN is user:password@HOST if it needs a login. MAIL_FROM is the sender's address, and SITE_URL is where a mail's links lead.
+- SMTP is the mail relay's HOST:PORT, and SMTP_LOGIN is user:password@HOST if it needs a login. MAIL_FROM is the sender's address, and SITE_URL is where a mail's links lead. Without these nobody can be invited.

@@ -41,8 +41,9 @@ claim never uses private_rows.Private.new except [
   review.exclude,
 ]
 
-// Anyone can enter trees, so a copy of them all may not fit in memory. Only the two lists take one,
-// and other code goes through them one at a time. package.stet limits `values` for the same reason.
+// Any grower can enter trees, so a copy of them all may not fit in memory. Only the two lists take
+// one, and other code goes through them one at a time. package.stet limits `values` for the same
+// reason.
 claim never uses store.Iter.to_list except [tree_lists.mine, tree_lists.everyones]
 
 fn main() {

@@ -11,7 +11,7 @@ pub table Role.rank(self) -> Int {
   :admin    => 5
 }
 
-// The claims about who may do what compare ranks, and whoever joins starts at 0.
+// The claims about who may do what compare ranks, and a new account starts at 0.
 claim 0 == Role.grower.rank() < Role.forester.rank() < Role.admin.rank()
 
 pub fn with_rank(rank: Int) -> Role {

@@ -30,7 +30,6 @@ pub fn add(edit router: backend.Router) {
   trees.add_routes(edit router)
   volumes.add_routes(edit router)
   backend.add_sign_out(edit router, database)
-  router.background(() => account_mail.send_codes(database))
   router.background(() => account_mail.send_links(database))
 }
 

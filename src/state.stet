@@ -36,7 +36,7 @@ pub fn Tree.next_revision(self, new_id: Str) -> Text {
   if new_id > @revision { new_id } else { "{@revision}-{new_id}" }
 }
 
-// Anyone can join, and only its grower can remove a tree, so this limits what a stranger can save.
+// Only its grower can remove a tree, so this limits what one account can save unchecked.
 pub const max_waiting_trees = 1000
 
 // Both are by grower. Any code can search them, so put nothing more of a tree in their keys.

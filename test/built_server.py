@@ -52,19 +52,19 @@ def signed_in_admin():
     raise TimeoutError("the server didn't start")
 
 
-def joined(name):
-    member, email = Client(), f"{name}@example.com"
-    form = {"name": name, "email": email, "password": PASSWORD}
-    member.call("account/join", code=None, **form)
-    member.call("account/join", code=mailed_code(email), **form)
-    return member
+def invited(admin, name):
+    grower, email = Client(), f"{name}@example.com"
+    admin.call("people/invite", name=name, email=email, role="grower")
+    grower.call("reset/set_password", code=mailed_code(email), password=PASSWORD)
+    grower.call("account/sign_in", email=email, password=PASSWORD)
+    return grower
 
 
 def mailed_code(email):
-    """The server logs each mail, whose first line is the code."""
+    """The server logs each mail, whose first line is a link that ends in the code."""
     for _ in range(300):
         with open("server.log") as log:
-            if mail := re.search(rf'to "{email}".*\n(?:.*\n)*?.* mail: +(\S+)\n', log.read()):
+            if mail := re.search(rf'to "{email}".*\n(?:.*\n)*?.* mail: +"\S+#(\S+)"\n', log.read()):
                 return mail[1]
         time.sleep(0.1)
     raise TimeoutError(f"no code was mailed to {email}")
