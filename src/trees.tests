@@ -1,7 +1,9 @@
 import test_tabs { BrowserTab, css, open_tab }
 import server/scenarios { TestClient, anonymous, wait }
-import ./account { joined, signed_in }
-import ./helpers { accept, day, enter, felled, forester, remeasure, seen, status_of }
+import ./account { joined, sign_in_by_form, signed_in }
+import ./helpers {
+  accept, day, enter, felled, forester, play_on_old_data, remeasure, seen, status_of,
+}
 import ./main { play }
 import ./review
 import ./tree_lists
@@ -87,6 +89,39 @@ test "an edit can't move the felling to a day that hasn't come" {
   })
 }
 
+const too_early = "Enter a day in 1900 or later."
+
+test "a tree can be felled on 1900-01-01, but no earlier" {
+  play(() => {
+    (ann, was) = (joined("ann"), Details { ..felled(24, 16, 0.35), felled_on: day("1900-01-01") })
+    id = ann.send(Server.trees.add(was))
+    for text in ["0000-01-01", "1026-03-01", "1899-12-31"] {
+      early = Details { ..was, felled_on: day(text) }
+      expect ann.send(Server.trees.add(early)) fails e and e.message == too_early
+      expect ann.send(Server.trees.update(id, Edit.of(was, early))) fails e
+        and e.message == too_early
+    }
+
+    expect ann.send(Server.tree_lists.mine()).map(row => row.details) == [was]
+  })
+}
+
+test "a tree that was saved with an earlier day can be excluded, accepted and removed" {
+  play_on_old_data(() => {
+    (ann, fern) = (signed_in("ann"), signed_in("fern"))
+    for row in ann.send(Server.tree_lists.mine()) {
+      expect row.status == :accepted and row.details.felled_on.year < 1900
+      fern.send(Server.review.exclude(seen(fern, row.id), "Check the year."))
+      expect status_of(ann, row.id) == :excluded
+      accept(fern, row.id)
+      expect status_of(ann, row.id) == :accepted
+      ann.send(Server.trees.remove(seen(ann, row.id)))
+    }
+
+    expect ann.send(Server.tree_lists.mine()).is_empty()
+  })
+}
+
 test "only its grower can edit or remove a tree" {
   play(() => {
     ann = joined("ann")
@@ -167,6 +202,51 @@ test "a mistake is explained, and what was typed stays" with test_tabs {
     tab.type("Felled on", "2027-04-01")
     tab.click("Send to the forester")
     expect tab.has_text(css(".field-error"), "That day hasn't come yet.")
+  })
+}
+
+fn expect_day_is_refused(tab: BrowserTab) {
+  expect tab.texts(css("div:has(> label > [type=date]) > .field-error")) == [too_early]
+}
+
+test "a day before 1900 is refused at its field" with test_tabs {
+  play(() => {
+    ann = joined("ann")
+    tab = ann.open_tab("/trees/new")
+    fill_in(tab, "24", "16", "0.35")
+    tab.type("Felled on", "1026-03-01")
+    tab.click("Send to the forester")
+    expect_day_is_refused(tab)
+    expect ann.send(Server.tree_lists.mine()).is_empty()
+  })
+}
+
+test "a tree that was saved with an earlier day opens, and an edit has to correct the day"
+    with test_tabs {
+  (title, cell, volume) = each(
+    ("24.0 cm × 18.0 m", "24 cm × 18 m", "0.400 m³"),
+    ("40.0 cm × 22.0 m", "40 cm × 22 m", "1.250 m³"),
+  )
+  play_on_old_data(() => {
+    (tab, status) = (open_tab("/trees"), css("main header .badge"))
+    sign_in_by_form(tab, "ann", "a-password")
+    tab.click(title)
+    tab.click(cell)
+    expect tab.texts(css(".answer strong")) == [volume]
+    tab.back()
+    tab.click("Edit")
+    tab.click("Save")
+    expect tab.texts(status) == ["Accepted"] and tab.count(css("form")) == 0
+
+    tab.click("Edit")
+    tab.type("Note (optional)", "By the stream")
+    tab.click("Save")
+    expect_day_is_refused(tab)
+    expect tab.texts(status) == ["Accepted"]
+
+    tab.type("Felled on", "2026-03-01")
+    tab.click("Save")
+    expect tab.texts(status) == ["Waiting"] and tab.is_visible("Mar 1, 2026")
   })
 }
 
