@@ -139,6 +139,15 @@ pub State is saved_state.Stored {
     kept_revisions = tx.keeps_rule("each change gives a tree a later revision", revisions_advance)
     proved require kept_revisions
 
+    // This isn't in the type, because some trees were saved with an earlier day, and have to open.
+    days_are_recent = trees.all_changes(before.trees, (_, was, now) => {
+      tree = contents(now) else return true
+      tree.details.felled_on.year >= 1900 or contents(was)?.details == tree.details
+    })
+
+    kept_days = tx.keeps_rule("a new or edited tree was felled in 1900 or later", days_are_recent)
+    proved require kept_days
+
     // An edit isn't held to this, so that a mistake can always be corrected.
     has_room = trees.all_changes(before.trees, (_, was, now) => {
       (none, some(entered)) = (was, now) else return true

@@ -1,6 +1,6 @@
 // These tests break each rule in `State.rules` on purpose. The mutations never do, so nothing else
 // would notice if a rule were weakened or removed.
-import ./helpers { felled }
+import ./helpers { day, felled }
 
 fn cedar() -> Tree { Tree { details: felled(24, 16, 0.35), revision: "1" } }
 
@@ -84,6 +84,14 @@ test "each change gives a tree a later revision" {
   excluded = Tree { ..decided("fern", :excluded("It was hollow.")), revision }
   expect may_change("ann", anns(was), anns(edited)) == (revision == "3")
   expect may_change("fern", anns(was), anns(excluded)) == (revision == "3")
+}
+
+test "a new or edited tree was felled in 1900 or later" {
+  text = each("1899-12-31", "1900-01-01")
+  entered = Tree { ..cedar(), details: Details { ..cedar().details, felled_on: day(text) } }
+  edited = Tree { details: Details { ..entered.details, note: "Ridge" }, revision: "2" }
+  expect may_change("ann", none, anns(entered)) == (text == "1900-01-01")
+  expect may_change("ann", anns(each(cedar(), entered)), anns(edited)) == (text == "1900-01-01")
 }
 
 test "a new tree doesn't leave its grower with too many waiting" {
