@@ -27,6 +27,7 @@
 - The table never counts numbers other than those that a forester accepted.
 - Nobody accepts, excludes or removes a tree that has changed since they saw it.
 - Each change gives a tree a later revision.
+- A new or edited tree was felled on 1900-01-01 or later. One that was saved with an earlier day still opens, keeps its status, and can be accepted, excluded or removed, but an edit of it has to correct the day.
 - A grower who has 1,000 trees waiting can't enter another, though they can still edit any of theirs.
 
 ### The table

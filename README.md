@@ -26,12 +26,13 @@ Whichever mutation is called, and by whomever:
 - Only its grower enters, edits or removes a tree, and it stays theirs.
 - A new or edited tree waits. Only a forester accepts or excludes it, in their own name.
 - Each change to a tree gives it a later revision, so editing it back doesn't bring back an old one.
+- A new or edited tree was felled in 1900 or later.
 - Only a forester changes the measuring plan, or sets someone else's name.
 - A new tree never leaves its grower with more than 1,000 waiting. That goes by an index of the waiting trees, which is only tested to have the right ones.
 
 Of the five mutations that change trees today. A new one that makes a tree's row doesn't compile until it's listed in src/main.stet, but one that only removes a tree isn't stopped.
 - Accepting, excluding or removing succeeds just if the right person asks, and names the tree's current revision. It then does what was asked, and to no other tree.
-- Entering or editing saves what its grower typed, and changes no other tree. A felling day is refused if it's later than the date at UTC+14. A new tree is refused only for that, or for the limit above.
+- Entering or editing saves what its grower typed, and changes no other tree. A felling day is refused if it's before 1900, or later than the date at UTC+14, unless the tree is saved unchanged. A new tree is refused only for its day, or for the limit above.
 
 Of what the queries give:
 - The whole tree is given only to its grower or a forester. On a tree's own screen and in the queue, its details, status and revision are all those that are saved. A grower's list has only their own trees.

@@ -54,7 +54,7 @@ export query one(user: User, db: State, id: Text) -> ShownTree {
 // Returns the new tree's id.
 export mutation add(edit db: State, edit tx: Tx, details: Details) -> Text {
   spec waiting = (old db).trees.rows_with(it => it.waiting, old tx.user_id)
-  claim succeeds == (has_begun(details.felled_on, old tx.now) and waiting.size() < 1000)
+  claim succeeds == (is_felling_day(details.felled_on, old tx.now) and waiting.size() < 1000)
   claim if succeeds {
     db.tree_at(result)?.details == details and db.trees.differs_only_at(old db.trees, result)
   }
@@ -74,11 +74,11 @@ export mutation update(
   id: Text,
   change: Edit<Details>,
 ) -> Details {
-  // Its grower's edit is saved as it was typed, unless it moves the felling to a day to come.
+  // Its grower's edit is saved as it was typed, unless its day is too early or still to come.
   claim if (old db).grower_of(id) == user.id
       and (old db).tree_at(id) is some(was)
       and change.over(was.details) returns typed {
-    succeeds == (typed == was.details or has_begun(typed.felled_on, old tx.now))
+    succeeds == (typed == was.details or is_felling_day(typed.felled_on, old tx.now))
       and (fails or db.tree_at(id)?.details == typed)
       and (typed != was.details or db.tree_at(id) == was)
   }
@@ -107,8 +107,12 @@ export mutation remove(user: User, edit db: State, seen: Seen<Version>) {
   db.trees.remove(entry.id)
 }
 
-// The server doesn't know the grower's time zone, so it goes by the one that's furthest ahead.
 fn check_felled(details: Details, now: Moment) {
+  if details.felled_on.year < 1900 {
+    fail calls.invalid("Enter a day in 1900 or later.", field: "felled_on")
+  }
+
+  // The server doesn't know the grower's time zone, so it goes by the one that's furthest ahead.
   if details.felled_on > time.date(now + 14h) {
     fail calls.invalid(
       "That day hasn't come yet. Enter a tree once it's felled.",
@@ -125,4 +129,6 @@ fn check_room(db: State, grower_id: Text) {
   }
 }
 
-spec fn has_begun(day: time.Date, now: Moment) -> Bool { day <= time.date(now + 14h) }
+spec fn is_felling_day(day: time.Date, now: Moment) -> Bool {
+  time.Date { year: 1900, month: 1, day: 1 } <= day <= time.date(now + 14h)
+}

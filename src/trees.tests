@@ -205,18 +205,21 @@ test "a mistake is explained, and what was typed stays" with test_tabs {
   })
 }
 
-fn expect_day_is_refused(tab: BrowserTab) {
-  expect tab.texts(css("div:has(> label > [type=date]) > .field-error")) == [too_early]
+fn errors_at_day(tab: BrowserTab) -> List<Text> {
+  tab.texts(css("div:has(> label > [type=date]) > .field-error"))
 }
 
-test "a day before 1900 is refused at its field" with test_tabs {
+test "a day before 1900 is refused at its field, and so is a blank" with test_tabs {
   play(() => {
     ann = joined("ann")
     tab = ann.open_tab("/trees/new")
     fill_in(tab, "24", "16", "0.35")
     tab.type("Felled on", "1026-03-01")
     tab.click("Send to the forester")
-    expect_day_is_refused(tab)
+    expect errors_at_day(tab) == [too_early]
+    tab.type("Felled on", "")
+    tab.click("Send to the forester")
+    expect errors_at_day(tab) == ["This is required."]
     expect ann.send(Server.tree_lists.mine()).is_empty()
   })
 }
@@ -241,7 +244,7 @@ test "a tree that was saved with an earlier day opens, and an edit has to correc
     tab.click("Edit")
     tab.type("Note (optional)", "By the stream")
     tab.click("Save")
-    expect_day_is_refused(tab)
+    expect errors_at_day(tab) == [too_early]
     expect tab.texts(status) == ["Accepted"]
 
     tab.type("Felled on", "2026-03-01")

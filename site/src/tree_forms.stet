@@ -93,7 +93,9 @@ view TreeFields(edit draft: Draft<Details>) {
       value={edit @draft.volume}
       required
     />
-    <Field label="Felled on" type="date" value={edit @draft.felled_on} required/>
+    // A tree that was saved with an early day has to reach the server. `min` would stop it, and so
+    // would `required` in year 0, which a browser shows as blank. The draft refuses a real blank.
+    <Field label="Felled on" type="date" value={edit @draft.felled_on} aria-required="true"/>
   </div>
   if @draft.value() is some(details) { <ShapeWarning details={details}/> }
   <Field
