@@ -1,4 +1,4 @@
-import test_tabs { css, open_blank_tab }
+import test_tabs { BrowserTab, css, open_blank_tab }
 import server/scenarios { TestClient, anonymous }
 import ../share/figure { Figure }
 import ./account { joined, sign_in_by_form }
@@ -195,5 +195,32 @@ test "the downloaded table labels its estimates and its suspicious figures" with
       "24,18,0.400,measured,1,no",
       "28,20,0.450,measured,1,yes",
     ]
+  })
+}
+
+// ## Copying cells
+
+// Selects a block whose first cell has this size, and gives the fields of each line that's copied.
+fn copy_block(tab: BrowserTab, corner: Str, keys: [Str]) -> List<List<Text>> {
+  tab.click(css(".tile[aria-label^='{corner}:']"))
+  for key in keys { tab.press(key) }
+  tab.press("ctrl+c")
+  (tab.copied() else "").lines().map(line => line.split('\t').list().map(field => Text(field)))
+}
+
+test "copied cells have their figures and their labels" with test_tabs {
+  (right, down): (Str, Str) = ("shift+arrowright", "shift+arrowdown")
+  play(() => {
+    fern = forester()
+    for id in [enter(fern, 20, 16, 0.24), enter(fern, 32, 16, 0.6)] { accept(fern, id) }
+    tab = fern.open_tab("/")
+    expect copy_block(tab, "16 cm × 16 m", [right, right, right, right])
+      == [["", "0.240", "0.360 estimate", "0.480 estimate", "0.600"]]
+    expect copy_block(tab, "20 cm × 16 m", ["shift+home"]) == [["16 m", "", "", "0.240"]]
+
+    accept(fern, enter(fern, 24, 18, 0.3))
+    tab.reload()
+    expect copy_block(tab, "20 cm × 16 m", [right, right, down])
+      == [["0.240", "0.360 estimate suspicious", "0.480 estimate"], ["", "0.300 suspicious", ""]]
   })
 }
