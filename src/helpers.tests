@@ -2,7 +2,7 @@
 import calls { Edit, Seen }
 import time
 import server/scenarios { TestClient }
-import ../share/measures { Height, Volume, Width }
+import ../share/measures { Centimeters, CubicMeters, Height, Meters, Volume, Width }
 import ../share/tree { Details, Status, Version }
 import ./main { play_on }
 import ./people { invited }
@@ -47,6 +47,25 @@ pub fn accept_small_stand(grower: TestClient, by: TestClient) {
     enter(grower, 32, 16, 0.62), enter(grower, 31, 16, 0.58), enter(grower, 24, 18, 0.4),
   ]
   for id in ids { accept(by, id) }
+}
+
+// These sizes are close together, so that trees share cells, leave gaps and raise flags. Some are
+// wider than the first plan.
+type Column = Int where 12 <= it <= 17
+type Row = Int where 8 <= it <= 9
+type Liters = Int where 1 <= it <= 100_000
+pub type DrawnStand = List<(Column, Row, Liters)> where it.size <= 6
+
+pub fn accept_drawn_stand(by: TestClient, stand: DrawnStand) {
+  for (column, row, liters) in stand {
+    (width, height) = (Centimeters.units(column * 40), Meters.units(row * 20))
+    accept(by, enter(by, width, height, CubicMeters.units(liters)))
+  }
+}
+
+// These make the largest table, and its largest figure.
+pub fn accept_extremes(by: TestClient) {
+  for id in [enter(by, 6, 3, 0.005), enter(by, 152, 60, 100)] { accept(by, id) }
 }
 
 const old_state_0: [u8] = embed "old_data/state.0"

@@ -1,8 +1,11 @@
 import test_tabs { BrowserTab, css, open_blank_tab }
 import server/scenarios { TestClient, anonymous }
 import ../share/figure { Figure }
-import ./account { joined, sign_in_by_form }
-import ./helpers { accept, accept_small_stand, enter, forester, remeasure, seen }
+import ./account { joined, sign_in_by_form, signed_in }
+import ./helpers {
+  DrawnStand, accept, accept_drawn_stand, accept_extremes, accept_small_stand, enter, forester,
+  remeasure, seen,
+}
 import ./main { play }
 import ./review
 import ./trees
@@ -222,5 +225,41 @@ test "copied cells have their figures and their labels" with test_tabs {
     tab.reload()
     expect copy_block(tab, "20 cm × 16 m", [right, right, down])
       == [["0.240", "0.360 estimate suspicious", "0.480 estimate"], ["", "0.300 suspicious", ""]]
+  })
+}
+
+fn expect_whole_table_copies(reader: TestClient) {
+  current = reader.send(Server.volumes.current())
+  lines =
+    copy_block(reader.open_tab("/"), current.cells[0].size.title(), ["home", "ctrl+shift+end"])
+  expect lines.map(fields => copy fields[0]) == current.extent.heights().map(it => "{it} m")
+
+  copied = lines.flat_map(fields => fields[1..])
+  expect copied.size == current.cells.size
+  for i, cell in current.cells {
+    flag = if cell.is_suspicious { " suspicious" } else { "" }
+    expect copied[i] == match cell.figure {
+      :measured(volume) => "{volume}{flag}"
+      :estimated(estimate) => "{estimate.volume} estimate{flag}"
+      :blank => ""
+    }
+  }
+}
+
+test "every cell of any table copies in its place, with its labels" (stand: DrawnStand)
+    with test_tabs {
+  set_time_limit(5m)
+  play(() => {
+    fern = signed_in("admin")
+    accept_drawn_stand(fern, stand)
+    expect_whole_table_copies(fern)
+  })
+}
+
+test "the largest table copies whole, even the rows that are out of view" with test_tabs {
+  play(() => {
+    fern = forester()
+    accept_extremes(fern)
+    expect_whole_table_copies(fern)
   })
 }
