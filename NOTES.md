@@ -34,6 +34,7 @@
 - A cell that has accepted trees shows their middle volume, and is never estimated.
 - A gap is estimated only on the straight line between the nearest measured cells on both sides of it, at the same height. Any other gap stays blank.
 - An estimate is labeled as one wherever it's shown.
+- An estimate or a suspicious figure never loses its label when it's copied.
 - Wherever a larger size shows less wood than a smaller one, both figures are flagged.
 
 ## Other rules
@@ -46,4 +47,5 @@
 - A volume under 25% or over 80% of a solid cylinder of the tree's size gets a warning, but isn't refused. That goes by the exact share, though the warning rounds it to a whole percent.
 - The table shows the sizes in the measuring plan, and grows to hold any accepted tree outside them. The plan starts at 12 to 56 cm and 10 to 28 m, with 3 trees wanted of each size.
 - A size needs measuring if it's suspicious, or if it's in the plan and is estimated, short of trees or blank. A blank only counts if its height is within the plan's ratios to its width, which start at 45 and 100.
+- A cell copies as its volume with three decimals, then " estimate" if it's estimated, then " suspicious" if it's flagged. A blank copies as nothing, and a height as "16 m". Tabs part the cells, and each row is a line.
 - A grower can remove their tree at any time, even once it's accepted, and it then leaves the table.

@@ -6,6 +6,14 @@ import ./sizes { Extent, TreeSize }
 
 pub data Cell { size: TreeSize, figure: Figure, tree_count: Int, is_suspicious: Bool = false }
 
+// What's copied. Nothing else goes with it, so it has its labels in words.
+pub fn Cell.text(self) -> Text {
+  volume = @figure.volume() else return ""
+  basis = if @figure is :estimated(_) { " estimate" } else { "" }
+  warning = if @is_suspicious { " suspicious" } else { "" }
+  "{volume}{basis}{warning}"
+}
+
 // How much less wood this holds than a smaller size. It's none unless there's such a reversal.
 pub fn Cell.shortfall_from(self, other: Cell) -> CubicMeters? {
   if not @size.is_larger_than(other.size) { return none }

@@ -205,6 +205,8 @@ test "the downloaded table labels its estimates and its suspicious figures" with
 
 // Selects a block whose first cell has this size, and gives the fields of each line that's copied.
 fn copy_block(tab: BrowserTab, corner: Str, keys: [Str]) -> List<List<Text>> {
+  // This scrolls it into view, so that it doesn't move under a click.
+  tab.focus(css("[role=grid]"))
   tab.click(css(".tile[aria-label^='{corner}:']"))
   for key in keys { tab.press(key) }
   tab.press("ctrl+c")
@@ -225,6 +227,9 @@ test "copied cells have their figures and their labels" with test_tabs {
     tab.reload()
     expect copy_block(tab, "20 cm × 16 m", [right, right, down])
       == [["0.240", "0.360 estimate suspicious", "0.480 estimate"], ["", "0.300 suspicious", ""]]
+    expect copy_block(tab, "24 cm × 14 m", [down, down, down])
+      == [[""], ["0.360 estimate suspicious"], ["0.300 suspicious"], [""]]
+    expect copy_block(tab, "16 cm × 16 m", []) == [[""]]
   })
 }
 

@@ -1,4 +1,5 @@
 // The table itself, with a row for each height and a column for each width.
+import browser
 import fields
 import icons { Icon }
 import extra/data_table
@@ -7,18 +8,48 @@ import ../../share/cells { Cell, VolumeTable }
 import ../../share/figure { Figure }
 import ../../share/sizes { Extent, TreeSize }
 
-data HeightRow { height: Int }
+// The grid copies a row's fields, and not what's drawn. `texts` has one for each column.
+data HeightRow { height: Int, texts: List<Text> }
 HeightRow is fields.Fields
 
 pub view VolumeGrid(current: VolumeTable, chosen: TreeSize?, on.choose: TreeSize) {
-  live rows = current.extent.heights().map(height => HeightRow { height })
+  live rows = current.extent.heights().map(height => row_for(current, height))
   live columns = columns_for(current.extent)
-  live table = data_table.table(@rows, row => "{row.height}", @columns, is_paged: false)
+
+  // Without a `server_total`, a column's field couldn't be an item of a list.
+  live table = data_table.table(
+    @rows,
+    row => "{row.height}",
+    @columns,
+    is_paged: false,
+    server_total: @rows.size,
+  )
   live cursor = grid.cursor(@table, can_edit: (_, _) => false, on.open: open(value))
 
   fn open(row: HeightRow) {
     place = @cursor.cell else return
-    if size_at(row, @columns[place.column].field) is some(size) { on.choose(size) }
+    if size_at(current.extent, row, @columns[place.column].field) is some(size) { on.choose(size) }
+  }
+
+  // The grid keeps the keys that it handles from bubbling.
+  fn listen_for_copies(element: HTMLElement) {
+    element.on_keydown(
+      press => if (press.ctrl_key or press.meta_key) and press.key is "c" | "C" {
+        copy_lone_blanks()
+      },
+      capture: true,
+    )
+  }
+
+  // The grid copies a blank that's alone on its line as a pair of quotes, so this copies over that.
+  action copy_lone_blanks() {
+    overlap if running
+
+    block = @cursor.block else return
+    texts = @rows[block.top..=block.bottom].map(row => copy row.texts[block.left])
+    if block.left < block.right or not texts.has("") { return }
+    await sleep(0s)  // The grid hears the key after this does.
+    _ = await Clipboard.write(texts.join("\r\n") + "\r\n")
   }
 
   <p class="axis">"Trunk width at breast height"</p>
@@ -28,9 +59,10 @@ pub view VolumeGrid(current: VolumeTable, chosen: TreeSize?, on.choose: TreeSize
     label="Volume table"
     class="pin-first volumes"
     style.--columns="{@columns.size}"
+    on.mount={listen_for_copies(element)}
   >
     view cell(row, field) {
-      if size_at(row, field) is some(size) {
+      if size_at(current.extent, row, field) is some(size) {
         <CellButton
           cell={current.cell(size)}
           is_wanted={current.plan.need_for(current.cell(size)) is not none}
@@ -44,20 +76,22 @@ pub view VolumeGrid(current: VolumeTable, chosen: TreeSize?, on.choose: TreeSize
   </grid.Grid>
 }
 
-// A width's column has that width as its field.
-fn columns_for(extent: Extent) -> List<data_table.Column> {
-  var columns: List<data_table.Column> = [
-    data_table.column("height", "Height", width: 58, has_data: false),
-  ]
-  for width in extent.widths() {
-    columns.push(data_table.column("{width}", "{width} cm", width: 58, has_data: false))
-  }
-
-  columns
+fn row_for(current: VolumeTable, height: Int) -> HeightRow {
+  HeightRow { height, texts: ["{height} m"] + current.row(height).map(cell => cell.text()) }
 }
 
-fn size_at(row: HeightRow, field: Str) -> TreeSize? {
-  TreeSize { width: try field.to_int(), height: row.height }
+fn columns_for(extent: Extent) -> List<data_table.Column> {
+  labels: List<Text> = ["Height"] + extent.widths().map(width => "{width} cm")
+  List.filled_by(
+    labels.size,
+    i => data_table.column("texts.{i}", labels[i], sortable: false, width: 58),
+  )
+}
+
+// This is none for the column of heights.
+fn size_at(extent: Extent, row: HeightRow, field: Str) -> TreeSize? {
+  column = try (try field.strip_prefix("texts.")).to_int()
+  TreeSize { width: try extent.widths().get(column - 1), height: row.height }
 }
 
 view CellButton(cell: Cell, is_wanted: Bool, ...button) {
