@@ -1,0 +1,64 @@
+// The table on paper.
+import test_tabs { BrowserTab, css }
+import server/scenarios { TestClient }
+import ./helpers { accept, accept_extremes, enter, forester, seen }
+import ./main { play }
+import ./trees
+
+with scenarios, test_tabs
+
+// This is the width of an A4 sheet in pixels, inside margins of 1 cm.
+const sheet_width = 718
+
+fn print(reader: TestClient) -> BrowserTab {
+  tab = reader.open_tab("/")
+  tab.resize(sheet_width, 1047)
+  tab.set_printing(true)
+  tab
+}
+
+fn headings(first: Int, last: Int) -> Text {
+  "Height " + List.filled_by((last - first) / 4 + 1, i => "{first + i * 4} cm").join(" ")
+}
+
+fn estimate_sizes(tab: BrowserTab) -> List<(F64, F64)> {
+  tab.bounding_boxes(css("td small", text: "estimate")).map(box => (box.width, box.height))
+}
+
+test "a wide table prints in bands of 12 widths, as large as a narrow one" {
+  play(() => {
+    fern = forester()
+    accept(fern, enter(fern, 40, 28, 1.6))
+    narrow_id = enter(fern, 48, 28, 2.2)
+    accept(fern, narrow_id)
+    usual_size = estimate_sizes(print(fern))[0]
+
+    fern.send(Server.trees.remove(seen(fern, narrow_id)))
+    accept(fern, enter(fern, 152, 28, 19))
+    tab = print(fern)
+    expect estimate_sizes(tab) == List.filled(27, usual_size)
+    expect tab.texts(css("thead tr:last-child"))
+      == [headings(12, 56), headings(60, 104), headings(108, 152)]
+    expect tab.texts(css("tbody tr > :first-child"))
+      == List.filled_by(30, i => "{10 + i % 10 * 2} m")
+    expect tab.texts(css("tbody tr:last-child > :nth-child(2) b")) == ["4.707", "12.164"]
+    expect tab.texts(css("tbody tr:last-child > :nth-child(11) b"))[1] == "10.300"
+    expect not tab.overflows_horizontally(css("html"))
+
+    tab.set_printing(false)
+    expect tab.texts(css("thead tr:last-child")) == [headings(12, 152)]
+  })
+}
+
+test "the largest table prints in four bands, and its largest figure is whole" {
+  play(() => {
+    fern = forester()
+    accept_extremes(fern)
+    tab = print(fern)
+    expect tab.texts(css("thead tr:last-child"))
+      == [headings(8, 52), headings(56, 100), headings(104, 148), "Height 152 cm"]
+    expect tab.texts(css("td .tile")).size == 1073
+      and tab.texts(css("td b")) == ["0.005", "100.000"]
+    expect not tab.overflows_horizontally(css("html, td, th, .tile"))
+  })
+}
