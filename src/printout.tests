@@ -1,9 +1,16 @@
-// The table on paper.
+// The table on paper. These see the print styles, and test/sheets.py sees where the sheets end.
+import calls { Edit }
 import test_tabs { BrowserTab, css }
 import server/scenarios { TestClient }
-import ./helpers { accept, accept_extremes, enter, forester, seen }
+import ../share/cells { Cell }
+import ../share/plan { Plan }
+import ../share/sizes { Extent, TreeSize }
+import ./account { signed_in }
+import ./helpers { DrawnStand, accept, accept_drawn_stand, accept_extremes, enter, forester, seen }
 import ./main { play }
+import ./planning
 import ./trees
+import ./volumes
 
 with scenarios, test_tabs
 
@@ -59,6 +66,56 @@ test "the largest table prints in four bands, and its largest figure is whole" {
       == [headings(8, 52), headings(56, 100), headings(104, 148), "Height 152 cm"]
     expect tab.texts(css("td .tile")).size == 1073
       and tab.texts(css("td b")) == ["0.005", "100.000"]
+    expect not tab.overflows_horizontally(css("html, td, th, .tile"))
+  })
+}
+
+fn words_for(cell: Cell) -> Text {
+  flag = if cell.is_suspicious { " suspicious" } else { "" }
+  match cell.figure {
+    :measured(volume) => "{volume} {cell.tree_count.with_noun("tree", "trees")}{flag}"
+    :estimated(estimate) => "{estimate.volume} estimate{flag}"
+    :blank => ""
+  }
+}
+
+type Column = Int where 2 <= it <= 38
+
+test "any table prints each cell once, with its labels, and at one size" (
+  stand: DrawnStand,
+  first: Column,
+  last: Column,
+) {
+  set_time_limit(5m)
+  play(() => {
+    fern = signed_in("admin")
+    usual = print(fern).bounding_boxes(css("td .tile"))[0]
+    extent = Extent {
+      narrowest: min(first, last) * 4,
+      widest: max(first, last) * 4,
+      shortest: 16,
+      tallest: 18,
+    }
+
+    _ = fern.send(Server.planning.update(Edit.of(Plan {}, Plan { extent })))
+    accept_drawn_stand(fern, stand)
+
+    (tab, current) = (print(fern), fern.send(Server.volumes.current()))
+    var titles = List<Text>(), words = List<Text>()
+    for widths in current.extent.widths().chunks(12) {
+      titles.push(headings(widths[0], widths[widths.size - 1]))
+      for height in [16, 18] {
+        words.push("{height} m")
+        words.append(widths.map(width => words_for(current.cell(TreeSize { width, height }))))
+      }
+    }
+
+    expect tab.texts(css("thead tr:last-child")) == titles
+    expect tab.texts(css("tbody tr > *")) == words
+    for box in tab.bounding_boxes(css("td .tile")) {
+      expect (box.width - usual.width).abs() < 0.1 and box.height == usual.height
+    }
+
     expect not tab.overflows_horizontally(css("html, td, th, .tile"))
   })
 }
