@@ -8,7 +8,6 @@
 - **Are 1,000 waiting trees enough for one grower?** The brief sets no limit, but without one a stranger can fill the server. It's `max_waiting_trees` in src/state.stet. Accepted and excluded trees don't count.
 - **How large is a cell?** The brief gives no units or steps. For now a cell is 4 cm of trunk width by 2 m of height, and volumes are in cubic meters.
 - **Can an estimate be suspicious?** For now it can, since a grower reads it off the table like any other figure.
-- **Should a wide table be printed on several sheets?** For now it shrinks to one sheet's width. One accepted tree of 152 cm shrinks it to about a third, where "estimate" is too small to read.
 
 ## Rules that must always hold
 
@@ -34,7 +33,8 @@
 - A cell that has accepted trees shows their middle volume, and is never estimated.
 - A gap is estimated only on the straight line between the nearest measured cells on both sides of it, at the same height. Any other gap stays blank.
 - An estimate is labeled as one wherever it's shown.
-- An estimate or a suspicious figure never loses its label when it's copied.
+- An estimate or a suspicious figure never loses its label, on paper or when copied.
+- Every cell is printed exactly once, at a size that doesn't depend on how wide the table is.
 - Wherever a larger size shows less wood than a smaller one, both figures are flagged.
 
 ## Other rules
@@ -47,5 +47,6 @@
 - A volume under 25% or over 80% of a solid cylinder of the tree's size gets a warning, but isn't refused. That goes by the exact share, though the warning rounds it to a whole percent.
 - The table shows the sizes in the measuring plan, and grows to hold any accepted tree outside them. The plan starts at 12 to 56 cm and 10 to 28 m, with 3 trees wanted of each size.
 - A size needs measuring if it's suspicious, or if it's in the plan and is estimated, short of trees or blank. A blank only counts if its height is within the plan's ratios to its width, which start at 45 and 100.
+- The table prints in bands of 12 widths, narrowest first, one below another, and the last has the widths that are left. Each has its own headings and all the heights. No row is split between sheets, and a band that runs on repeats its headings. On paper a flagged figure also has the word "suspicious".
 - A cell copies as its volume with three decimals, then " estimate" if it's estimated, then " suspicious" if it's flagged. A blank copies as nothing, and a height as "16 m". Tabs part the cells, and each row is a line.
 - A grower can remove their tree at any time, even once it's accepted, and it then leaves the table.

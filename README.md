@@ -2,7 +2,7 @@
 
 A cedar cooperative's timber table, built from the trees that its members fell. It shows which figures are measured, estimated or suspicious, and which sizes need measuring.
 
-- **Growers** look up a standing tree, see what's behind its figure, and print or download the table. They enter and correct their own felled trees.
+- **Growers** look up a standing tree, see what's behind its figure, and print, download or copy from the table. They enter and correct their own felled trees.
 - **Foresters** also accept or exclude each tree, having seen what it would do to the table. They choose which sizes are wanted, and invite or disable growers.
 - **Admins** are foresters who also give out roles, under People in the account menu. They can demote or disable each other.
 
@@ -48,6 +48,7 @@ Of the table, for any list of accepted trees:
 - It's flagged just if a larger size holds less, or a smaller one holds more.
 - No plan changes or hides a size's figure, count or flag.
 - A cell needs measuring just when NOTES.md says, so a suspicious one always does.
+- The bands that it's printed in have each of its sizes once, with all the heights and 12 widths to a band, narrowest first. Only the last can have fewer. Drawing them is only tested.
 - The range of measurements that's worked out for a size holds just the trees that can be entered, and would count toward it.
 
 ## What the compiler checks
@@ -62,13 +63,14 @@ Of the table, for any list of accepted trees:
 - That the page sends the revision that was seen, that an edit doesn't overwrite a newer one, and what happens in a race, a lost reply, a crash or a restart.
 - The forester's preview, which is compared with what accepting then does, and the list of sizes to measure.
 - A tree's limits, the millisecond at which a felling day begins, and the warning about an odd volume, which is tried at both edges for every width and height.
-- The page, including that it labels estimates in the table, the lookup, a cell's explanation and chart, the two lists, the preview, the download and the printout. The table is tested to fit an A4 sheet's width, though the widest is then very small. Page breaks aren't tested, and the colors and the rest of the layout were only looked at.
+- The page, including that it labels estimates in the table, the lookup, a cell's explanation and chart, the two lists, the preview and the download. The colors and the screen's layout were only looked at.
+- That each cell is copied and printed in its place with its labels, for generated tables and the largest, and that it's printed at one size, within an A4 sheet's width. Only Chromium is tried.
 
 The table and the server are also compared with plain models, on generated trees and steps.
 
 `stet test` notes that the access test has nothing to compare in `review/waiting_count`. That's because it gives every grower 0, which is proved, and tested by a scene with and without another's tree. It also notes that the leak test for trees that aren't accepted found no arguments for `reset/set_password`. The leak tests do call that with wrong codes, and compare its refusals, but not its reply to a real code.
 
-Two scripts run the built server. One fills the largest table, with 1,073 cells and about 3,200 trees. In the other, growers enter more trees than the server has room to copy, and the table and the queue still have to answer.
+Three scripts run the built server. One fills the largest table, with 1,073 cells and about 3,200 trees. In another, growers enter more trees than the server has room to copy, and the table and the queue still have to answer. The third prints the largest table as a PDF, and checks that each figure is on one sheet, with its label and both its headings.
 
 The table is worked out afresh for each query, which takes 0.1 s with 250,000 trees waiting. A list of trees is sent whole, so All trees stops opening at about 100,000 trees with the longest notes, and would then need paging.
 
@@ -76,7 +78,7 @@ The table is worked out afresh for each query, which takes 0.1 s with 250,000 tr
 
 Start with src/state.stet, which has the saved data and its rules, and src/access.stet, which says who may see and do what. src/tabulate.stet makes the table, using median, estimates and suspicion.stet. src/privacy.stet proves what a grower can't learn. The page starts in site/src/app.stet, and share/ has what both sides use.
 
-The page uses Stet's look, data tables and their grid, dialogs, toasts, menus and icons. It leaves out tooltips, since a cell's explanation has to work on a phone, and tabs, since each screen has an address. The plan's ranges are selects and not range sliders, so that an exact size is easy to pick. Stet has no part for charts, so a row's chart is drawn by hand.
+The page uses Stet's look, data tables and their grid, dialogs, toasts, menus and icons. It leaves out tooltips, since a cell's explanation has to work on a phone, and tabs, since each screen has an address. The plan's ranges are selects and not range sliders, so that an exact size is easy to pick. The printout's bands are plain tables, since a data table draws only a page or the rows in view, and cuts off a figure that's wider than its column. Stet has no part for charts, so a row's chart is drawn by hand.
 
 ## Putting it online
 Stet's pages are experimental, and `stet doc KNOWN.pages` lists their known bugs.

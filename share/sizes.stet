@@ -104,6 +104,43 @@ pub fn Extent.heights(self) -> List<RowHeight> {
   List.filled_by((@tallest - @shortest) / height_step + 1, i => @shortest + i * height_step)
 }
 
+// This many columns fit across an A4 sheet.
+pub const band_columns = 12
+
+// The parts that a table is printed in, starting with the narrowest.
+pub fn Extent.bands(self) -> List<Extent> {
+  // Each size is in just one of them, and they have no others.
+  claim every size: TreeSize {
+    if @has(size) {
+      any band in result { band.has(size) }
+    }
+  }
+
+  claim every band in result {
+    every size: TreeSize {
+      if band.has(size) { @has(size) }
+    }
+  }
+
+  claim every i, band in result {
+    every j in 0..i { result[j].widest < band.narrowest }
+  }
+
+  // Each has all the heights and 12 widths, though the last may have fewer.
+  claim every i, band in result {
+    band.shortest == @shortest
+      and band.tallest == @tallest
+      and band.widest - band.narrowest <= 44
+      and (band.widest - band.narrowest == 44 or i == result.size - 1)
+  }
+
+  span = band_columns * width_step
+  List.filled_by((@widest - @narrowest) / span + 1, i => {
+    narrowest = @narrowest + i * span
+    Extent { ..self, narrowest, widest: min(narrowest + span - width_step, @widest) }
+  })
+}
+
 // These go row by row, starting with the smallest.
 pub fn Extent.sizes(self) -> List<TreeSize> {
   claim every size: TreeSize {

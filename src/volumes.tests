@@ -170,7 +170,7 @@ test "the sizes to measure are marked in the table, and listed with the most urg
     // From 10 m up, the rows have 3, 4, 4, 5, 6, 7, 7, 8, 8 and 8 sizes of a likely shape, which
     // makes 60. Five of those have a figure, and one has enough trees.
     tab = ann.open_tab("/?width=32&height=16")
-    expect tab.is_visible("59 to measure") and tab.count(css(".tile .wanted")) == 59
+    expect tab.is_visible("59 to measure") and tab.count(css("[role=grid] .wanted")) == 59
     expect tab.is_visible("Wanted: 1 felled tree of this size.")
     tab.click("To measure")
     expect tab.texts(css(".stats dd")) == ["0", "55", "2", "2"]

@@ -7,4 +7,10 @@
   .sheet { grid-area: 1 / 1 / 3 / 2 }
 }
 
-@media print { .tools, .lookup { display: none } }
+@media print {
+  .tools, .lookup, .on-screen { display: none }
+
+  /* The bands get the sheet's whole width, in plain blocks, which every browser can break. */
+  main { padding-inline: 0 }
+  .workbench, .sheet { display: block }
+}

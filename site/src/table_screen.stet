@@ -7,6 +7,7 @@ import ../../share/sizes { TreeSize }
 import ../../src/volumes
 import ./cell_details { CellDetails }
 import ./figure_views { FigureBadges }
+import ./printout { Printout }
 import ./shell { Shell }
 import ./table_file
 import ./volume_grid { Legend, VolumeGrid }
@@ -73,7 +74,10 @@ view TableScreen(edit width: Centimeters? = none, edit height: Meters? = none) a
         </div>
       </div>
       <div class="stack sheet">
-        <VolumeGrid current={@current} chosen={@chosen} on.choose={choose(value)}/>
+        <div class="stack on-screen">
+          <VolumeGrid current={@current} chosen={@chosen} on.choose={choose(value)}/>
+        </div>
+        <Printout current={@current}/>
         <Legend current={@current}/>
       </div>
       if @chosen is some(size) { <CellDetails current={@current} size={size}/> }

@@ -39,9 +39,13 @@
 .legend b { display: block; font-size: .9rem; color: var(--foreground) }
 .swatch { flex: none; display: grid; place-content: center; width: 1.4rem; height: 1.4rem; border-radius: 5px }
 
+@media screen { .flag-word { display: none } }
+
 @media print {
   .tile, .swatch { print-color-adjust: exact }
-
-  /* A sheet has room for 13 columns, so a wider table shrinks to fit. */
-  .volumes :global(table) { min-width: 0 !important; zoom: min(1, 13 / var(--columns)) }
+  .tile { height: 3.4rem; padding-block-start: .45rem }
+  .tile b { font-size: .8rem }
+  .tile small { opacity: 1 }
+  .tile .flag-word { font-size: .62rem }
+  .legend { margin-block-start: 0; break-inside: avoid }
 }

@@ -4,7 +4,7 @@ import fields
 import icons { Icon }
 import extra/data_table
 import extra/data_table/grid
-import ../../share/cells { Cell, VolumeTable }
+import ../../share/cells { VolumeTable }
 import ../../share/figure { Figure }
 import ../../share/sizes { Extent, TreeSize }
 
@@ -58,14 +58,13 @@ pub view VolumeGrid(current: VolumeTable, chosen: TreeSize?, on.choose: TreeSize
     cursor={@cursor}
     label="Volume table"
     class="pin-first volumes"
-    style.--columns="{@columns.size}"
     on.mount={listen_for_copies(element)}
   >
     view cell(row, field) {
       if size_at(current.extent, row, field) is some(size) {
         <CellButton
-          cell={current.cell(size)}
-          is_wanted={current.plan.need_for(current.cell(size)) is not none}
+          current={current}
+          size={size}
           aria-pressed={size == chosen}
           on.click={on.choose(size)}
         />
@@ -94,29 +93,34 @@ fn size_at(extent: Extent, row: HeightRow, field: Str) -> TreeSize? {
   TreeSize { width: try extent.widths().get(column - 1), height: row.height }
 }
 
-view CellButton(cell: Cell, is_wanted: Bool, ...button) {
-  live warning = if cell.is_suspicious { ", suspicious" } else { "" }
-  live request = if is_wanted { ", needs measuring" } else { "" }
+pub view CellButton(current: VolumeTable, size: TreeSize, ...button) {
+  live cell = current.cell(size)
+  live is_wanted = current.plan.need_for(@cell) is not none
+  live warning = if @cell.is_suspicious { ", suspicious" } else { "" }
+  live request = if @is_wanted { ", needs measuring" } else { "" }
 
   <button
-    class="plain tile {kind(cell.figure)}"
-    class.suspicious={cell.is_suspicious}
+    class="plain tile {kind(@cell.figure)}"
+    class.suspicious={@cell.is_suspicious}
     tabindex="-1"
-    aria-label="{cell.size.title()}: {cell.figure.describe()}{@warning}{@request}"
+    aria-label="{size.title()}: {@cell.figure.describe()}{@warning}{@request}"
     ...
   >
-    if cell.figure.volume() is some(volume) {
+    if @cell.figure.volume() is some(volume) {
       <b>"{volume}"</b>
       <small>
-        if cell.figure is :estimated(_) {
+        if @cell.figure is :estimated(_) {
           "estimate"
         } else {
-          {cell.tree_count.with_noun("tree", "trees")}
+          {@cell.tree_count.with_noun("tree", "trees")}
         }
       </small>
     }
-    if cell.is_suspicious { <Icon name={icons.flag} class="flag"/> }
-    if is_wanted { <span class="wanted"></span> }
+    if @cell.is_suspicious {
+      <small class="flag-word">"suspicious"</small>
+      <Icon name={icons.flag} class="flag"/>
+    }
+    if @is_wanted { <span class="wanted"></span> }
   </button>
 }
 
