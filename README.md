@@ -30,7 +30,7 @@ Whichever mutation is called, and by whomever:
 - Only a forester changes the measuring plan, or sets someone else's name.
 - A new tree never leaves its grower with more than 1,000 waiting. That goes by an index of the waiting trees, which is only tested to have the right ones.
 
-Of the five mutations that change trees today. A new one that makes a tree's row doesn't compile until it's listed in src/main.stet, but one that only removes a tree isn't stopped.
+Of the five mutations that change trees today:
 - Accepting, excluding or removing succeeds just if the right person asks, and names the tree's current revision. It then does what was asked, and to no other tree.
 - Entering or editing saves what its grower typed, and changes no other tree. A felling day is refused if it's before 1900, or later than the date at UTC+14, unless the tree is saved unchanged. A new tree is refused only for its day, or for the limit above.
 
@@ -54,12 +54,15 @@ Of the table, for any list of accepted trees:
 ## What the compiler checks
 
 - Only the invitation that a forester or an admin sends, and the admin in the settings, can make an account. The library's other calls that make one are forbidden by name, in package.stet.
+- A new mutation that makes a tree's row doesn't compile until it's listed in src/main.stet.
+- Outside src/state.stet, the only way to remove a tree is `State.remove_tree`. That takes the version that a page saw, which the server may not make up with `Seen.of`, and each caller is proved to have checked that it's current.
 
 ## What's only tested
 
 - That a visitor is refused, that each call is made as the real user, and who may invite, disable or promote people or see their addresses.
 - That the lists of trees leave none out and are in order, and that an earlier tree has a lower id.
 - That a grower's own list and the replies to mutations give nothing away. A query that's added later is only tested not to, as by telling whose a tree is.
+- That no route removes a tree by its id alone, even through code that's added to src/state.stet.
 - That the page sends the revision that was seen, that an edit doesn't overwrite a newer one, and what happens in a race, a lost reply, a crash or a restart.
 - The forester's preview, which is compared with what accepting then does, and the list of sizes to measure.
 - A tree's limits, the millisecond at which a felling day begins, and the warning about an odd volume, which is tried at both edges for every width and height.

@@ -1,6 +1,7 @@
 // Starts the server, which embeds the built page. Its settings are HOST, PORT, HOSTS, DATA,
 // STET_BEHIND_PROXY, ADMIN_EMAIL, ADMIN_PASSWORD and those in mail_settings.stet.
 
+import calls
 import cores
 import settings
 import system
@@ -40,6 +41,9 @@ claim never uses private_rows.Private.new except [
   review.accept,
   review.exclude,
 ]
+
+// What someone saw comes from their page. A Seen that the server made up would always be current.
+claim never uses calls.Seen.of
 
 // Any grower can enter trees, so a copy of them all may not fit in memory. Only the two lists take
 // one, and other code goes through them one at a time. package.stet limits `values` for the same

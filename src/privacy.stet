@@ -1,12 +1,13 @@
 // Proves that what a grower is told doesn't depend on what's hidden in another's tree. Nothing
 // calls this code. Each function asks, changes the tree, and asks again.
-import calls { CallError }
+import calls { CallError, Seen }
 import error
 import server/backend { User }
 import server/private_rows { Private }
 import ../share/cells { VolumeTable }
 import ../share/measures { Volume }
 import ../share/sizes { TreeSize }
+import ../share/tree { Version }
 import ./access
 import ./review { Queue }
 import ./roles { Role }
@@ -59,7 +60,9 @@ pub fn others_trees_leave_no_trace(
   asked_id: Text,
   id: Text,
   other: Private<Tree>?,
+  seen: Seen<Version>,
 ) -> ProofOnly<Bool> fails nothing {
+  proved require if other is none { seen.value.id == id and db.is_current(seen.value) }
   claim result
 
   if not (is_hidden_from(user, db.trees.get(id)) and is_hidden_from(user, other)) {
@@ -67,7 +70,7 @@ pub fn others_trees_leave_no_trace(
   }
 
   before = ask_about_trees(db, user, asked_id)
-  if other is some(row) { db.trees.put(id, row) } else { db.trees.remove(id) }
+  if other is some(row) { db.put_tree(id, row) } else { db.remove_tree(seen) }
   after = ask_about_trees(db, user, asked_id)
   proof_only(identical(before, after))
 }
@@ -95,7 +98,7 @@ pub fn table_tells_only_cell_and_volume(
   saved = db.trees.get(id) else return proof_only(true)
   if access.sample_of(saved) != access.sample_of(other) { return proof_only(true) }
   (samples_before, before) = (access.accepted_samples(db), ask_about_table(db, user, size))
-  db.trees.put(id, other)
+  db.put_tree(id, other)
   (samples_after, after) = (access.accepted_samples(db), ask_about_table(db, user, size))
   prove identical(samples_before, samples_after)
   proof_only(identical(before, after))

@@ -88,7 +88,7 @@ fn decide(user: User, edit db: State, edit tx: Tx, seen: Seen<Version>, verdict:
   review = Review { verdict, forester_id: tx.user_id, at: tx.now, details }
   revision = entry.tree.next_revision(tx.new_id())
   decided = Tree { details, revision, status: verdict.status(), last_review: review }
-  db.trees.put(entry.id, Private(entry.grower_id, decided))
+  db.put_tree(entry.id, Private(entry.grower_id, decided))
 }
 
 spec fn may_decide(db: State, user: User, seen: Version) -> Bool {

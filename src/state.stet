@@ -1,5 +1,6 @@
 // What the server saves, and the rules that it follows. Rows are held in memory, and each change is
 // synced to a log on disk before the reply is sent.
+import calls { Seen }
 import server/members
 import server/private_rows { Private }
 import server/saved_state
@@ -53,9 +54,19 @@ pub type State {
   // By user id. Show these to others, and not email addresses.
   pub names: store.Table<Text, UserName> = store.Table(),
 
-  // By id. Each is private to its grower.
-  pub trees: store.Table<Text, Private<Tree>, store.InMemory, TreeIndexes> = store.Table(),
+  // By id. Each is private to its grower, and other files change them by the methods below.
+  pub readonly trees: store.Table<Text, Private<Tree>, store.InMemory, TreeIndexes> = store.Table(),
   pub plan: Plan = Plan {},
+}
+
+pub fn State.add_tree(edit self, id: Text, take row: Private<Tree>) { @trees.insert(id, row) }
+pub fn State.put_tree(edit self, id: Text, take row: Private<Tree>) { @trees.put(id, row) }
+
+// Only a page can make a Seen (see main.stet), so an id alone isn't enough to remove a tree.
+pub fn State.remove_tree(edit self, seen: Seen<Version>) {
+  proved require @is_current(seen.value)
+
+  @trees.remove(seen.value.id)
 }
 
 pub State is store.Tables

@@ -62,7 +62,7 @@ export mutation add(edit db: State, edit tx: Tx, details: Details) -> Text {
   check_felled(details, tx.now)
   check_room(db, tx.user_id)
   id = tx.new_id()
-  db.trees.insert(id, Private(tx.user_id, Tree { details, revision: id }))
+  db.add_tree(id, Private(tx.user_id, Tree { details, revision: id }))
   id
 }
 
@@ -91,7 +91,7 @@ export mutation update(
 
   check_felled(details, tx.now)
   edited = Tree { ..saved, details, revision: saved.next_revision(tx.new_id()), status: :waiting }
-  db.trees.put(id, Private(tx.user_id, edited))
+  db.put_tree(id, Private(tx.user_id, edited))
   details
 }
 
@@ -104,7 +104,7 @@ export mutation remove(user: User, edit db: State, seen: Seen<Version>) {
 
   entry = access.tree(db, user, seen.value.id, :change)
   entry.check_unchanged(seen)
-  db.trees.remove(entry.id)
+  db.remove_tree(seen)
 }
 
 fn check_felled(details: Details, now: Moment) {

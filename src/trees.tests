@@ -1,12 +1,15 @@
 import test_tabs { BrowserTab, css, open_tab }
-import server/scenarios { TestClient, anonymous, wait }
+import server/scenarios { TestClient, anonymous, served_routes, wait }
 import ./account { joined, sign_in_by_form, signed_in }
 import ./helpers {
   accept, day, enter, felled, forester, play_on_old_data, remeasure, seen, status_of,
 }
 import ./main { play }
+import ./people { invited }
 import ./review
+import ./roles { Role }
 import ./tree_lists
+import ./volumes
 
 with scenarios
 
@@ -152,6 +155,42 @@ test "a tree that was edited, even back again, isn't accepted or removed from an
     expect fern.send(Server.review.accept(as_it_was)) fails e and e.code == "changed_elsewhere"
     expect ann.send(Server.trees.remove(as_it_was)) fails e and e.code == "changed_elsewhere"
   })
+}
+
+test "a tree that was accepted since its grower saw it isn't removed" {
+  play(() => {
+    (ann, fern) = (joined("ann"), forester())
+    id = enter(ann, 24, 16, 0.35)
+    as_it_waited = seen(ann, id)
+    accept(fern, id)
+    expect ann.send(Server.trees.remove(as_it_waited)) fails e and e.code == "changed_elsewhere"
+    expect ann.send(Server.volumes.behind(felled(24, 16, 0.35).size())) == [0.35]
+  })
+}
+
+// An id doesn't say what its sender saw. This finds each route, even one that's added later.
+test "no route removes a tree by its id alone" {
+  (role, is_accepted) = (each(Role.grower, Role.admin), each(false, true))
+  play(() => {
+    (ann, fern) = (invited("ann", role).0, forester())
+    id = enter(ann, 24, 16, 0.35)
+    if is_accepted { accept(fern, id) }
+    for (method, path) in served_routes() {
+      if method != "POST" or path == "/_calls/sign_out" { continue }
+      post_with_id(ann, path, id)
+      expect (path, ann.send(Server.tree_lists.mine()).size) == (path, 1)
+    }
+  })
+}
+
+// Gives the id for each argument that the server says is missing.
+fn post_with_id(caller: TestClient, path: Str, id: Str) {
+  var arguments = List<Text>()
+  loop {
+    reply = caller.post(path, "\{{arguments.join(",")}}")
+    if not reply.contains(": is needed") { return }
+    arguments.push("\"{reply.text_at("field")}\":\"{id}\"")
+  }
 }
 
 // ## Through the page
