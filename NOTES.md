@@ -1,13 +1,7 @@
 # Notes
 
 ## Open questions for the owner
-- **May a forester accept a tree of their own?** For now they may, since a cooperative may have only one forester. Each decision shows who made it.
-- **May a forester clear out a disabled account's waiting trees?** For now only its grower can remove a tree, so up to 1,000 stay in the queue, ahead of later ones, until each is excluded. A forester can reach the later ones through All trees.
-- **May a grower remove a tree that's been decided on?** For now they may, and it leaves no trace. So they can move a cell's figure by removing their lighter trees, or enter an excluded tree again without its reason. The alternative is to keep a removed tree for foresters to see.
-- **Should names be unique?** For now anyone can join under another member's name, and a tree shows a forester only that name. The alternative is to show foresters the address too.
-- **Are 1,000 waiting trees enough for one grower?** The brief sets no limit, but without one a stranger can fill the server. It's `max_waiting_trees` in src/state.stet. Accepted and excluded trees don't count.
-- **How large is a cell?** The brief gives no units or steps. For now a cell is 4 cm of trunk width by 2 m of height, and volumes are in cubic meters.
-- **Can an estimate be suspicious?** For now it can, since a grower reads it off the table like any other figure.
+There are none.
 
 ## Rules that must always hold
 
@@ -16,9 +10,9 @@
 - A visitor sees only the forms for signing in, and is told to ask a forester for an invitation.
 - A grower sees the table, with the volumes behind each cell, and their own trees. They never see whose the other trees are, their notes, or another's tree that hasn't been accepted.
 - Only its grower can enter, edit or remove a tree. A forester or an admin can't.
-- Only a forester can accept or exclude a tree, and only in their own name. Foresters see every tree.
+- Only a forester can accept or exclude a tree, and only in their own name. That may be their own tree. Foresters see every tree.
 - Only a forester can change the measuring plan, and that never changes or hides a figure.
-- Foresters invite and disable growers, whose trees stay.
+- Foresters invite and disable growers, whose trees stay. A disabled account's waiting trees stay until they're decided on.
 - An admin is a forester who also gives out roles.
 
 ### Trees
@@ -27,7 +21,7 @@
 - Nobody accepts, excludes or removes a tree that has changed since they saw it.
 - Each change gives a tree a later revision.
 - A new or edited tree was felled on 1900-01-01 or later. One that was saved with an earlier day still opens, keeps its status, and can be accepted, excluded or removed, but an edit of it has to correct the day.
-- A grower who has 1,000 trees waiting can't enter another, though they can still edit any of theirs.
+- A grower may have 1,000 trees waiting. They then can't enter another, though they can still edit any of theirs.
 
 ### The table
 - A cell that has accepted trees shows their middle volume, and is never estimated.
@@ -35,9 +29,11 @@
 - An estimate is labeled as one wherever it's shown.
 - An estimate or a suspicious figure never loses its label, on paper or when copied.
 - Every cell is printed exactly once, at a size that doesn't depend on how wide the table is.
-- Wherever a larger size shows less wood than a smaller one, both figures are flagged.
+- Wherever a larger size shows less wood than a smaller one, both figures are flagged. So an estimate can be suspicious.
 
 ## Other rules
+- Names needn't be unique, since a forester gives each one.
+- A cell is 4 cm of trunk width by 2 m of height, and volumes are in cubic meters.
 - A tree goes in the cell of the nearest size, and one that's exactly halfway goes in the larger.
 - With an even number of trees, the middle volume is halfway between the two in the middle. That and each estimate are rounded to the nearest 0.001 m³, and a half goes up.
 - A size is larger if it's wider or taller, and neither narrower nor shorter. Equal volumes aren't flagged.
@@ -49,4 +45,4 @@
 - A size needs measuring if it's suspicious, or if it's in the plan and is estimated, short of trees or blank. A blank only counts if its height is within the plan's ratios to its width, which start at 45 and 100.
 - The table prints in bands of 12 widths, narrowest first, one below another, and the last has the widths that are left. Each has its own headings and all the heights. No row is split between sheets, and a band that runs on repeats its headings. On paper a flagged figure also has the word "suspicious".
 - A cell copies as its volume with three decimals, then " estimate" if it's estimated, then " suspicious" if it's flagged. A blank copies as nothing, and a height as "16 m". Tabs part the cells, and each row is a line.
-- A grower can remove their tree at any time, even once it's accepted, and it then leaves the table.
+- A grower can remove their tree at any time, even once it's been decided on. It then leaves the table, and leaves no trace.

@@ -6,7 +6,7 @@ A cedar cooperative's timber table, built from the trees that its members fell. 
 - **Foresters** also accept or exclude each tree, having seen what it would do to the table. They choose which sizes are wanted, and invite or disable growers.
 - **Admins** are foresters who also give out roles, under People in the account menu. They can demote or disable each other.
 
-NOTES.md has the rules, and the questions that are still open.
+NOTES.md has the rules.
 
 ## Starting it
 
