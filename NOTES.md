@@ -1,7 +1,7 @@
 # Notes
 
 ## Open questions for the owner
-There are none.
+- Should an empty cell in a pasted line be an error? Any run of tabs and spaces parts two numbers, so a spreadsheet's row with a width, no height and a count of 5 is read as one tree that's 5 m tall.
 
 ## Rules that must always hold
 
@@ -14,6 +14,7 @@ There are none.
 - Only a forester can change the measuring plan, and that never changes or hides a figure.
 - Foresters invite and disable growers, whose trees stay. A disabled account's waiting trees stay until they're decided on.
 - An admin is a forester who also gives out roles.
+- Only its member can see or change a lot. A forester or an admin can't, and gets the same answer as for a lot that doesn't exist.
 
 ### Trees
 - A new or edited tree stays out of the table until a forester accepts it.
@@ -31,6 +32,16 @@ There are none.
 - Every cell is printed exactly once, at a size that doesn't depend on how wide the table is.
 - Wherever a larger size shows less wood than a smaller one, both figures are flagged. So an estimate can be suspicious.
 
+### Lots
+- Every tree of a lot is counted once, at the table's figure for its nearest size, or as having none. A figure is never guessed.
+- No total hides what's estimated, suspicious or missing. Wherever one is shown, the estimated and the suspicious volume are beside it, if there are any, and it's called "incomplete" with the number of trees that have no figure.
+- A sealed lot shows exactly what its member saw when sealing it, whatever happens later. It can't be changed or reopened, only copied or removed, and it names no felled tree.
+- Sealing is refused if the lot has no lines, or if its name, its lines, or a figure or label in its tally differ from what the member saw. Other changes to the table don't matter.
+- Nobody corrects or removes a line that has changed since they saw it.
+- A paste adds all of its lines or none.
+- A member has at most 100 lots, and a lot at most 2,000 lines.
+- Lots never affect the table or the sizes to measure.
+
 ## Other rules
 - Names needn't be unique, since a forester gives each one.
 - A cell is 4 cm of trunk width by 2 m of height, and volumes are in cubic meters.
@@ -46,3 +57,12 @@ There are none.
 - The table prints in bands of 12 widths, narrowest first, one below another, and the last has the widths that are left. Each has its own headings and all the heights. No row is split between sheets, and a band that runs on repeats its headings. On paper a flagged figure also has the word "suspicious".
 - A cell copies as its volume with three decimals, then " estimate" if it's estimated, then " suspicious" if it's flagged. A blank copies as nothing, and a height as "16 m". Tabs part the cells, and each row is a line.
 - A grower can remove their tree at any time, even once it's been decided on. It then leaves the table, and leaves no trace.
+- The first click on a cell looks it up, however much of the table is in view.
+- A lot's name has 1 to 60 characters, isn't all spaces, and needn't be unique. Lots are listed newest first, and a copy is a new, open lot.
+- A line has a width and a height, limited as for a felled tree, and a count from 1 to 999, which is 1 if it's left out. Lines stay as typed, in order, and are never merged.
+- A pasted line has a width, a height and perhaps a count, parted by tabs or spaces. A point or a comma marks a decimal, and a count has only digits. Blank lines are skipped. A refused paste keeps its text, and names the first bad line, or else the first that doesn't fit, counting blank lines.
+- A tally has a row for each size, narrowest first and then shortest. Its total is the measured and the estimated volume added, and its suspicious trees are among those. An open lot follows the table.
+- Removing a lot is refused if it has been renamed or sealed, or its lines have changed, since the member saw it.
+- If a lot's tally changes on the screen by anything but the member's own doing there, the next try at sealing is stopped once, so that they can look again.
+- The day of sealing is the server's time, in the zone of the device that sealed it. It reads the same in any other zone.
+- A lot prints on A4 with its name, its member's name, the tally and totals, and the day it was sealed or "Not sealed". Its download has only the tally's rows.
