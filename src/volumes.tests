@@ -205,8 +205,6 @@ test "the downloaded table labels its estimates and its suspicious figures" with
 
 // Selects a block whose first cell has this size, and gives the fields of each line that's copied.
 fn copy_block(tab: BrowserTab, corner: Str, keys: [Str]) -> List<List<Text>> {
-  // This scrolls it into view, so that it doesn't move under a click.
-  tab.focus(css("[role=grid]"))
   tab.click(css(".tile[aria-label^='{corner}:']"))
   for key in keys { tab.press(key) }
   tab.press("ctrl+c")
@@ -266,5 +264,48 @@ test "the largest table copies whole, even the rows that are out of view" with t
     fern = forester()
     accept_extremes(fern)
     expect_whole_table_copies(fern)
+  })
+}
+
+// ## The first click
+
+// A step's own click would scroll first, so this presses where the cell is, as a person does.
+test "the first click on a cell looks it up, though the table runs below the window"
+    with test_tabs {
+  ((width, height), by_finger) = (each((1366, 650), (390, 800)), each(false, true))
+  play(() => {
+    fern = forester()
+    accept(fern, enter(fern, 20, 16, 0.24))
+    (tab, cell) = (fern.open_tab("/"), css("[role=grid] .tile.measured"))
+    tab.resize(width, height)
+    tab.hover(cell)
+    (before, grid) = (tab.bounding_box(cell), tab.bounding_box(css("[role=grid]")))
+    expect grid.y + grid.height > F64(height)
+
+    if by_finger { tab.finger_down(cell, 20.0, 20.0) } else { tab.pointer_down() }
+    expect tab.bounding_box(cell) == before
+    if by_finger { tab.finger_up() } else { tab.pointer_up() }
+    expect tab.is_visible("Nearest size: 20 cm × 16 m")
+
+    // The keys go on from that cell.
+    tab.press("arrowright")
+    tab.press("enter")
+    expect tab.is_visible("Nearest size: 24 cm × 16 m")
+  })
+}
+
+test "the first click finds a cell that's only partly in view" with test_tabs {
+  (width, height, title) =
+    each((1366, 630, "20 cm × 24 m"), (390, 800, "20 cm × 20 m"), (390, 800, "32 cm × 12 m"))
+  play(() => {
+    fern = forester()
+    accept(fern, enter(fern, 20, 16, 0.24))
+    tab = fern.open_tab("/")
+    tab.resize(width, height)
+    cell = tab.bounding_box(css("[role=grid] [aria-label^='{title}:']"))
+    tab.point_at(css("body"), cell.x + 4.0, cell.y + 4.0)
+    tab.pointer_down()
+    tab.pointer_up()
+    expect tab.is_visible("Nearest size: {title}")
   })
 }

@@ -41,6 +41,14 @@ pub view VolumeGrid(current: VolumeTable, chosen: TreeSize?, on.choose: TreeSize
     )
   }
 
+  // A press makes the grid take the focus, which would scroll the cell from under the pointer.
+  fn focus_in_place_when_pressed(element: HTMLElement) {
+    element.on_pointerdown(
+      _ => element.query_selector("[role=grid]")?.focus(prevent_scroll: true),
+      capture: true,
+    )
+  }
+
   // The grid copies a blank that's alone on its line as a pair of quotes, so this copies over that.
   action copy_lone_blanks() {
     overlap if running
@@ -58,7 +66,10 @@ pub view VolumeGrid(current: VolumeTable, chosen: TreeSize?, on.choose: TreeSize
     cursor={@cursor}
     label="Volume table"
     class="pin-first volumes"
-    on.mount={listen_for_copies(element)}
+    on.mount={
+      listen_for_copies(element)
+      focus_in_place_when_pressed(element)
+    }
   >
     view cell(row, field) {
       if size_at(current.extent, row, field) is some(size) {
