@@ -2,6 +2,12 @@
 import ./measures { Height, Width }
 import ./sizes { TreeSize }
 
+pub type LotName = Text
+  where not it.is_blank() and it.char_count() <= 60, "Enter a name of up to 60 characters."
+
+// Each change to a lot makes a new version. A change to the table doesn't.
+pub data LotVersion { id: Text, revision: Int }
+
 pub type Count = Int where 1 <= it <= 999, "Enter a count from 1 to 999."
 
 // Some trees that have the same measurements.

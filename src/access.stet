@@ -1,11 +1,11 @@
-// Who may see and do what. Trees are private rows, and only this file's functions can open one for
-// a query or a mutation (see the claim in main.stet).
+// Who may see and do what. Trees and lots are private rows, and only this file's functions can open
+// one for a query or a mutation (see the claim in main.stet).
 import calls { Seen }
 import server/backend { User }
 import server/private_rows { Private }
 import ../share/tree { Sample, Version }
 import ./roles { Role }
-import ./state { State, Tree }
+import ./state { Lot, State, Tree }
 import ../share/sizes
 
 // A tree that the user may see.
@@ -109,4 +109,19 @@ pub fn sample_of(stored: Private<Tree>) -> Sample? {
 
   felled = try stored.read(private_rows.read_as(stored.owner))
   if felled.status is :accepted { felled.details.sample() } else { none }
+}
+
+// Whatever the user's role, someone else's lot gets the same answer as one that doesn't exist.
+pub fn own_lot(db: State, user: User, id: Str) -> Lot {
+  claim succeeds == (db.lot_at(user.id, id) is not none)
+  claim if succeeds { db.lot_at(user.id, id) == result }
+
+  missing = calls.not_found("That lot has been removed, or isn't one of yours.")
+  stored = db.lots.get((user.id, id)) else fail missing
+  stored.read(private_rows.read_as(user.id)) else fail missing
+}
+
+// The newest comes first.
+pub fn own_lot_ids(db: State, user: User) -> List<Text> {
+  db.lots.all().under(user.id).reversed().keys().map(((_, id)) => copy id)
 }

@@ -6,6 +6,7 @@ import ../share/sizes { TreeSize }
 import ../share/tree { Details }
 import ./account { joined, signed_in }
 import ./helpers { accept, enter, felled, forester, remeasure, seen }
+import ./lots
 import ./main { play }
 import ./people { invited }
 import ./review
@@ -135,6 +136,7 @@ fn set_up_users(name: Str) -> Customer {
   ((clerk, _), (leaver, leaver_id)) =
     (invited("clerk-{name}", :forester), invited("left-{name}", :forester))
   _ = user.send(Server.trees.add(Details { ..felled(24, 16, 0.35), note: "{name}'s ridge" }))
+  _ = user.send(Server.lots.add("{name}'s lot"))
   Customer {
     people: [user],
     staff: [copy admin, copy clerk],  // They may see every user's data.

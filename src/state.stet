@@ -5,6 +5,7 @@ import server/members
 import server/private_rows { Private }
 import server/saved_state
 import server/store
+import ../share/lot { LotName }
 import ../share/plan { Plan }
 import ../share/tree { Details, Status, Verdict, Version }
 import ./roles { Role }
@@ -50,6 +51,10 @@ pub TreeIndexes is store.Indexes<Text, Private<Tree>> {
   }
 }
 
+pub const max_lots = 100
+
+pub data Lot { name: LotName, revision: Int = 0 }
+
 pub type State {
   // By user id. Show these to others, and not email addresses.
   pub names: store.Table<Text, UserName> = store.Table(),
@@ -57,6 +62,9 @@ pub type State {
   // By id. Each is private to its grower, and other files change them by the methods below.
   pub readonly trees: store.Table<Text, Private<Tree>, store.InMemory, TreeIndexes> = store.Table(),
   pub plan: Plan = Plan {},
+
+  // By member and id. Each is private to its member.
+  pub readonly lots: store.Table<(Text, Text), Private<Lot>> = store.Table(),
 }
 
 pub fn State.add_tree(edit self, id: Text, take row: Private<Tree>) { @trees.insert(id, row) }
@@ -68,6 +76,16 @@ pub fn State.remove_tree(edit self, seen: Seen<Version>) {
 
   @trees.remove(seen.value.id)
 }
+
+pub fn State.add_lot(edit self, member_id: Text, id: Text, take lot: Lot) {
+  @lots.insert((member_id, id), Private(member_id, lot))
+}
+
+pub fn State.put_lot(edit self, member_id: Text, id: Text, lot: Lot) {
+  @lots.put((member_id, id), Private(member_id, Lot { ..lot, revision: lot.revision + 1 }))
+}
+
+pub fn State.remove_lot(edit self, member_id: Text, id: Text) { @lots.remove((member_id, id)) }
 
 pub State is store.Tables
 
@@ -92,7 +110,7 @@ pub State is saved_state.Stored {
   // This runs after every change, whichever mutation, job or sign-up made it. If a rule is broken,
   // nothing is saved.
   fn rules(before: State, after: State, edit tx: saved_state.Tx) {
-    State { names, trees, plan } = after
+    State { names, trees, plan, lots } = after
 
     only_own_name = names.all_changes(before.names, (member_id, _, _) => member_id == tx.user_id)
     kept_names = tx.keeps_rule(
@@ -167,6 +185,20 @@ pub State is saved_state.Stored {
 
     kept_room = tx.keeps_rule("a new tree doesn't leave its grower with too many waiting", has_room)
     proved require kept_room
+
+    only_own_lots = lots.all_changes(before.lots, (key, _, now) => {
+      key.0 == tx.user_id and (now is none or now?.owner == tx.user_id)
+    })
+
+    kept_own_lots = tx.keeps_rule("only its member makes, changes or removes a lot", only_own_lots)
+    proved require kept_own_lots
+
+    few_lots = lots.all_changes(before.lots, (key, was, _) => {
+      was is not none or lots.count_under(key.0) <= max_lots
+    })
+
+    kept_few_lots = tx.keeps_rule("a new lot doesn't leave its member with too many", few_lots)
+    proved require kept_few_lots
   }
 }
 
@@ -185,9 +217,15 @@ pub spec fn State.is_current(self, version: Version) -> Bool {
   @tree_at(version.id)?.revision == version.revision
 }
 
-// The rules look inside every grower's trees. The claim in main.stet keeps other code from using
-// this.
-fn contents(row: Private<Tree>?) -> Tree? {
+// What claims call the lot that a member has under an id.
+pub spec fn State.lot_at(self, member_id: Str, id: Str) -> Lot? {
+  stored = try @lots.row((member_id, id))
+  stored.read(private_rows.read_as(member_id))
+}
+
+// The rules look inside everyone's trees and lots. The claim in main.stet keeps other code from
+// using this.
+fn contents<T: Copy>(row: Private<T>?) -> T? {
   stored = try row
   stored.read(private_rows.read_as(stored.owner))
 }

@@ -116,3 +116,36 @@ test "only a forester changes the plan" {
   expect is_allowed(user_id, State {}, current => { current.plan = Plan { trees_wanted: 5 } })
     == (user_id == "fern")
 }
+
+fn ridge() -> Lot { Lot { name: "North ridge" } }
+
+// Ann's lot is none before it's made, and after it's removed.
+fn may_change_lot(user_id: Str, was: Lot?, now: Lot?) -> Bool {
+  var before = State {}
+  if was is some(saved) { before.add_lot("ann", "1", saved) }
+  is_allowed(user_id, before, current => {
+    if now is some(saved) {
+      current.put_lot("ann", "1", saved)
+    } else {
+      current.remove_lot("ann", "1")
+    }
+  })
+}
+
+test "only its member makes, changes or removes a lot" {
+  user_id = each("ann", "bo", "fern")
+  expect may_change_lot(user_id, none, ridge()) == (user_id == "ann")
+  expect may_change_lot(user_id, ridge(), Lot { ..ridge(), name: "South" }) == (user_id == "ann")
+  expect may_change_lot(user_id, ridge(), none) == (user_id == "ann")
+  expect not is_allowed(user_id, State {}, current => {
+    current.lots.put(("ann", "1"), Private("bo", ridge()))
+  })
+}
+
+test "a new lot doesn't leave its member with too many" {
+  (kept, member) = (each(99, 100), each("ann", "anne"))
+  var before = State {}
+  for id in 0..kept { before.add_lot("ann", "{id}", ridge()) }
+  expect is_allowed(member, before, current => current.add_lot(member, "new", ridge()))
+    == (member == "anne" or kept == 99)
+}

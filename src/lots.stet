@@ -1,0 +1,57 @@
+// A member's lots of standing trees.
+import calls { Edit, Seen }
+import server/backend { Tx, User }
+import ../share/lot { LotName, LotVersion }
+import ./access
+import ./account
+import ./state { Lot, State, max_lots }
+
+pub data ShownLot { version: LotVersion, name: LotName, member: Text }
+
+export query one(user: User, db: State, id: Text) -> ShownLot {
+  saved = access.own_lot(db, user, id)
+  ShownLot {
+    version: LotVersion { id, revision: saved.revision },
+    name: saved.name,
+    member: account.name_of(db, user.id),
+  }
+}
+
+pub data ListedLot { id: Text, name: Text }
+
+// The newest comes first.
+export query mine(user: User, db: State) -> List<ListedLot> {
+  access.own_lot_ids(db, user).map(id => ListedLot { id, name: access.own_lot(db, user, id).name })
+}
+
+// Returns the new lot's id.
+export mutation add(edit db: State, edit tx: Tx, name: LotName) -> Text {
+  keep_new(edit db, edit tx, Lot { name })
+}
+
+export mutation rename(user: User, edit db: State, id: Text, change: Edit<LotName>) -> LotName {
+  saved = access.own_lot(db, user, id)
+  name = change.over(saved.name)
+  if name != saved.name { db.put_lot(user.id, id, Lot { ..saved, name }) }
+  name
+}
+
+export mutation remove(user: User, edit db: State, seen: Seen<LotVersion>) {
+  id = seen.value.id
+  revision = access.own_lot(db, user, id).revision
+  seen.check_unchanged(
+    LotVersion { id, revision },
+    "This lot has changed since you saw it. Look at it again first.",
+  )
+  db.remove_lot(user.id, id)
+}
+
+fn keep_new(edit db: State, edit tx: Tx, take lot: Lot) -> Text {
+  if db.lots.count_under(tx.user_id) >= max_lots {
+    fail calls.invalid("You can keep {max_lots} lots. Remove one to make room for another.")
+  }
+
+  id = tx.new_id()
+  db.add_lot(tx.user_id, id, lot)
+  id
+}
