@@ -14,3 +14,9 @@ pub type Count = Int where 1 <= it <= 999, "Enter a count from 1 to 999."
 pub data Line { width: Width, height: Height, count: Count = 1 }
 
 pub fn Line.size(self) -> TreeSize { TreeSize.nearest(@width, @height) }
+
+// No later line of its lot gets the same id. Each correction raises the revision, so that correcting
+// a line back doesn't make it match an old screen.
+pub data KeptLine { key id: Int, revision: Int = 0, line: Line }
+
+pub const max_lines = 2000

@@ -1,11 +1,12 @@
-import calls { Edit }
+import calls { Edit, Seen }
 import server/access_test { Customer }
 import server/scenarios { Reply, TestClient, anonymous }
 import server/two_worlds
 import ../share/sizes { TreeSize }
 import ../share/tree { Details }
 import ./account { joined, signed_in }
-import ./helpers { accept, enter, felled, forester, remeasure, seen }
+import ./helpers { accept, enter, felled, forester, line, remeasure, seen }
+import ./lot_lines { correction, kept_line }
 import ./lots
 import ./main { play }
 import ./people { invited }
@@ -136,7 +137,7 @@ fn set_up_users(name: Str) -> Customer {
   ((clerk, _), (leaver, leaver_id)) =
     (invited("clerk-{name}", :forester), invited("left-{name}", :forester))
   _ = user.send(Server.trees.add(Details { ..felled(24, 16, 0.35), note: "{name}'s ridge" }))
-  _ = user.send(Server.lots.add("{name}'s lot"))
+  set_up_lot(user, name)
   Customer {
     people: [user],
     staff: [copy admin, copy clerk],  // They may see every user's data.
@@ -149,4 +150,11 @@ fn set_up_users(name: Str) -> Customer {
     refused: [(signed_out, "/_calls/account/my_name"), (clerk, only_for_admins)],
     leavers: [(leaver, admin.new_call(Server.people.set_disabled(leaver_id, true)))],
   }
+}
+
+fn set_up_lot(member: TestClient, name: Str) {
+  id = member.send(Server.lots.add("{name}'s lot"))
+  for typed in [line(24, 16), line(28, 16)] { member.send(Server.lot_lines.add(id, typed)) }
+  _ = member.send(correction(id, kept_line(member, id, 0), line(24, 18)))
+  member.send(Server.lot_lines.remove(id, Seen.of(kept_line(member, id, 1))))
 }

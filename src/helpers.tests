@@ -2,8 +2,11 @@
 import calls { Edit, Seen }
 import time
 import server/scenarios { TestClient }
+import ../share/lot { Count, Line }
 import ../share/measures { Centimeters, CubicMeters, Height, Meters, Volume, Width }
 import ../share/tree { Details, Status, Version }
+import ./lot_lines
+import ./lots
 import ./main { play_on }
 import ./people { invited }
 import ./review
@@ -66,6 +69,35 @@ pub fn accept_drawn_stand(by: TestClient, stand: DrawnStand) {
 // These make the largest table, and its largest figure.
 pub fn accept_extremes(by: TestClient) {
   for id in [enter(by, 6, 3, 0.005), enter(by, 152, 60, 100)] { accept(by, id) }
+}
+
+pub fn line(width: Width, height: Height, count: Count = 1) -> Line { Line { width, height, count } }
+
+pub fn north_ridge_lines() -> List<Line> {
+  [
+    line(20, 16, 10), line(21.9, 16.9), line(22, 15, 2), line(28, 16, 5), line(24, 17, 3),
+    line(36, 16, 4),
+  ]
+}
+
+// The tests of lots start with this one, and with these accepted trees, which are Fern's:
+//
+//            20 cm   24 cm   28 cm   32 cm
+//     16 m   0.24                    0.6
+//     18 m           0.3
+pub data Ridge { ann: TestClient, fern: TestClient, id: Text, tree_ids: List<Text> }
+
+pub fn north_ridge() -> Ridge {
+  (ann, fern) = (invited("ann").0, forester())
+  tree_ids: List<Text> = [enter(fern, 20, 16, 0.24), enter(fern, 32, 16, 0.6), enter(fern, 24, 18, 0.3)]
+  for tree_id in tree_ids { accept(fern, tree_id) }
+  id = ann.send(Server.lots.add("North ridge"))
+  for typed in north_ridge_lines() { ann.send(Server.lot_lines.add(id, typed)) }
+  Ridge { ann, fern, id, tree_ids }
+}
+
+pub fn lines_of(member: TestClient, id: Str) -> List<Line> {
+  member.send(Server.lots.one(id)).lines.map(kept => kept.line)
 }
 
 const old_state_0: [u8] = embed "old_data/state.0"

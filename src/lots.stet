@@ -1,12 +1,21 @@
 // A member's lots of standing trees.
 import calls { Edit, Seen }
 import server/backend { Tx, User }
-import ../share/lot { LotName, LotVersion }
+import ../share/cells { VolumeTable }
+import ../share/lot { KeptLine, LotName, LotVersion }
+import ../share/tally { Row, Totals }
 import ./access
 import ./account
 import ./state { Lot, State, max_lots }
+import ./volumes
 
-pub data ShownLot { version: LotVersion, name: LotName, member: Text }
+pub data ShownLot {
+  version: LotVersion,
+  name: LotName,
+  member: Text,
+  lines: List<KeptLine>,
+  rows: List<Row>,
+}
 
 export query one(user: User, db: State, id: Text) -> ShownLot {
   saved = access.own_lot(db, user, id)
@@ -14,14 +23,24 @@ export query one(user: User, db: State, id: Text) -> ShownLot {
     version: LotVersion { id, revision: saved.revision },
     name: saved.name,
     member: account.name_of(db, user.id),
+    lines: saved.lines,
+    rows: rows_of(saved, volumes.current(user, db)),
   }
 }
 
-pub data ListedLot { id: Text, name: Text }
+pub data ListedLot { id: Text, name: Text, totals: Totals }
 
 // The newest comes first.
 export query mine(user: User, db: State) -> List<ListedLot> {
-  access.own_lot_ids(db, user).map(id => ListedLot { id, name: access.own_lot(db, user, id).name })
+  current = volumes.current(user, db)
+  access.own_lot_ids(db, user).map(id => {
+    saved = access.own_lot(db, user, id)
+    ListedLot { id, name: saved.name, totals: Totals.of(rows_of(saved, current)) }
+  })
+}
+
+fn rows_of(saved: Lot, current: VolumeTable) -> List<Row> {
+  tally.rows_of(saved.typed_lines(), current)
 }
 
 // Returns the new lot's id.

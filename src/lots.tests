@@ -1,7 +1,11 @@
 import server/scenarios { TestClient, anonymous }
+import ../share/tally { Caveat }
+import ../share/measures { CubicMeters }
+import ../share/tree { Details }
 import ./account { joined, signed_in }
-import ./helpers { play_on_old_data }
+import ./helpers { Ridge, accept, enter, felled, north_ridge, play_on_old_data }
 import ./main { play }
+import ./trees
 
 with scenarios
 
@@ -70,5 +74,26 @@ test "data from before there were lots opens with none, and takes one" {
     expect names(ann).is_empty()
     _ = ann.send(Server.lots.add("North ridge"))
     expect names(ann) == ["North ridge"]
+  })
+}
+
+// The lot's own rows and the list have to agree.
+pub fn total_of(member: TestClient, id: Str) -> (CubicMeters, List<Caveat>) {
+  totals = Totals.of(member.send(Server.lots.one(id)).rows)
+  expect member.send(Server.lots.mine()).first_where(it => it.id == id)?.totals == totals
+  totals.total()
+}
+
+test "an open lot follows the table" {
+  play(() => {
+    Ridge { ann, fern, id, tree_ids } = north_ridge()
+    wide_id = enter(ann, 40, 16, 1)
+    expect total_of(ann, id) == (6.66, [:estimated(3.12), :suspicious(1.62), :incomplete(4)])
+    accept(fern, wide_id)
+    expect total_of(ann, id) == (9.86, [:estimated(6.32), :suspicious(1.62)])
+
+    was = felled(32, 16, 0.6)
+    _ = fern.send(Server.trees.update(tree_ids[1], Edit.of(was, Details { ..was, note: "Bent" })))
+    expect total_of(ann, id) == (10.436, [:estimated(6.896), :suspicious(1.684)])
   })
 }

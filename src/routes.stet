@@ -3,6 +3,7 @@ import server/backend
 import server/http
 import ./account
 import ./account_mail
+import ./lot_lines
 import ./lots
 import ./people
 import ./planning
@@ -23,6 +24,7 @@ pub fn config() -> http.Config {
 // A file's add_routes serves its queries and mutations.
 pub fn add(edit router: backend.Router) {
   account.add_routes(edit router)
+  lot_lines.add_routes(edit router)
   lots.add_routes(edit router)
   people.add_routes(edit router)
   planning.add_routes(edit router)

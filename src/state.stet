@@ -5,7 +5,7 @@ import server/members
 import server/private_rows { Private }
 import server/saved_state
 import server/store
-import ../share/lot { LotName }
+import ../share/lot { KeptLine, Line, LotName, max_lines }
 import ../share/plan { Plan }
 import ../share/tree { Details, Status, Verdict, Version }
 import ./roles { Role }
@@ -53,7 +53,10 @@ pub TreeIndexes is store.Indexes<Text, Private<Tree>> {
 
 pub const max_lots = 100
 
-pub data Lot { name: LotName, revision: Int = 0 }
+pub data Lot { name: LotName, revision: Int = 0, lines: List<KeptLine> = [], next_line_id: Int = 0 }
+  where lines.size <= max_lines
+
+pub fn Lot.typed_lines(self) -> List<Line> { @lines.map(kept => kept.line) }
 
 pub type State {
   // By user id. Show these to others, and not email addresses.

@@ -1,0 +1,91 @@
+import tasks
+import server/scenarios { TestClient }
+import ./account { joined }
+import ./helpers { Ridge, line, lines_of, north_ridge, north_ridge_lines }
+import ./lots
+import ./main { play }
+
+with scenarios
+
+pub fn kept_line(member: TestClient, id: Str, at: Int) -> KeptLine {
+  member.send(Server.lots.one(id)).lines[at]
+}
+
+pub fn correction(id: Str, was: KeptLine, now: Line) -> calls.ExportCall<KeptLine> {
+  Server.lot_lines.correct(id, was.id, Edit.of(was, KeptLine { ..was, line: now }))
+}
+
+test "lines stay as typed and in order, as they're added, corrected and removed" {
+  play(() => {
+    Ridge { ann, id, .. } = north_ridge()
+    expect lines_of(ann, id) == north_ridge_lines()
+
+    // These were all seen before any of the changes, which are to other lines.
+    seen = ann.send(Server.lots.one(id)).lines
+    ann.send(Server.lot_lines.add(id, line(20, 16, 10)))
+    ann.send(Server.lot_lines.remove(id, Seen.of(seen[1])))
+    _ = ann.send(correction(id, seen[3], line(28.5, 16, 6)))
+    ann.send(Server.lot_lines.remove(id, Seen.of(seen[0])))
+    expect lines_of(ann, id)
+      == [line(22, 15, 2), line(28.5, 16, 6), line(24, 17, 3), line(36, 16, 4), line(20, 16, 10)]
+  })
+}
+
+test "a line that was corrected, even back again, isn't changed from an old screen" {
+  play(() => {
+    Ridge { ann, id, .. } = north_ridge()
+    (seen, latest) = (kept_line(ann, id, 0), line(20, 16, each(10, 12)))
+    _ = ann.send(correction(id, ann.send(correction(id, seen, line(20, 16, 11))), latest))
+    expect ann.send(correction(id, seen, line(40, 20))) fails e and e.code == "changed_elsewhere"
+    expect ann.send(Server.lot_lines.remove(id, Seen.of(seen))) fails e
+      and e.code == "changed_elsewhere"
+    expect lines_of(ann, id) == [latest] + north_ridge_lines()[1..]
+  })
+}
+
+test "removing a line again doesn't take another that's just like it" {
+  play(() => {
+    Ridge { ann, id, .. } = north_ridge()
+    removing = Server.lot_lines.remove(id, Seen.of(kept_line(ann, id, 5)))
+    ann.send(removing)
+    ann.send(Server.lot_lines.add(id, line(36, 16, 4)))
+    expect ann.send(removing) fails e and e.message == "That line has been removed."
+    expect lines_of(ann, id) == north_ridge_lines()
+  })
+}
+
+// The page wouldn't send these, so the request is written out.
+test "the server takes a line up to its limits, and a count that's left out is 1" {
+  play(() => {
+    ann = joined("ann")
+    id = ann.send(Server.lots.add("Edges"))
+    statuses = [
+      `"width":6,"height":3`, `"width":152,"height":60,"count":999`, `"width":5.9,"height":16`,
+      `"width":24,"height":60.1`, `"width":24,"height":16,"count":0`,
+      `"width":24,"height":16,"count":1000`,
+    ].map(fields => {
+      ann.post("/_calls/lot_lines/add", "\{\"id\":\"{id}\",\"line\":\{{fields}}}").status()
+    })
+
+    expect statuses == [200, 200, 400, 400, 400, 400]
+    expect lines_of(ann, id) == [line(6, 3, 1), line(152, 60, 999)]
+  })
+}
+
+test "when several devices change a lot at once, no line is lost or overwritten" {
+  play(() => {
+    Ridge { ann, id, .. } = north_ridge()
+    seen = kept_line(ann, id, 0)
+    replies = simulate(only: [], () => tasks.map_index(4, i => if i < 2 {
+      ann.post_call(correction(id, seen, line(20, 16, i + 1)))
+    } else {
+      ann.post_call(Server.lot_lines.add(id, line(40, 20, i)))
+    }))
+
+    winner = if replies[0].status() == 200 { 0 } else { 1 }
+    expect replies.map(reply => reply.status() == 200) == [winner == 0, winner == 1, true, true]
+    lines = lines_of(ann, id)
+    expect lines[..6] == [line(20, 16, winner + 1)] + north_ridge_lines()[1..]
+    expect lines[6..].sorted_by(it => it.count) == [line(40, 20, 2), line(40, 20, 3)]
+  })
+}
