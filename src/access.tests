@@ -154,7 +154,8 @@ fn set_up_users(name: Str) -> Customer {
 
 fn set_up_lot(member: TestClient, name: Str) {
   id = member.send(Server.lots.add("{name}'s lot"))
-  for typed in [line(24, 16), line(28, 16)] { member.send(Server.lot_lines.add(id, typed)) }
+  member.send(Server.lot_lines.add(id, line(24, 16)))
+  _ = member.send(Server.lot_lines.paste(id, "28 16"))
   _ = member.send(correction(id, kept_line(member, id, 0), line(24, 18)))
   member.send(Server.lot_lines.remove(id, Seen.of(kept_line(member, id, 1))))
 }

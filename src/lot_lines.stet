@@ -3,6 +3,7 @@ import calls { Edit, Seen }
 import server/backend { User }
 import ../share/lot { KeptLine, Line, max_lines }
 import ./access
+import ./pasting
 import ./state { Lot, State }
 
 const changed = "This line has changed since you saw it. Look at it again first."
@@ -14,6 +15,14 @@ export mutation add(user: User, edit db: State, id: Text, line: Line) {
   }
 
   db.put_lot(user.id, id, with_added(saved, [line]))
+}
+
+// Returns how many lines it added.
+export mutation paste(user: User, edit db: State, id: Text, text: Text) -> Int {
+  saved = access.own_lot(db, user, id)
+  lines = pasting.read(text, max_lines - saved.lines.size)
+  db.put_lot(user.id, id, with_added(saved, lines))
+  lines.size
 }
 
 export mutation correct(

@@ -1,9 +1,11 @@
 import tasks
-import server/scenarios { TestClient }
+import server/scenarios { TestClient, kill, start }
+import ../share/tally { Totals }
 import ./account { joined }
-import ./helpers { Ridge, line, lines_of, north_ridge, north_ridge_lines }
-import ./lots
+import ./helpers { Ridge, accept, enter, forester, line, lines_of, north_ridge, north_ridge_lines }
+import ./lots { total_of }
 import ./main { play }
+import ./pasting { three_lines }
 
 with scenarios
 
@@ -87,5 +89,55 @@ test "when several devices change a lot at once, no line is lost or overwritten"
     lines = lines_of(ann, id)
     expect lines[..6] == [line(20, 16, winner + 1)] + north_ridge_lines()[1..]
     expect lines[6..].sorted_by(it => it.count) == [line(40, 20, 2), line(40, 20, 3)]
+  })
+}
+
+test "a paste adds all of its lines or none" {
+  play(() => {
+    Ridge { ann, id, .. } = north_ridge()
+    for bad in [
+      "24.25 18", "5.9 18", "24 60.1", "24", "24 18 0", "24 18 1000", "24 18 1.5", "24 18 2 2",
+    ] {
+      expect ann.send(Server.lot_lines.paste(id, "{three_lines}\n{bad}")) fails e
+        and e.message.contains("line 4.")
+    }
+
+    expect ann.send(Server.lot_lines.paste(id, three_lines)) == 2
+    expect lines_of(ann, id) == north_ridge_lines() + [line(24.5, 18, 2), line(30, 16)]
+    expect total_of(ann, id).0 == 7.86
+    expect Totals.of(ann.send(Server.lots.one(id)).rows).trees() == 28
+  })
+}
+
+test "a paste is added once, even if the server crashes or its disk fails" {
+  set_time_limit(5m)
+  play(() => {
+    ann = joined("ann")
+    id = ann.send(Server.lots.add("North ridge"))
+    (same_call, sending) =
+      (ann.with_header("idempotency-key", "k1"), Server.lot_lines.paste(id, three_lines))
+    _ = simulate(() => same_call.post_call(sending))
+    expect same_call.send(sending) == 2
+    kill()
+    start([])
+    expect lines_of(ann, id) == [line(24.5, 18, 2), line(30, 16)]
+  })
+}
+
+test "a lot takes 2,000 of the largest lines, and no more" {
+  play(() => {
+    (ann, fern) = (joined("ann"), forester())
+    accept(fern, enter(fern, 152, 60, 100))
+    (id, largest) = (ann.send(Server.lots.add("Giants")), "152 60 999\n")
+    expect ann.send(Server.lot_lines.paste(id, largest.repeat(2001))) fails e
+      and e.message.contains("line 2001.")
+    expect ann.send(Server.lot_lines.paste(id, largest.repeat(2000))) == 2000
+    expect ann.send(Server.lot_lines.paste(id, largest)) fails e and e.message.contains("2,000")
+    expect ann.send(Server.lot_lines.add(id, line(24, 16))) fails e and e.message.contains("2,000")
+    expect total_of(ann, id) == (199_800_000, [])
+    expect Totals.of(ann.send(Server.lots.one(id)).rows).trees() == 1_998_000
+
+    ann.send(Server.lot_lines.remove(id, Seen.of(kept_line(ann, id, 0))))
+    ann.send(Server.lot_lines.add(id, line(24, 16)))
   })
 }
