@@ -121,6 +121,17 @@ pub fn own_lot(db: State, user: User, id: Str) -> Lot {
   stored.read(private_rows.read_as(user.id)) else fail missing
 }
 
+pub fn lot_to_change(db: State, user: User, id: Str) -> Lot {
+  saved = own_lot(db, user, id)
+  if saved.seal is not none {
+    fail calls.forbidden(
+      "This lot is sealed, so it can't be changed. You can copy it to a new one."
+    )
+  }
+
+  saved
+}
+
 // The newest comes first.
 pub fn own_lot_ids(db: State, user: User) -> List<Text> {
   db.lots.all().under(user.id).reversed().keys().map(((_, id)) => copy id)

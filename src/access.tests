@@ -7,7 +7,7 @@ import ../share/tree { Details }
 import ./account { joined, signed_in }
 import ./helpers { accept, enter, felled, forester, line, remeasure, seen }
 import ./lot_lines { correction, kept_line }
-import ./lots
+import ./lots { sealing }
 import ./main { play }
 import ./people { invited }
 import ./review
@@ -158,4 +158,5 @@ fn set_up_lot(member: TestClient, name: Str) {
   _ = member.send(Server.lot_lines.paste(id, "28 16"))
   _ = member.send(correction(id, kept_line(member, id, 0), line(24, 18)))
   member.send(Server.lot_lines.remove(id, Seen.of(kept_line(member, id, 1))))
+  member.send(sealing(member, member.send(Server.lots.duplicate(id))))
 }

@@ -9,7 +9,7 @@ import ./state { Lot, State }
 const changed = "This line has changed since you saw it. Look at it again first."
 
 export mutation add(user: User, edit db: State, id: Text, line: Line) {
-  saved = access.own_lot(db, user, id)
+  saved = access.lot_to_change(db, user, id)
   if saved.lines.size == max_lines {
     fail calls.invalid("A lot can have {max_lines.with_commas()} lines, and this one is full.")
   }
@@ -19,7 +19,7 @@ export mutation add(user: User, edit db: State, id: Text, line: Line) {
 
 // Returns how many lines it added.
 export mutation paste(user: User, edit db: State, id: Text, text: Text) -> Int {
-  saved = access.own_lot(db, user, id)
+  saved = access.lot_to_change(db, user, id)
   lines = pasting.read(text, max_lines - saved.lines.size)
   db.put_lot(user.id, id, with_added(saved, lines))
   lines.size
@@ -32,7 +32,7 @@ export mutation correct(
   line_id: Int,
   change: Edit<KeptLine>,
 ) -> KeptLine {
-  saved = access.own_lot(db, user, id)
+  saved = access.lot_to_change(db, user, id)
   at = place_of(saved, line_id)
   was = saved.lines[at]
   line = change.over(was, changed).line
@@ -45,7 +45,7 @@ export mutation correct(
 }
 
 export mutation remove(user: User, edit db: State, id: Text, seen: Seen<KeptLine>) {
-  saved = access.own_lot(db, user, id)
+  saved = access.lot_to_change(db, user, id)
   at = place_of(saved, seen.value.id)
   seen.check_unchanged(saved.lines[at], changed)
   db.put_lot(user.id, id, Lot { ..saved, lines: saved.lines[..at] + saved.lines[at + 1..] })

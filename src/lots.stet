@@ -1,46 +1,46 @@
 // A member's lots of standing trees.
 import calls { Edit, Seen }
+import time
 import server/backend { Tx, User }
 import ../share/cells { VolumeTable }
-import ../share/lot { KeptLine, LotName, LotVersion }
+import ../share/lot { LotName, LotVersion }
+import ../share/statement { ShownLot, Statement, ZoneMinutes }
 import ../share/tally { Row, Totals }
 import ./access
 import ./account
-import ./state { Lot, State, max_lots }
+import ./state { Lot, Seal, State, max_lots }
 import ./volumes
-
-pub data ShownLot {
-  version: LotVersion,
-  name: LotName,
-  member: Text,
-  lines: List<KeptLine>,
-  rows: List<Row>,
-}
 
 export query one(user: User, db: State, id: Text) -> ShownLot {
   saved = access.own_lot(db, user, id)
   ShownLot {
     version: LotVersion { id, revision: saved.revision },
     name: saved.name,
-    member: account.name_of(db, user.id),
+    member: saved.seal?.member else account.name_of(db, user.id),
     lines: saved.lines,
     rows: rows_of(saved, volumes.current(user, db)),
+    sealed_on: saved.seal?.day,
   }
 }
 
-pub data ListedLot { id: Text, name: Text, totals: Totals }
+pub data ListedLot { id: Text, name: Text, totals: Totals, sealed_on: time.Date? }
 
 // The newest comes first.
 export query mine(user: User, db: State) -> List<ListedLot> {
   current = volumes.current(user, db)
   access.own_lot_ids(db, user).map(id => {
     saved = access.own_lot(db, user, id)
-    ListedLot { id, name: saved.name, totals: Totals.of(rows_of(saved, current)) }
+    ListedLot {
+      id,
+      name: saved.name,
+      totals: Totals.of(rows_of(saved, current)),
+      sealed_on: saved.seal?.day,
+    }
   })
 }
 
 fn rows_of(saved: Lot, current: VolumeTable) -> List<Row> {
-  tally.rows_of(saved.typed_lines(), current)
+  if saved.seal is some(sealed) { sealed.rows } else { tally.rows_of(saved.typed_lines(), current) }
 }
 
 // Returns the new lot's id.
@@ -48,11 +48,36 @@ export mutation add(edit db: State, edit tx: Tx, name: LotName) -> Text {
   keep_new(edit db, edit tx, Lot { name })
 }
 
+// Returns the copy's id.
+export mutation duplicate(user: User, edit db: State, edit tx: Tx, id: Text) -> Text {
+  keep_new(edit db, edit tx, Lot { ..access.own_lot(db, user, id), seal: none })
+}
+
 export mutation rename(user: User, edit db: State, id: Text, change: Edit<LotName>) -> LotName {
-  saved = access.own_lot(db, user, id)
+  saved = access.lot_to_change(db, user, id)
   name = change.over(saved.name)
   if name != saved.name { db.put_lot(user.id, id, Lot { ..saved, name }) }
   name
+}
+
+export mutation seal(
+  user: User,
+  edit db: State,
+  edit tx: Tx,
+  seen: Seen<Statement>,
+  zone: ZoneMinutes,
+) {
+  id = seen.value.id
+  saved = access.lot_to_change(db, user, id)
+  current = one(user, db, id)
+  seen.check_unchanged(
+    current.statement(),
+    "This lot or its tally has changed since you saw it, so it wasn't sealed. Look at it again first.",
+  )
+  if saved.lines.is_empty() { fail calls.invalid("Add a line before you seal this lot.") }
+
+  sealed = Seal { day: time.date(tx.now + 1m * zone), member: current.member, rows: current.rows }
+  db.put_lot(user.id, id, Lot { ..saved, seal: sealed })
 }
 
 export mutation remove(user: User, edit db: State, seen: Seen<LotVersion>) {

@@ -1,12 +1,14 @@
 // What the server saves, and the rules that it follows. Rows are held in memory, and each change is
 // synced to a log on disk before the reply is sent.
 import calls { Seen }
+import time
 import server/members
 import server/private_rows { Private }
 import server/saved_state
 import server/store
 import ../share/lot { KeptLine, Line, LotName, max_lines }
 import ../share/plan { Plan }
+import ../share/tally { Row }
 import ../share/tree { Details, Status, Verdict, Version }
 import ./roles { Role }
 
@@ -53,8 +55,16 @@ pub TreeIndexes is store.Indexes<Text, Private<Tree>> {
 
 pub const max_lots = 100
 
-pub data Lot { name: LotName, revision: Int = 0, lines: List<KeptLine> = [], next_line_id: Int = 0 }
-  where lines.size <= max_lines
+// All that a sealed lot shows besides its name and lines, so it never needs the table again.
+pub data Seal { day: time.Date, member: Text, rows: List<Row> }
+
+pub data Lot {
+  name: LotName,
+  revision: Int = 0,
+  lines: List<KeptLine> = [],
+  next_line_id: Int = 0,
+  seal: Seal? = none,
+} where lines.size <= max_lines and (seal is none or lines.size > 0)
 
 pub fn Lot.typed_lines(self) -> List<Line> { @lines.map(kept => kept.line) }
 
@@ -202,6 +212,25 @@ pub State is saved_state.Stored {
 
     kept_few_lots = tx.keeps_rule("a new lot doesn't leave its member with too many", few_lots)
     proved require kept_few_lots
+
+    seals_last = lots.all_changes(before.lots, (_, was, now) => {
+      contents(was)?.seal is none or now is none or now == was
+    })
+
+    kept_seals = tx.keeps_rule("a sealed lot can only be removed", seals_last)
+    proved require kept_seals
+
+    sealed_as_it_was = lots.all_changes(before.lots, (_, was, now) => {
+      later = contents(now) else return true
+      later.seal is none
+        or (contents(was) is some(earlier)
+          and earlier.name == later.name
+          and earlier.lines == later.lines)
+    })
+
+    kept_sealing =
+      tx.keeps_rule("a lot is sealed with the name and lines that it had", sealed_as_it_was)
+    proved require kept_sealing
   }
 }
 

@@ -1,6 +1,6 @@
 // These tests break each rule in `State.rules` on purpose. The mutations never do, so nothing else
 // would notice if a rule were weakened or removed.
-import ./helpers { day, felled }
+import ./helpers { day, felled, line }
 
 fn cedar() -> Tree { Tree { details: felled(24, 16, 0.35), revision: "1" } }
 
@@ -117,7 +117,13 @@ test "only a forester changes the plan" {
     == (user_id == "fern")
 }
 
-fn ridge() -> Lot { Lot { name: "North ridge" } }
+fn ridge() -> Lot {
+  Lot { name: "North ridge", lines: [KeptLine { id: 0, line: line(24, 16) }] }
+}
+
+fn sealed(saved: Lot, on: Str = "2027-03-01") -> Lot {
+  Lot { ..saved, seal: Seal { day: day(on), member: "Ann", rows: [] } }
+}
 
 // Ann's lot is none before it's made, and after it's removed.
 fn may_change_lot(user_id: Str, was: Lot?, now: Lot?) -> Bool {
@@ -148,4 +154,24 @@ test "a new lot doesn't leave its member with too many" {
   for id in 0..kept { before.add_lot("ann", "{id}", ridge()) }
   expect is_allowed(member, before, current => current.add_lot(member, "new", ridge()))
     == (member == "anne" or kept == 99)
+}
+
+fn altered_ridges() -> List<Lot> {
+  [
+    Lot { ..ridge(), name: "South" },
+    Lot { ..ridge(), lines: [KeptLine { id: 0, line: line(24, 18) }] },
+  ]
+}
+
+test "a sealed lot can only be removed" {
+  expect may_change_lot("ann", sealed(ridge()), none)
+  for now in [ridge(), sealed(ridge(), "2027-03-02")] + altered_ridges().map(it => sealed(it)) {
+    expect not may_change_lot("ann", sealed(ridge()), now)
+  }
+}
+
+test "a lot is sealed with the name and lines that it had" {
+  expect may_change_lot("ann", ridge(), sealed(ridge()))
+  expect not may_change_lot("ann", none, sealed(ridge()))
+  for now in altered_ridges() { expect not may_change_lot("ann", ridge(), sealed(now)) }
 }

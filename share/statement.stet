@@ -1,0 +1,29 @@
+// A lot as the server sends it to the page, and what its member agrees to by sealing it.
+import time
+import ./lot { KeptLine, Line, LotName, LotVersion }
+import ./tally { Row }
+
+pub data ShownLot {
+  version: LotVersion,
+  name: LotName,
+  member: Text,
+  lines: List<KeptLine>,
+  rows: List<Row>,
+  sealed_on: time.Date?,
+}
+
+// It has no revisions, so only a difference that the member could see stops a seal.
+pub data Statement { id: Text, name: LotName, member: Text, lines: List<Line>, rows: List<Row> }
+
+pub fn ShownLot.statement(self) -> Statement {
+  Statement {
+    id: @version.id,
+    name: @name,
+    member: @member,
+    lines: @lines.map(kept => kept.line),
+    rows: @rows,
+  }
+}
+
+// How far a device's time zone is ahead of UTC.
+pub type ZoneMinutes = Int where -12 * 60 <= it <= 14 * 60
