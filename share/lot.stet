@@ -15,8 +15,8 @@ pub data Line { width: Width, height: Height, count: Count = 1 }
 
 pub fn Line.size(self) -> TreeSize { TreeSize.nearest(@width, @height) }
 
-// No later line of its lot gets the same id. Each correction raises the revision, so that correcting
-// a line back doesn't make it match an old screen.
+// No later line of its lot gets the same id. Each correction raises the revision, so that
+// correcting a line back doesn't make it match an old screen.
 pub data KeptLine { key id: Int, revision: Int = 0, line: Line }
 
 pub const max_lines = 2000

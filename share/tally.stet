@@ -1,4 +1,5 @@
 // How much wood a lot holds, size by size and in all.
+import fields
 import ./cells { Cell, VolumeTable }
 import ./lot { Line }
 import ./measures { CubicMeters, Volume }
@@ -15,7 +16,14 @@ pub fn Each.volume(self) -> Volume? {
   }
 }
 
+pub table Each.basis(self) -> Str {
+  :measured(_)  => "measured"
+  :estimated(_) => "estimate"
+  :no_figure    => "no figure"
+}
+
 pub data Row { size: TreeSize, trees: Int, each: Each, is_suspicious: Bool }
+pub Row is fields.Fields
 
 pub fn Row.volume(self) -> CubicMeters? { (try @each.volume()) * @trees }
 

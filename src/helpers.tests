@@ -71,7 +71,9 @@ pub fn accept_extremes(by: TestClient) {
   for id in [enter(by, 6, 3, 0.005), enter(by, 152, 60, 100)] { accept(by, id) }
 }
 
-pub fn line(width: Width, height: Height, count: Count = 1) -> Line { Line { width, height, count } }
+pub fn line(width: Width, height: Height, count: Count = 1) -> Line {
+  Line { width, height, count }
+}
 
 pub fn north_ridge_lines() -> List<Line> {
   [
@@ -89,7 +91,11 @@ pub data Ridge { ann: TestClient, fern: TestClient, id: Text, tree_ids: List<Tex
 
 pub fn north_ridge() -> Ridge {
   (ann, fern) = (invited("ann").0, forester())
-  tree_ids: List<Text> = [enter(fern, 20, 16, 0.24), enter(fern, 32, 16, 0.6), enter(fern, 24, 18, 0.3)]
+  tree_ids: List<Text> = [
+    enter(fern, 20, 16, 0.24),
+    enter(fern, 32, 16, 0.6),
+    enter(fern, 24, 18, 0.3),
+  ]
   for tree_id in tree_ids { accept(fern, tree_id) }
   id = ann.send(Server.lots.add("North ridge"))
   for typed in north_ridge_lines() { ann.send(Server.lot_lines.add(id, typed)) }

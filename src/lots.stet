@@ -1,5 +1,6 @@
 // A member's lots of standing trees.
 import calls { Edit, Seen }
+import fields
 import time
 import server/backend { Tx, User }
 import ../share/cells { VolumeTable }
@@ -24,6 +25,7 @@ export query one(user: User, db: State, id: Text) -> ShownLot {
 }
 
 pub data ListedLot { id: Text, name: Text, totals: Totals, sealed_on: time.Date? }
+pub ListedLot is fields.Fields
 
 // The newest comes first.
 export query mine(user: User, db: State) -> List<ListedLot> {

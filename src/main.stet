@@ -31,7 +31,12 @@ claim never uses password_reset.invite except [people.Invitation.save]
 claim never uses members.add_admin_from_env_with except [people.add_first_admin]
 
 // Nothing else can look inside a saved tree or lot, apart from the index of waiting trees.
-claim never uses private_rows.read_as except [access.open, access.sample_of, access.own_lot, state.State.rules]
+claim never uses private_rows.read_as except [
+  access.open,
+  access.sample_of,
+  access.own_lot,
+  state.State.rules,
+]
 
 // No rule can see whether a decision was on the version that was shown. These have claims of their
 // own about what they save, so give those to any other that's listed. The last two can only make a

@@ -4,6 +4,8 @@ import calls { CallError }
 import site
 import ./account_screen
 import ./layout { Layout }
+import ./lot_list_screen
+import ./lot_screen
 import ./needs_screen
 import ./people_screen
 import ./plan_screen

@@ -29,6 +29,7 @@ pub view Shell(children: view()) in Layout {
           <Icon name={icons.ruler}/>"To measure"
         </a>
         <a href="/trees" aria-current={current("trees")}><Icon name={icons.trees}/>"My trees"</a>
+        <a href="/lots" aria-current={current("lots")}><Icon name={icons.calculator}/>"My lots"</a>
         if @is_forester {
           <a href="/review" aria-current={current("review")}>
             <Icon name={icons.clipboard_check}/>
