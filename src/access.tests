@@ -154,7 +154,7 @@ fn set_up_users(name: Str) -> Customer {
 
 fn set_up_lot(member: TestClient, name: Str) {
   id = member.send(Server.lots.add("{name}'s lot"))
-  member.send(Server.lot_lines.add(id, line(24, 16)))
+  member.send(Server.lot_lines.add(id, line(24, 16).typed()))
   _ = member.send(Server.lot_lines.paste(id, "28 16"))
   _ = member.send(correction(id, kept_line(member, id, 0), line(24, 18)))
   member.send(Server.lot_lines.remove(id, Seen.of(kept_line(member, id, 1))))

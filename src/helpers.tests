@@ -98,7 +98,7 @@ pub fn north_ridge() -> Ridge {
   ]
   for tree_id in tree_ids { accept(fern, tree_id) }
   id = ann.send(Server.lots.add("North ridge"))
-  for typed in north_ridge_lines() { ann.send(Server.lot_lines.add(id, typed)) }
+  for each_line in north_ridge_lines() { ann.send(Server.lot_lines.add(id, each_line.typed())) }
   Ridge { ann, fern, id, tree_ids }
 }
 

@@ -1,20 +1,20 @@
 // The lines of a lot.
 import calls { Edit, Seen }
 import server/backend { User }
-import ../share/lot { KeptLine, Line, max_lines }
+import ../share/lot { KeptLine, Line, LineForm, TypedLine, max_lines }
 import ./access
 import ./pasting
 import ./state { Lot, State }
 
 const changed = "This line has changed since you saw it. Look at it again first."
 
-export mutation add(user: User, edit db: State, id: Text, line: Line) {
+export mutation add(user: User, edit db: State, id: Text, typed: TypedLine) {
   saved = access.lot_to_change(db, user, id)
   if saved.lines.size == max_lines {
     fail calls.invalid("A lot can have {max_lines.with_commas()} lines, and this one is full.")
   }
 
-  db.put_lot(user.id, id, with_added(saved, [line]))
+  db.put_lot(user.id, id, with_added(saved, [typed.line()]))
 }
 
 // Returns how many lines it added.
@@ -30,18 +30,18 @@ export mutation correct(
   edit db: State,
   id: Text,
   line_id: Int,
-  change: Edit<KeptLine>,
-) -> KeptLine {
+  change: Edit<LineForm>,
+) -> LineForm {
   saved = access.lot_to_change(db, user, id)
   at = place_of(saved, line_id)
   was = saved.lines[at]
-  line = change.over(was, changed).line
-  if line == was.line { return was }
+  line = change.over(was.form(), changed).typed.line()
+  if line == was.line { return was.form() }
 
   var lines: List<KeptLine> = saved.lines
   lines[at] = KeptLine { id: line_id, revision: was.revision + 1, line }
   db.put_lot(user.id, id, Lot { ..saved, lines })
-  lines[at]
+  lines[at].form()
 }
 
 export mutation remove(user: User, edit db: State, id: Text, seen: Seen<KeptLine>) {

@@ -13,8 +13,11 @@ pub fn kept_line(member: TestClient, id: Str, at: Int) -> KeptLine {
   member.send(Server.lots.one(id)).lines[at]
 }
 
-pub fn correction(id: Str, was: KeptLine, now: Line) -> calls.ExportCall<KeptLine> {
-  Server.lot_lines.correct(id, was.id, Edit.of(was, KeptLine { ..was, line: now }))
+pub fn correction(id: Str, was: KeptLine, now: Line) -> calls.ExportCall<LineForm> {
+  Server.lot_lines.correct(id, was.id, Edit.of(was.form(), LineForm {
+    ..was.form(),
+    typed: now.typed(),
+  }))
 }
 
 test "lines stay as typed and in order, as they're added, corrected and removed" {
@@ -24,7 +27,7 @@ test "lines stay as typed and in order, as they're added, corrected and removed"
 
     // These were all seen before any of the changes, which are to other lines.
     seen = ann.send(Server.lots.one(id)).lines
-    ann.send(Server.lot_lines.add(id, line(20, 16, 10)))
+    ann.send(Server.lot_lines.add(id, line(20, 16, 10).typed()))
     ann.send(Server.lot_lines.remove(id, Seen.of(seen[1])))
     _ = ann.send(correction(id, seen[3], line(28.5, 16, 6)))
     ann.send(Server.lot_lines.remove(id, Seen.of(seen[0])))
@@ -37,7 +40,10 @@ test "a line that was corrected, even back again, isn't changed from an old scre
   play(() => {
     Ridge { ann, id, .. } = north_ridge()
     (seen, latest) = (kept_line(ann, id, 0), line(20, 16, each(10, 12)))
-    _ = ann.send(correction(id, ann.send(correction(id, seen, line(20, 16, 11))), latest))
+    for now in [line(20, 16, 11), latest] {
+      _ = ann.send(correction(id, kept_line(ann, id, 0), now))
+    }
+
     expect ann.send(correction(id, seen, line(40, 20))) fails e and e.code == "changed_elsewhere"
     expect ann.send(Server.lot_lines.remove(id, Seen.of(seen))) fails e
       and e.code == "changed_elsewhere"
@@ -50,7 +56,7 @@ test "removing a line again doesn't take another that's just like it" {
     Ridge { ann, id, .. } = north_ridge()
     removing = Server.lot_lines.remove(id, Seen.of(kept_line(ann, id, 5)))
     ann.send(removing)
-    ann.send(Server.lot_lines.add(id, line(36, 16, 4)))
+    ann.send(Server.lot_lines.add(id, line(36, 16, 4).typed()))
     expect ann.send(removing) fails e and e.message == "That line has been removed."
     expect lines_of(ann, id) == north_ridge_lines()
   })
@@ -66,7 +72,7 @@ test "the server takes a line up to its limits, and a count that's left out is 1
       `"width":24,"height":60.1`, `"width":24,"height":16,"count":0`,
       `"width":24,"height":16,"count":1000`,
     ].map(fields => {
-      ann.post("/_calls/lot_lines/add", "\{\"id\":\"{id}\",\"line\":\{{fields}}}").status()
+      ann.post("/_calls/lot_lines/add", "\{\"id\":\"{id}\",\"typed\":\{{fields}}}").status()
     })
 
     expect statuses == [200, 200, 400, 400, 400, 400]
@@ -81,7 +87,7 @@ test "when several devices change a lot at once, no line is lost or overwritten"
     replies = simulate(only: [], () => tasks.map_index(4, i => if i < 2 {
       ann.post_call(correction(id, seen, line(20, 16, i + 1)))
     } else {
-      ann.post_call(Server.lot_lines.add(id, line(40, 20, i)))
+      ann.post_call(Server.lot_lines.add(id, line(40, 20, i).typed()))
     }))
 
     winner = if replies[0].status() == 200 { 0 } else { 1 }
@@ -133,11 +139,12 @@ test "a lot takes 2,000 of the largest lines, and no more" {
       and e.message.contains("line 2001.")
     expect ann.send(Server.lot_lines.paste(id, largest.repeat(2000))) == 2000
     expect ann.send(Server.lot_lines.paste(id, largest)) fails e and e.message.contains("2,000")
-    expect ann.send(Server.lot_lines.add(id, line(24, 16))) fails e and e.message.contains("2,000")
+    expect ann.send(Server.lot_lines.add(id, line(24, 16).typed())) fails e
+      and e.message.contains("2,000")
     expect total_of(ann, id) == (199_800_000, [])
     expect Totals.of(ann.send(Server.lots.one(id)).rows).trees() == 1_998_000
 
     ann.send(Server.lot_lines.remove(id, Seen.of(kept_line(ann, id, 0))))
-    ann.send(Server.lot_lines.add(id, line(24, 16)))
+    ann.send(Server.lot_lines.add(id, line(24, 16).typed()))
   })
 }

@@ -1,9 +1,12 @@
 // The screens for lots.
 import test_tabs { BrowserTab, css }
-import server/scenarios { becomes_true }
+import server/scenarios { becomes_true, wait }
 import ./account { joined }
-import ./helpers { Ridge, accept, enter, forester, north_ridge }
+import ./helpers { Ridge, accept, enter, forester, line, lines_of, north_ridge, north_ridge_lines }
+import ./lot_lines { correction, kept_line }
+import ./lots
 import ./main { play }
+import ./pasting { three_lines }
 
 with scenarios, test_tabs
 
@@ -58,5 +61,90 @@ test "a member starts a lot, which has nothing and isn't incomplete" {
     expect tab.texts(css("h1, .summary")) == ["South slope", "Total for 0 trees 0.000 m³"]
     tab.click("My lots")
     expect tab.texts(css("td")) == ["South slope", "0 trees", "0.000 m³", "Not sealed"]
+  })
+}
+
+// ## Lines
+
+test "after a line is added, the form is ready for the next" {
+  play(() => {
+    ann = joined("ann")
+    tab = ann.open_tab("/lots/{ann.send(Server.lots.add("North ridge"))}")
+    tab.resize(390, 800)
+    for (width, height, count) in [("21.9", "16.9", ""), ("20", "16", "10"), ("20", "16", "")] {
+      tab.type("Width (cm)", width)
+      tab.type("Height (m)", height)
+      if not count.is_empty() { tab.type("Count", count) }
+      tab.press("enter")
+      expect tab.is_focused("Width (cm)")
+      expect ["Width (cm)", "Height (m)", "Count"].all(field => tab.value(field) == "")
+    }
+
+    expect tab.texts(css(".lines tbody tr"))
+      == ["1 21.9 cm × 16.9 m 1", "2 20.0 cm × 16.0 m 10", "3 20.0 cm × 16.0 m 1"]
+    expect tab.is_visible("Added 1 of 20.0 cm × 16.0 m.")
+
+    tab.type("Width (cm)", "5.9")
+    tab.type("Height (m)", "16")
+    tab.type("Count", "1000")
+    tab.click("Add the line")
+    expect tab.texts(css(".field-error"))
+      == ["Enter a width from 6 to 152 cm.", "Enter a count from 1 to 999."]
+  })
+}
+
+const count_to_correct = css("dialog [inputmode=numeric]")
+
+test "a member corrects one line, and removes another" {
+  play(() => {
+    Ridge { ann, id, .. } = north_ridge()
+    tab = ann.open_tab("/lots/{id}")
+    tab.click("Correct line 1")
+    tab.type(count_to_correct, "")
+    tab.click("Save")
+    tab.click("Remove line 6")
+    expect lines_of(ann, id) == [line(20, 16, 1)] + north_ridge_lines()[1..5]
+    expect tab.texts(css(".total")) == ["4.500 m³ 3.120 m³ estimated 1.620 m³ suspicious"]
+  })
+}
+
+test "correcting or removing a line is stopped once if it has changed on another device" {
+  is_removing = each(false, true)
+  play(() => {
+    Ridge { ann, id, .. } = north_ridge()
+    tab = ann.open_tab("/lots/{id}")
+    if not is_removing {
+      tab.click("Correct line 1")
+      tab.type(count_to_correct, "12")
+    }
+
+    _ = ann.send(correction(id, kept_line(ann, id, 0), line(20.5, 16, 10)))
+    expect becomes_true(15s, () => tab.has_text(css(".lines"), "20.5 cm"))
+    button: Str = if is_removing { "Remove line 1" } else { "Save" }
+    tab.click(button)
+    expect lines_of(ann, id)[0] == line(20.5, 16, 10)
+    tab.click(button)
+    expect lines_of(ann, id)[0] == if is_removing { line(21.9, 16.9) } else { line(20.5, 16, 12) }
+  })
+}
+
+test "a bad paste keeps its text, and a good one is added once, whatever the network does" {
+  play(() => {
+    Ridge { ann, id, .. } = north_ridge()
+    tab = ann.open_tab("/lots/{id}")
+    tab.click("Paste many lines")
+    tab.paste("Lines to add", "{three_lines}\n24.25 18")
+    tab.click("Add these lines")
+    expect tab.has_text(css(".field-error"), "because of line 4. Enter a width")
+    expect tab.value("Lines to add") == "{three_lines}\n24.25 18"
+
+    tab.type("Lines to add", "")
+    tab.paste("Lines to add", three_lines)
+    tab.set_network(each(:lost_request(1), :lost_reply(1), :repeat(5s)))
+    tab.click("Add these lines")
+    wait(45s)
+    expect lines_of(ann, id) == north_ridge_lines() + [line(24.5, 18, 2), line(30, 16)]
+    expect tab.texts(css(".summary .muted, .summary strong")) == ["Total for 28 trees", "7.860 m³"]
+    expect tab.value("Lines to add") == "" and tab.is_visible("Added 2 lines.")
   })
 }

@@ -130,7 +130,7 @@ test "a sealed lot outlasts its felled trees, a restart and any request to chang
     replies = [
       ann.post_call(Server.lots.rename(id, Edit.of("North ridge", "South"))),
       ann.post_call(sealing(ann, id)),
-      ann.post_call(Server.lot_lines.add(id, line(24, 16))),
+      ann.post_call(Server.lot_lines.add(id, line(24, 16).typed())),
       ann.post_call(Server.lot_lines.paste(id, "24 16")),
       ann.post_call(correction(id, first_line, line(24, 16))),
       ann.post_call(Server.lot_lines.remove(id, Seen.of(first_line))),
@@ -145,7 +145,7 @@ test "a sealed lot outlasts its felled trees, a restart and any request to chang
       == [("North ridge", none), ("North ridge", day("2027-03-01"))]
     expect lines_of(ann, copy_id) == north_ridge_lines()
     expect total_of(ann, copy_id) == (0, [:incomplete(25)])
-    ann.send(Server.lot_lines.add(copy_id, line(24, 16)))
+    ann.send(Server.lot_lines.add(copy_id, line(24, 16).typed()))
     expect ann.send(Server.lots.one(id)) == sealed
 
     ann.send(removal(ann, id))
@@ -172,7 +172,7 @@ test "sealing is refused if the name, a line, a figure or its basis differs" {
     Ridge { ann, fern, id, .. } = north_ridge()
     as_seen = sealing(ann, id)
     match difference {
-      :added_line => ann.send(Server.lot_lines.add(id, line(24, 16)))
+      :added_line => ann.send(Server.lot_lines.add(id, line(24, 16).typed()))
       :line_in_same_size => {
         _ = ann.send(correction(id, kept_line(ann, id, 0), line(20.1, 16, 10)))
       }
@@ -239,7 +239,7 @@ test "if a seal races a new line and a forester, it keeps just what was seen or 
     Ridge { ann, fern, id, .. } = north_ridge()
     as_seen = ann.send(Server.lots.one(id)).statement()
     accepting = Server.review.accept(seen(fern, enter(fern, 40, 16, 1)))
-    sent = [sealing(ann, id), Server.lot_lines.add(id, line(24, 16)), accepting]
+    sent = [sealing(ann, id), Server.lot_lines.add(id, line(24, 16).typed()), accepting]
     replies = simulate(only: [], () => {
       tasks.map_index(3, i => if i < 2 { ann.post_call(sent[i]) } else { fern.post_call(sent[i]) })
     })

@@ -1,6 +1,8 @@
 // One lot, which only its member can open.
 import ../../share/tally { Totals }
 import ../../src/lots
+import ./line_forms { AddLines }
+import ./line_list { LineList }
 import ./shell { Shell }
 import ./tally_views { Parts, TallyTable }
 import ./total_views { Total, seal_text, trees_text }
@@ -21,10 +23,12 @@ view LotScreen(id: Text) at "/lots/{id}" in Shell {
       <p class="muted">"Total for {trees_text(@totals.trees())}"</p>
       <p><Total totals={@totals}/></p>
     </div>
+    if @lot.sealed_on is none { <AddLines lot_id={id}/> }
     <section class="stack">
       <h2>"Tally"</h2>
       <Parts totals={@totals}/>
       <TallyTable rows={@lot.rows}/>
     </section>
+    <section class="stack"><h2>"Lines"</h2><LineList lot={@lot}/></section>
   </main>
 }
