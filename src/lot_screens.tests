@@ -1,12 +1,15 @@
 // The screens for lots.
-import test_tabs { BrowserTab, css }
+import test_tabs { BrowserTab, css, open_blank_tab }
 import server/scenarios { becomes_true, wait }
-import ./account { joined }
-import ./helpers { Ridge, accept, enter, forester, line, lines_of, north_ridge, north_ridge_lines }
+import ./account { joined, sign_in_by_form }
+import ./helpers {
+  Ridge, accept, enter, forester, line, lines_of, north_ridge, north_ridge_lines, seen,
+}
 import ./lot_lines { correction, kept_line }
 import ./lots
 import ./main { play }
 import ./pasting { three_lines }
+import ./trees
 
 with scenarios, test_tabs
 
@@ -59,6 +62,7 @@ test "a member starts a lot, which has nothing and isn't incomplete" {
     tab.type("Name of a new lot", "South slope")
     tab.click("Start the lot")
     expect tab.texts(css("h1, .summary")) == ["South slope", "Total for 0 trees 0.000 m³"]
+    expect tab.is_disabled("Seal")
     tab.click("My lots")
     expect tab.texts(css("td")) == ["South slope", "0 trees", "0.000 m³", "Not sealed"]
   })
@@ -146,5 +150,114 @@ test "a bad paste keeps its text, and a good one is added once, whatever the net
     expect lines_of(ann, id) == north_ridge_lines() + [line(24.5, 18, 2), line(30, 16)]
     expect tab.texts(css(".summary .muted, .summary strong")) == ["Total for 28 trees", "7.860 m³"]
     expect tab.value("Lines to add") == "" and tab.is_visible("Added 2 lines.")
+  })
+}
+
+// ## The whole lot
+
+fn choose(tab: BrowserTab, item: Str) {
+  tab.click("More")
+  tab.click(item)
+}
+
+fn seal(tab: BrowserTab) {
+  tab.click("Seal")
+  tab.click("Seal it")
+}
+
+test "a member renames a lot, and removes it after confirming" {
+  play(() => {
+    Ridge { ann, id, .. } = north_ridge()
+    tab = ann.open_tab("/lots/{id}")
+    choose(tab, "Rename")
+    tab.type("Name", "South slope")
+    tab.click("Save")
+    choose(tab, "Remove")
+    tab.click("Cancel")
+    expect tab.texts(css("h1")) == ["South slope"]
+
+    choose(tab, "Remove")
+    tab.click("Remove it")
+    expect tab.is_visible("You haven't started a lot yet.")
+  })
+}
+
+test "a sealed lot's screen stays as it was, and its copy follows the table" {
+  play(() => {
+    Ridge { ann, fern, id, tree_ids } = north_ridge()
+    tab = ann.open_tab("/lots/{id}")
+    tab.click("Seal")
+    tab.click("Cancel")
+    expect tab.is_visible("ann · Not sealed")
+    seal(tab)
+    for tree_id in tree_ids { fern.send(Server.trees.remove(seen(fern, tree_id))) }
+    tab.reload()
+    expect tab.is_visible("ann · Sealed on Mar 1, 2027")
+    expect_first_tally(tab)
+    expect tab.count(css("main form, .lines td button")) == 0 and not tab.is_visible("Seal")
+
+    choose(tab, "Copy to a new lot")
+    expect tab.is_visible("ann · Not sealed") and tab.count(css(".lines tbody tr")) == 6
+    tab.click("My lots")
+    expect tab.texts(css("td")) == [
+      "North ridge",
+      "25 trees",
+      "0.000 m³ incomplete: 25 trees with no figure",
+      "Not sealed",
+      "North ridge",
+      "25 trees",
+      first_total,
+      "Sealed on Mar 1, 2027",
+    ]
+  })
+}
+
+type Timing = before_asking | while_asking | in_flight
+
+test "a seal is stopped once if a label changes, and the new tally is shown" {
+  timing = each(Timing.all)
+  play(() => {
+    Ridge { ann, fern, id, .. } = north_ridge()
+    (tab, tree_id) = (ann.open_tab("/lots/{id}"), enter(fern, 20, 18, 0.2))
+    if timing is :before_asking { accept(fern, tree_id) }
+    wait(5s)
+    tab.click("Seal")
+    if timing is :while_asking { accept(fern, tree_id) }
+    wait(5s)
+    if timing is :in_flight { tab.set_network(:late_request(1s)) }
+    tab.click("Seal it")
+    if timing is :in_flight { accept(fern, tree_id) }
+    wait(5s)
+    expect tab.has_text(css("body"), "has changed since") and tab.is_visible("ann · Not sealed")
+    expect tab.texts(css(".parts > div"))[3] == "Suspicious 16 trees 4.260 m³"
+
+    seal(tab)
+    expect tab.is_visible("ann · Sealed on Mar 1, 2027")
+  })
+}
+
+test "a change elsewhere in the table doesn't stop a seal" {
+  play(() => {
+    Ridge { ann, fern, id, .. } = north_ridge()
+    tab = ann.open_tab("/lots/{id}")
+    tab.click("Seal")
+    accept(fern, enter(fern, 40, 28, 1.6))
+    wait(5s)
+    tab.click("Seal it")
+    expect tab.is_visible("ann · Sealed on Mar 1, 2027")
+  })
+}
+
+test "the day that a lot was sealed reads the same in another time zone" {
+  play(() => {
+    Ridge { ann, id, .. } = north_ridge()
+    tab = open_blank_tab()
+    tab.set_time_zone("Pacific/Honolulu")
+    tab.visit("/lots/{id}")
+    sign_in_by_form(tab, "ann", "a-password")
+    seal(tab)
+    for reader in [tab, ann.open_tab("/lots/{id}")] {
+      expect reader.is_visible("ann · Sealed on Feb 28, 2027")
+    }
   })
 }

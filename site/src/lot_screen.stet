@@ -3,6 +3,7 @@ import ../../share/tally { Totals }
 import ../../src/lots
 import ./line_forms { AddLines }
 import ./line_list { LineList }
+import ./lot_buttons { LotMenu, SealButton }
 import ./shell { Shell }
 import ./tally_views { Parts, TallyTable }
 import ./total_views { Total, seal_text, trees_text }
@@ -18,6 +19,10 @@ view LotScreen(id: Text) at "/lots/{id}" in Shell {
         <h1>{@lot.name}</h1>
         <p>"{@lot.member} · {seal_text(@lot.sealed_on)}"</p>
       </hgroup>
+      <div class="row tools">
+        if @lot.sealed_on is none { <SealButton lot={@lot}/> }
+        <LotMenu lot={@lot}/>
+      </div>
     </header>
     <div class="summary" role="status">
       <p class="muted">"Total for {trees_text(@totals.trees())}"</p>
