@@ -6,7 +6,7 @@ import ./helpers {
   Ridge, accept, enter, forester, line, lines_of, north_ridge, north_ridge_lines, seen,
 }
 import ./lot_lines { correction, kept_line }
-import ./lots
+import ./lots { sealing }
 import ./main { play }
 import ./pasting { three_lines }
 import ./trees
@@ -258,6 +258,82 @@ test "the day that a lot was sealed reads the same in another time zone" {
     seal(tab)
     for reader in [tab, ann.open_tab("/lots/{id}")] {
       expect reader.is_visible("ann · Sealed on Feb 28, 2027")
+    }
+  })
+}
+
+// ## On paper, and as a file
+
+test "a lot prints its name, member, seal, totals and tally, and nothing to press" {
+  is_sealed = each(false, true)
+  play(() => {
+    Ridge { ann, id, .. } = north_ridge()
+    if is_sealed { ann.send(sealing(ann, id)) }
+    tab = ann.open_tab("/lots/{id}")
+    tab.resize(718, 1047)
+    tab.set_printing(true)
+    status = if is_sealed { "Sealed on Mar 1, 2027" } else { "Not sealed" }
+    expect tab.texts(css("hgroup")) == ["North ridge ann · {status}"]
+    expect_first_tally(tab)
+    expect tab.texts(css("main button, main input")).is_empty()
+    expect not tab.overflows_horizontally(css("html, td, th"))
+  })
+}
+
+test "a lot downloads as just its tally" {
+  play(() => {
+    Ridge { ann, id, .. } = north_ridge()
+    tab = ann.open_tab("/lots/{id}")
+    tab.click("Download")
+    expect tab.downloads()[0].name == "North ridge.csv"
+    expect tab.downloads()[0].text().lines() == [
+      "Width (cm),Height (m),Trees,Each (m3),Volume (m3),Basis,Suspicious",
+      "20,16,11,0.240,2.640,measured,no",
+      "24,16,2,0.360,0.720,estimate,yes",
+      "24,18,3,0.300,0.900,measured,yes",
+      "28,16,5,0.480,2.400,estimate,no",
+      "36,16,4,,,no figure,no",
+    ]
+  })
+}
+
+test "no figure, label or caveat of the largest lot is cut off, on a phone, a laptop or paper" {
+  play(() => {
+    Ridge { ann, fern, .. } = north_ridge()
+    for tree_id in [
+      enter(fern, 152, 58, 100),
+      enter(fern, 144, 60, 99),
+      enter(fern, 152, 60, 99.5),
+    ] {
+      accept(fern, tree_id)
+    }
+
+    id = ann.send(Server.lots.add("W".repeat(60)))
+    text = "6 3 999\n152 60 999\n".repeat(10) + "148 60 999\n".repeat(1980)
+    _ = ann.send(Server.lot_lines.paste(id, text))
+    (address, parts) =
+      each(("/lots", "html, td, .total"), ("/lots/{id}", "html, td, .total, .tally, .lines"))
+    tab = ann.open_tab(address)
+    for width in [390, 1366, 718] {
+      tab.resize(width, 800)
+      tab.set_printing(width == 718)
+      expect tab.texts(css(".total"))[0]
+        == "197,312,490.000 m³ 196,318,485.000 m³ estimated 994,005.000 m³ suspicious incomplete: 9,990 trees with no figure"
+      expect (width, tab.overflows_horizontally(css(parts))) == (width, false)
+    }
+  })
+}
+
+test "a forester's six links fit in the bar at any width" {
+  play(() => {
+    fern = forester()
+    _ = enter(fern, 24, 16, 0.35)
+    tab = fern.open_tab("/lots")
+    for width in [360, 768, 769, 1088] {
+      tab.resize(width, 800)
+      last = tab.bounding_box("Review (1)")
+      expect last.x + last.width <= F64(width)
+        and not last.overlaps(tab.bounding_box("Account: fern"))
     }
   })
 }

@@ -62,7 +62,7 @@ view LineButtons(lot_id: Text, row: NumberedLine, on.correct) {
 
 fn line_columns() -> List<data_table.Column> {
   [
-    data_table.column("number", "Line"),
+    data_table.column("number", "Line", width: 64),
     data_table.column("measurements", "Width × height", has_data: false),
     data_table.column("count", "Count", numeric: true, has_data: false),
     data_table.actions_column("Changes", width: 96),

@@ -48,6 +48,6 @@ fn lot_columns() -> List<data_table.Column> {
     data_table.column("name", "Name", cell_class: "wrap"),
     data_table.column("trees", "Trees", has_data: false),
     data_table.column("total", "Total", cell_class: "wrap", has_data: false),
-    data_table.column("sealed_on", "Sealed"),
+    data_table.column("sealed_on", "Sealed", cell_class: "card-top"),
   ]
 }

@@ -1,16 +1,23 @@
 // One lot, which only its member can open.
+import browser
+import icons { Icon }
 import ../../share/tally { Totals }
 import ../../src/lots
 import ./line_forms { AddLines }
 import ./line_list { LineList }
 import ./lot_buttons { LotMenu, SealButton }
 import ./shell { Shell }
+import ./tally_file
 import ./tally_views { Parts, TallyTable }
 import ./total_views { Total, seal_text, trees_text }
 
 view LotScreen(id: Text) at "/lots/{id}" in Shell {
   live lot = await Server.lots.one(id)
   live totals = Totals.of(@lot.rows)
+
+  fn download() {
+    Files.download(File([tally_file.as_csv(@lot.rows)], "{@lot.name}.csv"))
+  }
 
   <title>{@lot.name}</title>
   <main class="flow">
@@ -20,6 +27,12 @@ view LotScreen(id: Text) at "/lots/{id}" in Shell {
         <p>"{@lot.member} · {seal_text(@lot.sealed_on)}"</p>
       </hgroup>
       <div class="row tools">
+        <button class="ghost" aria-label="Download" on.click={download()}>
+          <Icon name={icons.download}/><span class="wide-only">"Download"</span>
+        </button>
+        <button class="ghost" aria-label="Print" on.click={Window.print()}>
+          <Icon name={icons.printer}/><span class="wide-only">"Print"</span>
+        </button>
         if @lot.sealed_on is none { <SealButton lot={@lot}/> }
         <LotMenu lot={@lot}/>
       </div>
@@ -28,12 +41,15 @@ view LotScreen(id: Text) at "/lots/{id}" in Shell {
       <p class="muted">"Total for {trees_text(@totals.trees())}"</p>
       <p><Total totals={@totals}/></p>
     </div>
-    if @lot.sealed_on is none { <AddLines lot_id={id}/> }
+    if @lot.sealed_on is none { <div class="entry"><AddLines lot_id={id}/></div> }
     <section class="stack">
       <h2>"Tally"</h2>
+      <p class="muted">
+        "The total is the measured and the estimated volume added. Any suspicious trees are among those."
+      </p>
       <Parts totals={@totals}/>
       <TallyTable rows={@lot.rows}/>
     </section>
-    <section class="stack"><h2>"Lines"</h2><LineList lot={@lot}/></section>
+    <section class="stack typed"><h2>"Lines"</h2><LineList lot={@lot}/></section>
   </main>
 }

@@ -42,7 +42,7 @@ fn tally_columns() -> List<data_table.Column> {
   [
     data_table.column("size", "Size", has_data: false),
     data_table.column("trees", "Trees", numeric: true, has_data: false),
-    data_table.column("each", "Each", cell_class: "wrap", has_data: false),
+    data_table.column("each", "Each", has_data: false),
     data_table.column("volume", "Volume", numeric: true, has_data: false),
   ]
 }

@@ -1,0 +1,1 @@
+.lines :global(td), .lines :global(th) { padding-inline: .4rem }

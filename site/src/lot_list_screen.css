@@ -1,0 +1,1 @@
+.row-link { overflow-wrap: anywhere }
