@@ -1,5 +1,4 @@
 // How much wood a lot holds, size by size and in all.
-import fields
 import ./cells { Cell, VolumeTable }
 import ./lot { Line }
 import ./measures { CubicMeters, Volume }
@@ -23,7 +22,6 @@ pub table Each.basis(self) -> Str {
 }
 
 pub data Row { size: TreeSize, trees: Int, each: Each, is_suspicious: Bool }
-pub Row is fields.Fields
 
 pub fn Row.volume(self) -> CubicMeters? { (try @each.volume()) * @trees }
 

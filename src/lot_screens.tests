@@ -263,6 +263,8 @@ test "the day that a lot was sealed reads the same in another time zone" {
 }
 
 // ## On paper, and as a file
+//
+// test/largest_lots.py sees where the sheets end.
 
 test "a lot prints its name, member, seal, totals and tally, and nothing to press" {
   is_sealed = each(false, true)

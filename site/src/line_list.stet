@@ -28,7 +28,7 @@ pub view LineList(lot: ShownLot) {
   >
     view cell(row, field) {
       match field {
-        "number" => "{row.number}"
+        "number" => <span class="muted">"{row.number}"</span>
         "measurements" => "{row.kept.line.title()}"
         "count" => "{row.kept.line.count}"
         else => <LineButtons

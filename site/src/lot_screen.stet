@@ -48,7 +48,7 @@ view LotScreen(id: Text) at "/lots/{id}" in Shell {
         "The total is the measured and the estimated volume added. Any suspicious trees are among those."
       </p>
       <Parts totals={@totals}/>
-      <TallyTable rows={@lot.rows}/>
+      if not @lot.rows.is_empty() { <TallyTable rows={@lot.rows}/> }
     </section>
     <section class="stack typed"><h2>"Lines"</h2><LineList lot={@lot}/></section>
   </main>

@@ -1,5 +1,4 @@
 // A lot's tally, and its trees by the kind of figure that they have.
-import extra/data_table
 import ../../share/tally { Each, Part, Row, Totals }
 import ./total_views { trees_text, volume_text }
 
@@ -16,35 +15,30 @@ view PartOfLot(label: Str, part: Part) {
   <div><dt>{label}</dt><dd>{trees_text(part.trees)}</dd><dd>{volume_text(part.volume)}</dd></div>
 }
 
+// This is a plain table, since a data table prints only the rows that are in view.
 pub view TallyTable(rows: List<Row>) {
-  live columns = tally_columns()
-  live table = data_table.table(rows, row => row.size.title(), @columns, is_paged: false)
-
-  <data_table.Table
-    table={@table}
-    label="Tally"
-    class="tally"
-    cards={false}
-    empty="Add a line to begin the tally."
-  >
-    view cell(row, field) {
-      match field {
-        "size" => "{row.size.title()}"
-        "trees" => "{row.trees.with_commas()}"
-        "each" => <Figure row={row}/>
-        else => if row.volume() is some(volume) { "{volume_text(volume)}" }
+  <table class="tally" aria-label="Tally">
+    <thead>
+      <tr>
+        <th>"Size"</th>
+        <th class="number">"Trees"</th>
+        <th class="each">"Each"</th>
+        <th class="number">"Volume"</th>
+      </tr>
+    </thead>
+    <tbody>
+      for row in rows key row.size.title() {
+        <tr>
+          <td>{row.size.title()}</td>
+          <td class="number">{row.trees.with_commas()}</td>
+          <td class="each"><Figure row={row}/></td>
+          <td class="number">
+            if row.volume() is some(volume) { "{volume_text(volume)}" }
+          </td>
+        </tr>
       }
-    }
-  </data_table.Table>
-}
-
-fn tally_columns() -> List<data_table.Column> {
-  [
-    data_table.column("size", "Size", has_data: false),
-    data_table.column("trees", "Trees", numeric: true, has_data: false),
-    data_table.column("each", "Each", has_data: false),
-    data_table.column("volume", "Volume", numeric: true, has_data: false),
-  ]
+    </tbody>
+  </table>
 }
 
 view Figure(row: Row) {
