@@ -3,11 +3,12 @@ import server/access_test { Customer }
 import server/scenarios { Reply, TestClient, anonymous }
 import server/two_worlds
 import ../share/sizes { TreeSize }
+import ../share/statement { ShownLot }
 import ../share/tree { Details }
 import ./account { joined, signed_in }
-import ./helpers { accept, enter, felled, forester, line, remeasure, seen }
+import ./helpers { Ridge, accept, enter, felled, forester, line, north_ridge, remeasure, seen }
 import ./lot_lines { correction, kept_line }
-import ./lots { sealing }
+import ./lots { removal, sealing }
 import ./main { play }
 import ./people { invited }
 import ./review
@@ -104,6 +105,52 @@ test "a grower can't tell whose an accepted tree is" with scenarios {
   })
 }
 
+// The first test lets staff see anyone's data, so these two hold them to the same as a grower.
+test "nobody else can tell that a member has a lot, even a forester or an admin" with scenarios {
+  set_time_limit(5m)
+  two_worlds.run(play, worlds => {
+    (ann, outsiders) = (joined("ann"), [joined("bo"), forester(), signed_in("admin")])
+    _ = worlds.secretly(owner: ann, outsiders: outsiders, () => {
+      ann.post_call(Server.lots.one(set_up_lot(ann, "ann")))
+    })
+
+    for outsider in outsiders { look_around(outsider) }
+  })
+}
+
+test "another's lot gets the same answers as one that doesn't exist" with scenarios {
+  is_sealed = each(false, true)
+  play(() => {
+    Ridge { ann, fern, id, .. } = north_ridge()
+    if is_sealed { ann.send(sealing(ann, id)) }
+    (as_it_was, others) = (ann.send(Server.lots.one(id)), [joined("bo"), fern, signed_in("admin")])
+    answers = others.map(other => try_everything(other, as_it_was))
+    expect others.all(other => other.send(Server.lots.mine()).is_empty())
+    expect ann.send(Server.lots.one(id)) == as_it_was
+
+    ann.send(removal(ann, id))
+    when_gone = try_everything(ann, as_it_was)
+    expect when_gone.all(((status, _)) => status == 404) and answers.all(it => it == when_gone)
+  })
+}
+
+fn try_everything(member: TestClient, lot: ShownLot) -> List<(Int, Text)> {
+  id = lot.version.id
+  replies = [
+    member.post_call(Server.lots.one(id)),
+    member.post_call(Server.lots.rename(id, Edit.of(lot.name, "Mine"))),
+    member.post_call(Server.lots.seal(Seen.of(lot.statement()), 0)),
+    member.post_call(Server.lots.duplicate(id)),
+    member.post_call(Server.lots.remove(Seen.of(lot.version))),
+    member.post_call(Server.lot_lines.add(id, line(24, 16).typed())),
+    member.post_call(Server.lot_lines.paste(id, "24 16")),
+    member.post_call(correction(id, lot.lines[0], line(24, 16))),
+    member.post_call(Server.lot_lines.remove(id, Seen.of(lot.lines[0]))),
+  ]
+
+  replies.map(reply => (reply.status(), copy reply.body))
+}
+
 fn enter_and_accept(grower: TestClient, by: TestClient) -> Reply {
   by.post_call(Server.review.accept(seen(by, enter(grower, 24, 16, 0.35))))
 }
@@ -121,6 +168,8 @@ test "a visitor is refused the table, and the volumes behind it" with scenarios 
 fn look_around(outsider: TestClient) {
   remeasure(outsider, enter(outsider, 24, 16, 0.35), 0.4)
   _ = outsider.send(Server.volumes.behind(TreeSize { width: 24, height: 16 }))
+  lot_id = set_up_lot(outsider, "bo")
+  _ = outsider.send(Server.lots.rename(lot_id, Edit.of("bo's lot", "South slope")))
 }
 
 // List what a lower role may use after `except`, so that a route that's added later is refused too.
@@ -137,7 +186,7 @@ fn set_up_users(name: Str) -> Customer {
   ((clerk, _), (leaver, leaver_id)) =
     (invited("clerk-{name}", :forester), invited("left-{name}", :forester))
   _ = user.send(Server.trees.add(Details { ..felled(24, 16, 0.35), note: "{name}'s ridge" }))
-  set_up_lot(user, name)
+  _ = set_up_lot(user, name)
   Customer {
     people: [user],
     staff: [copy admin, copy clerk],  // They may see every user's data.
@@ -152,11 +201,13 @@ fn set_up_users(name: Str) -> Customer {
   }
 }
 
-fn set_up_lot(member: TestClient, name: Str) {
+// Also makes a sealed copy, and returns the open one's id.
+fn set_up_lot(member: TestClient, name: Str) -> Text {
   id = member.send(Server.lots.add("{name}'s lot"))
   member.send(Server.lot_lines.add(id, line(24, 16).typed()))
-  _ = member.send(Server.lot_lines.paste(id, "28 16"))
+  _ = member.send(Server.lot_lines.paste(id, "28 16\n24 16\n90 40"))
   _ = member.send(correction(id, kept_line(member, id, 0), line(24, 18)))
   member.send(Server.lot_lines.remove(id, Seen.of(kept_line(member, id, 1))))
   member.send(sealing(member, member.send(Server.lots.duplicate(id))))
+  id
 }

@@ -91,6 +91,16 @@ pub fn total_of(member: TestClient, id: Str) -> (CubicMeters, List<Caveat>) {
   totals.total()
 }
 
+test "a lot leaves the table as it was" {
+  play(() => {
+    Ridge { ann, fern, id, .. } = north_ridge()
+    ann.send(sealing(ann, ann.send(Server.lots.duplicate(id))))
+    with_lots = fern.send(Server.volumes.current())
+    for listed in ann.send(Server.lots.mine()) { ann.send(removal(ann, listed.id)) }
+    expect fern.send(Server.volumes.current()) == with_lots
+  })
+}
+
 test "an open lot follows the table" {
   play(() => {
     Ridge { ann, fern, id, tree_ids } = north_ridge()
