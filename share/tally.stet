@@ -44,10 +44,29 @@ pub fn rows_of(lines: [Line], current: VolumeTable) -> List<Row> {
       < (result[i].size.width, result[i].size.height)
   }
 
-  var trees = Map<TreeSize, Int>()
-  for line in lines { trees.get_or_insert(line.size(), 0) += line.count }
-  rows = trees.map((size, count) => row_for(size, count, current.cell(size)))
+  rows = trees_by_size(lines).map((size, trees) => row_for(size, trees, current.cell(size)))
   rows.sorted_by(row => (row.size.width, row.size.height))
+}
+
+fn trees_by_size(lines: [Line]) -> Map<TreeSize, Int> {
+  claim result.values().sum() == lines.sum(line => line.count)
+  claim every line in lines { result.has(line.size()) }
+  claim every size, trees in result { trees > 0 and trees == trees_of_size(lines, size) }
+
+  var found = Map<TreeSize, Int>()
+  for done, line in lines {
+    invariant found.values().sum() == lines[..done].sum(it => it.count)
+    invariant every earlier in lines[..done] { found.has(earlier.size()) }
+    invariant every size: TreeSize {
+      (found.get(size) else 0) == trees_of_size(lines[..done], size)
+    }
+
+    invariant every _, trees in found { trees > 0 }
+
+    found.get_or_insert(line.size(), 0) += line.count
+  }
+
+  found
 }
 
 fn row_for(size: TreeSize, trees: Int, cell: Cell) -> Row {
@@ -90,7 +109,12 @@ pub fn Totals.of(rows: [Row]) -> Totals {
   claim result.trees() == rows.sum(row => row.trees)
 
   var totals = Totals {}
-  for row in rows {
+  for done, row in rows {
+    invariant totals.measured.adds_up(rows[..done].filter(it => it.each is :measured(_)))
+    invariant totals.estimated.adds_up(rows[..done].filter(it => it.each is :estimated(_)))
+    invariant totals.suspicious.adds_up(rows[..done].filter(it => it.is_suspicious))
+    invariant totals.trees() == rows[..done].sum(it => it.trees)
+
     match row.each {
       :measured(_) => totals.measured.add(row)
       :estimated(_) => totals.estimated.add(row)

@@ -114,7 +114,9 @@ pub fn sample_of(stored: Private<Tree>) -> Sample? {
 // Whatever the user's role, someone else's lot gets the same answer as one that doesn't exist.
 pub fn own_lot(db: State, user: User, id: Str) -> Lot {
   claim succeeds == (db.lot_at(user.id, id) is not none)
-  claim if succeeds { db.lot_at(user.id, id) == result }
+  claim if succeeds {
+    db.lot_at(user.id, id) is some(kept) and identical(kept, result)
+  }
 
   missing = calls.not_found("That lot has been removed, or isn't one of yours.")
   stored = db.lots.get((user.id, id)) else fail missing
@@ -122,6 +124,11 @@ pub fn own_lot(db: State, user: User, id: Str) -> Lot {
 }
 
 pub fn lot_to_change(db: State, user: User, id: Str) -> Lot {
+  claim succeeds == (db.open_lot_at(user.id, id) is not none)
+  claim if succeeds {
+    db.lot_at(user.id, id) is some(kept) and identical(kept, result)
+  }
+
   saved = own_lot(db, user, id)
   if saved.seal is not none {
     fail calls.forbidden(

@@ -10,9 +10,21 @@ import ../share/tally { Row, Totals }
 import ./access
 import ./account
 import ./state { Lot, Seal, State, max_lots }
+import ./tabulate
 import ./volumes
 
 export query one(user: User, db: State, id: Text) -> ShownLot {
+  claim succeeds == (db.lot_at(user.id, id) is not none)
+  claim if succeeds {
+    db.lot_at(user.id, id) is some(kept)
+      and result.version == LotVersion { id, revision: kept.revision }
+      and result.name == kept.name
+      and result.lines == kept.lines
+      and result.rows == rows_now(db, kept)
+      and result.sealed_on == kept.seal?.day
+      and (kept.seal is none or result.member == kept.seal?.member)
+  }
+
   saved = access.own_lot(db, user, id)
   ShownLot {
     version: LotVersion { id, revision: saved.revision },
@@ -29,6 +41,15 @@ pub ListedLot is fields.Fields
 
 // The newest comes first.
 export query mine(user: User, db: State) -> List<ListedLot> {
+  claim if succeeds {
+    every listed in result {
+      db.lot_at(user.id, listed.id) is some(kept)
+        and listed.name == kept.name
+        and listed.totals == Totals.of(rows_now(db, kept))
+        and listed.sealed_on == kept.seal?.day
+    }
+  }
+
   current = volumes.current(user, db)
   access.own_lot_ids(db, user).map(id => {
     saved = access.own_lot(db, user, id)
@@ -45,14 +66,28 @@ fn rows_of(saved: Lot, current: VolumeTable) -> List<Row> {
   if saved.seal is some(sealed) { sealed.rows } else { tally.rows_of(saved.typed_lines(), current) }
 }
 
+// A sealed lot's rows are its own, and an open one's come from the table as it is now.
+spec fn rows_now(db: State, kept: Lot) -> [Row] {
+  if kept.seal is some(sealed) { return sealed.rows }
+  tally.rows_of(kept.typed_lines(), tabulate.table_of(access.accepted_samples(db), db.plan))
+}
+
 // Returns the new lot's id.
-export mutation add(edit db: State, edit tx: Tx, name: LotName) -> Text {
-  keep_new(edit db, edit tx, Lot { name })
+export mutation add(user: User, edit db: State, edit tx: Tx, name: LotName) -> Text {
+  keep_new(user, edit db, edit tx, Lot { name })
 }
 
 // Returns the copy's id.
 export mutation duplicate(user: User, edit db: State, edit tx: Tx, id: Text) -> Text {
-  keep_new(edit db, edit tx, Lot { ..access.own_lot(db, user, id), seal: none })
+  claim if succeeds {
+    (old db).lot_at(user.id, id) is some(original)
+      and db.open_lot_at(user.id, result) is some(made)
+      and made.name == original.name
+      and made.lines == original.lines
+      and db.lots.differs_only_at(old db.lots, (user.id, result))
+  }
+
+  keep_new(user, edit db, edit tx, Lot { ..access.own_lot(db, user, id), seal: none })
 }
 
 export mutation rename(user: User, edit db: State, id: Text, change: Edit<LotName>) -> LotName {
@@ -69,6 +104,26 @@ export mutation seal(
   seen: Seen<Statement>,
   zone: ZoneMinutes,
 ) {
+  spec agreed = seen.value
+  claim succeeds
+    == ((old db).open_lot_at(user.id, agreed.id) is some(was)
+      and was.lines.size > 0
+      and agreed.name == was.name
+      and agreed.member == account.name_of(old db, user.id)
+      and agreed.lines == was.typed_lines()
+      and agreed.rows == rows_now(old db, was))
+
+  // What's kept is what the member saw.
+  claim if succeeds {
+    db.lot_at(user.id, agreed.id) is some(kept)
+      and kept.name == agreed.name
+      and kept.typed_lines() == agreed.lines
+      and kept.lines == (old db).lot_at(user.id, agreed.id)?.lines
+      and kept.seal?.member == agreed.member
+      and kept.seal?.rows == agreed.rows
+      and db.lots.differs_only_at(old db.lots, (user.id, agreed.id))
+  }
+
   id = seen.value.id
   saved = access.lot_to_change(db, user, id)
   current = one(user, db, id)
@@ -83,6 +138,12 @@ export mutation seal(
 }
 
 export mutation remove(user: User, edit db: State, seen: Seen<LotVersion>) {
+  claim succeeds == ((old db).lot_at(user.id, seen.value.id)?.revision == seen.value.revision)
+  claim if succeeds {
+    db.lot_at(user.id, seen.value.id) is none
+      and db.lots.differs_only_at(old db.lots, (user.id, seen.value.id))
+  }
+
   id = seen.value.id
   revision = access.own_lot(db, user, id).revision
   seen.check_unchanged(
@@ -92,12 +153,12 @@ export mutation remove(user: User, edit db: State, seen: Seen<LotVersion>) {
   db.remove_lot(user.id, id)
 }
 
-fn keep_new(edit db: State, edit tx: Tx, take lot: Lot) -> Text {
-  if db.lots.count_under(tx.user_id) >= max_lots {
+fn keep_new(user: User, edit db: State, edit tx: Tx, take lot: Lot) -> Text {
+  if db.lots.count_under(user.id) >= max_lots {
     fail calls.invalid("You can keep {max_lots} lots. Remove one to make room for another.")
   }
 
   id = tx.new_id()
-  db.add_lot(tx.user_id, id, lot)
+  db.add_lot(user.id, id, lot)
   id
 }

@@ -1,5 +1,5 @@
-// Proves that what a grower is told doesn't depend on what's hidden in another's tree. Nothing
-// calls this code. Each function asks, changes the tree, and asks again.
+// Proves that what a member is told doesn't depend on what's hidden in another's tree or lot.
+// Nothing calls this code. Each function asks, changes the tree or the lot, and asks again.
 import calls { CallError, Seen }
 import error
 import server/backend { User }
@@ -7,11 +7,13 @@ import server/private_rows { Private }
 import ../share/cells { VolumeTable }
 import ../share/measures { Volume }
 import ../share/sizes { TreeSize }
+import ../share/statement { ShownLot }
 import ../share/tree { Version }
 import ./access
+import ./lots { ListedLot }
 import ./review { Queue }
 import ./roles { Role }
-import ./state { State, Tree }
+import ./state { Lot, State, Tree }
 import ./tree_lists { TreeRow }
 import ./trees { ShownTree }
 import ./volumes
@@ -75,12 +77,17 @@ pub fn others_trees_leave_no_trace(
   proof_only(identical(before, after))
 }
 
-data TableReplies { current: Outcome<VolumeTable>, behind: Outcome<List<Volume>> }
+data TableReplies {
+  current: Outcome<VolumeTable>,
+  behind: Outcome<List<Volume>>,
+  lot: Outcome<ShownLot>,
+}
 
-fn ask_about_table(db: State, user: User, size: TreeSize) -> TableReplies {
+fn ask_about_table(db: State, user: User, size: TreeSize, lot_id: Text) -> TableReplies {
   TableReplies {
     current: outcome(() => volumes.current(user, db)),
     behind: outcome(() => volumes.behind(user, db, size)),
+    lot: outcome(() => lots.one(user, db, lot_id)),
   }
 }
 
@@ -90,6 +97,7 @@ pub fn table_tells_only_cell_and_volume(
   edit db: State,
   user: User,
   size: TreeSize,
+  lot_id: Text,
   id: Text,
   other: Private<Tree>,
 ) -> ProofOnly<Bool> fails nothing {
@@ -97,9 +105,30 @@ pub fn table_tells_only_cell_and_volume(
 
   saved = db.trees.get(id) else return proof_only(true)
   if access.sample_of(saved) != access.sample_of(other) { return proof_only(true) }
-  (samples_before, before) = (access.accepted_samples(db), ask_about_table(db, user, size))
+  (samples_before, before) = (access.accepted_samples(db), ask_about_table(db, user, size, lot_id))
   db.put_tree(id, other)
-  (samples_after, after) = (access.accepted_samples(db), ask_about_table(db, user, size))
+  (samples_after, after) = (access.accepted_samples(db), ask_about_table(db, user, size, lot_id))
+  prove identical(samples_before, samples_after)
+  proof_only(identical(before, after))
+}
+
+// Whatever the user's role, another's lot may be made, changed in any way or removed.
+pub fn others_lots_leave_no_trace(
+  edit db: State,
+  user: User,
+  size: TreeSize,
+  asked_id: Text,
+  member_id: Text,
+  id: Text,
+  other: Lot?,
+) -> ProofOnly<Bool> fails nothing {
+  claim result
+
+  if member_id == user.id { return proof_only(true) }
+  (samples_before, before) =
+    (access.accepted_samples(db), ask_about_table(db, user, size, asked_id))
+  if other is some(saved) { db.put_lot(member_id, id, saved) } else { db.remove_lot(member_id, id) }
+  (samples_after, after) = (access.accepted_samples(db), ask_about_table(db, user, size, asked_id))
   prove identical(samples_before, samples_after)
   proof_only(identical(before, after))
 }

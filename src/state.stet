@@ -255,6 +255,11 @@ pub spec fn State.lot_at(self, member_id: Str, id: Str) -> Lot? {
   stored.read(private_rows.read_as(member_id))
 }
 
+pub spec fn State.open_lot_at(self, member_id: Str, id: Str) -> Lot? {
+  saved = try @lot_at(member_id, id)
+  if saved.seal is none { saved } else { none }
+}
+
 // The rules look inside everyone's trees and lots. The claim in main.stet keeps other code from
 // using this.
 fn contents<T: Copy>(row: Private<T>?) -> T? {
