@@ -236,6 +236,32 @@ test "a seal is stopped once if a label changes, and the new tally is shown" {
   })
 }
 
+test "a member's own changes on the screen don't stop a seal, which is saved once" {
+  play(() => {
+    Ridge { ann, id, .. } = north_ridge()
+    tab = ann.open_tab("/lots/{id}")
+    tab.click("Remove line 6")
+    tab.type("Width (cm)", "32")
+    tab.type("Height (m)", "16")
+    tab.click("Add the line")
+    tab.set_network(:lost_reply(1))
+    seal(tab)
+    wait(45s)
+    expect tab.is_visible("ann · Sealed on Mar 1, 2027")
+      and not tab.has_text(css("body"), "is sealed")
+    expect tab.texts(css(".total strong")) == ["7.260 m³"]
+  })
+}
+
+test "a link to someone else's lot shows a refusal, even to a forester" {
+  play(() => {
+    Ridge { fern, id, .. } = north_ridge()
+    tab = fern.open_tab("/lots/{id}")
+    expect tab.has_text(css("main"), "That lot has been removed, or isn't one of yours.")
+    expect not tab.received_text().contains("North ridge")
+  })
+}
+
 test "a change elsewhere in the table doesn't stop a seal" {
   play(() => {
     Ridge { ann, fern, id, .. } = north_ridge()
@@ -296,6 +322,15 @@ test "a lot downloads as just its tally" {
       "28,16,5,0.480,2.400,estimate,no",
       "36,16,4,,,no figure,no",
     ]
+  })
+}
+
+test "a lot downloads whatever its name is" {
+  play(() => {
+    ann = joined("ann")
+    tab = ann.open_tab("/lots/{ann.send(Server.lots.add("../3/4: \"a\\b\" 🌲"))}")
+    tab.click("Download")
+    expect tab.downloads()[0].text().lines().size == 1
   })
 }
 
