@@ -61,6 +61,18 @@ test "a lot that has changed since it was seen isn't renamed or removed" {
   })
 }
 
+test "a lot that was sealed or given a line since it was seen isn't removed" {
+  is_sealed = each(false, true)
+  play(() => {
+    Ridge { ann, id, .. } = north_ridge()
+    removing = removal(ann, id)
+    ann.send(
+      if is_sealed { sealing(ann, id) } else { Server.lot_lines.add(id, line(24, 16).typed()) }
+    )
+    expect ann.send(removing) fails e and e.code == "changed_elsewhere"
+  })
+}
+
 test "with 100 lots, a member can't make or copy another until they remove one" {
   play(() => {
     ann = joined("ann")
