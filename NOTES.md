@@ -60,7 +60,7 @@
 - The first click on a cell looks it up, however much of the table is in view.
 - A lot's name has 1 to 60 characters, isn't all spaces, and needn't be unique. Lots are listed newest first, and a copy is a new, open lot.
 - A line has a width and a height, limited as for a felled tree, and a count from 1 to 999, which is 1 if it's left out. Lines stay as typed, in order, and are never merged.
-- A pasted line has a width, a height and perhaps a count, parted by tabs or spaces. A point or a comma marks a decimal, and a count has only digits. Blank lines are skipped. A refused paste keeps its text, and names the first bad line, or else the first that doesn't fit, counting blank lines.
+- A pasted line has a width, a height and perhaps a count, parted by tabs or spaces. A point or a comma marks a decimal, and a count has only digits. Blank lines are skipped, and a paste with nothing else is refused. A refused paste keeps its text, and names the first bad line, or else the first that doesn't fit, counting blank lines.
 - A tally has a row for each size, narrowest first and then shortest. Its total is the measured and the estimated volume added, and its suspicious trees are among those. An open lot follows the table.
 - Removing a lot is refused if it has been renamed or sealed, or its lines have changed, since the member saw it.
 - If a lot's tally changes on the screen by anything but the member's own doing there, the next try at sealing is stopped once, so that they can look again.

@@ -3,6 +3,7 @@
 A cedar cooperative's timber table, built from the trees that its members fell. It shows which figures are measured, estimated or suspicious, and which sizes need measuring.
 
 - **Growers** look up a standing tree, see what's behind its figure, and print, download or copy from the table. They enter and correct their own felled trees.
+- **Every member** can tally lots of standing trees under My lots, and seal, print or download one for a buyer. Nobody else can see them.
 - **Foresters** also accept or exclude each tree, having seen what it would do to the table. They choose which sizes are wanted, and invite or disable growers.
 - **Admins** are foresters who also give out roles, under People in the account menu. They can demote or disable each other.
 
@@ -29,6 +30,8 @@ Whichever mutation is called, and by whomever:
 - A new or edited tree was felled in 1900 or later.
 - Only a forester changes the measuring plan, or sets someone else's name.
 - A new tree never leaves its grower with more than 1,000 waiting. That goes by an index of the waiting trees, which is only tested to have the right ones.
+- Only its member makes, changes or removes a lot, and a new one never leaves them with more than 100.
+- A sealed lot never changes, though it can be removed. Sealing doesn't change a lot's name or lines, and no lot is sealed from the start.
 
 Of the five mutations that change trees today:
 - Accepting, excluding or removing succeeds just if the right person asks, and names the tree's current revision. It then does what was asked, and to no other tree.
@@ -51,6 +54,17 @@ Of the table, for any list of accepted trees:
 - The bands that it's printed in have each of its sizes once, with all the heights and 12 widths to a band, narrowest first. Only the last can have fewer. Drawing them is only tested.
 - The range of measurements that's worked out for a size holds just the trees that can be entered, and would count toward it.
 
+Of lots:
+- A lot is given only to its member, whatever anyone's role is, and their list has only their own. Another's lot makes no difference to the table, the volumes behind a cell, or the reply or refusal when they ask for a lot.
+- An open lot's tally comes from its lines and the table as it is now. A sealed one's rows, day and member's name come from its seal alone. The list has the totals of the same rows.
+- A tally has one row for each nearest size of its lines, narrowest first and then shortest. A row has all the trees of that size, with the table's figure and labels or no figure, and the rows' trees add up to the lines'.
+- The measured, the estimated and the suspicious volume are each trees times figure, added over those rows. Each tree is measured, estimated or without a figure, and only one of those.
+- A total is the measured and the estimated volume added. It comes with a caveat for each of estimated, suspicious and missing just if it has such trees, and with the right amount. Drawing those beside it is only tested.
+- Sealing succeeds just if the lot is the caller's, is open and has lines, and the request has its name, member's name, lines and rows as they are now. It keeps just those, and changes no other lot. Which day it records is only tested.
+- A copy is open, with the same name and lines. Removing a lot succeeds just if it's the caller's and the request has its current revision.
+- Adding a line succeeds just if the lot is the caller's, is open and has fewer than 2,000, and puts it last. A paste adds all the lines that were read from it, or changes nothing. Reading its text, and taking a blank count as 1, are only tested.
+- Correcting or removing a line changes no other line of its lot, and needs the line and its revision as they are now. That it isn't refused otherwise is only tested.
+
 ## What the compiler checks
 
 - Only the invitation that a forester or an admin sends, and the admin in the settings, can make an account. The library's other calls that make one are forbidden by name, in package.stet.
@@ -64,24 +78,28 @@ Of the table, for any list of accepted trees:
 - That a grower's own list and the replies to mutations give nothing away. A query that's added later is only tested not to, as by telling whose a tree is.
 - That no route removes a tree by its id alone, even through code that's added to src/state.stet.
 - That the page sends the revision that was seen, that an edit doesn't overwrite a newer one, and what happens in a race, a lost reply, a crash or a restart.
+- That the list of lots leaves none out, is newest first, and gives nothing away about another's lots or trees. That a mutation on another's lot gets the same refusal as on one that doesn't exist.
+- Making and renaming a lot, the limits on a name and a line, that each change raises a lot's revision, and that a removed line's id isn't used again.
+- A lot's screens, printout and download, and that the page seals the tally that it showed. A row's own volume is worked out there, so it's only tested too.
+- That the first click on a cell looks it up, at a laptop's and a phone's size.
 - The forester's preview, which is compared with what accepting then does, and the list of sizes to measure.
 - A tree's limits, the millisecond at which a felling day begins, and the warning about an odd volume, which is tried at both edges for every width and height.
 - The page, including that it labels estimates in the table, the lookup, a cell's explanation and chart, the two lists, the preview and the download. The colors and the screen's layout were only looked at.
 - That each cell is copied and printed in its place with its labels, for generated tables and the largest, and that it's printed at one size, within an A4 sheet's width. Only Chromium is tried.
 
-The table and the server are also compared with plain models, on generated trees and steps.
+The table, a lot's tally and the server's trees are also compared with plain models, on generated trees, lines and steps.
 
 `stet test` notes that the access test has nothing to compare in `review/waiting_count`. That's because it gives every grower 0, which is proved, and tested by a scene with and without another's tree. It also notes that the leak test for trees that aren't accepted found no arguments for `reset/set_password`. The leak tests do call that with wrong codes, and compare its refusals, but not its reply to a real code.
 
-Three scripts run the built server. One fills the largest table, with 1,073 cells and about 3,200 trees. In another, growers enter more trees than the server has room to copy, and the table and the queue still have to answer. The third prints the largest table as a PDF, and checks that each figure is on one sheet, with its label and both its headings.
+Four scripts run the built server. One fills the largest table, with 1,073 cells and about 3,200 trees. In another, growers enter more trees than the server has room to copy, and the table and the queue still have to answer. The third prints the largest table as a PDF, and checks that each figure is on one sheet, with its label and both its headings. The fourth fills 100 lots with 2,000 lines each, and reads back all 1,073 rows of one from a PDF.
 
-The table is worked out afresh for each query, which takes 0.1 s with 250,000 trees waiting. A list of trees is sent whole, so All trees stops opening at about 100,000 trees with the longest notes, and would then need paging.
+The table is worked out afresh for each query, which takes 0.1 s with 250,000 trees waiting. A list of trees is sent whole, so All trees stops opening at about 100,000 trees with the longest notes, and would then need paging. Open lots are tallied afresh too, and a list of 100 full ones takes 0.1 s.
 
 ## Reading the code
 
-Start with src/state.stet, which has the saved data and its rules, and src/access.stet, which says who may see and do what. src/tabulate.stet makes the table, using median, estimates and suspicion.stet. src/privacy.stet proves what a grower can't learn. The page starts in site/src/app.stet, and share/ has what both sides use.
+Start with src/state.stet, which has the saved data and its rules, and src/access.stet, which says who may see and do what. src/tabulate.stet makes the table, using median, estimates and suspicion.stet. share/tally.stet tallies a lot, and src/lots.stet seals it. src/privacy.stet proves what a member can't learn. The page starts in site/src/app.stet, and share/ has what both sides use.
 
-The page uses Stet's look, data tables and their grid, dialogs, toasts, menus and icons. It leaves out tooltips, since a cell's explanation has to work on a phone, and tabs, since each screen has an address. The plan's ranges are selects and not range sliders, so that an exact size is easy to pick. The printout's bands are plain tables, since a data table draws only a page or the rows in view, and cuts off a figure that's wider than its column. Stet has no part for charts, so a row's chart is drawn by hand.
+The page uses Stet's look, data tables and their grid, dialogs, toasts, menus and icons. It leaves out tooltips, since a cell's explanation has to work on a phone, and tabs, since each screen has an address. The plan's ranges are selects and not range sliders, so that an exact size is easy to pick. The printout's bands are plain tables, since a data table draws only a page or the rows in view, and cuts off a figure that's wider than its column. So is a lot's tally, which as a data table printed only 26 of 1,073 rows. A lot's lines are corrected in a dialog and not in the grid, whose editing and pasting go by keys that a phone lacks. Stet has no part for charts, so a row's chart is drawn by hand.
 
 ## Putting it online
 Stet's pages are experimental, and `stet doc KNOWN.pages` lists their known bugs.
