@@ -1,7 +1,7 @@
 # Notes
 
 ## Open questions for the owner
-- Should an empty cell in a pasted line be an error? Any run of tabs and spaces parts two numbers, so a spreadsheet's row with a width, no height and a count of 5 is read as one tree that's 5 m tall.
+- Should a sealed lot follow its member's price? You asked to change the price in one place for every lot, but a sealed lot has to show what its member saw when sealing it, whatever happens later. So only open lots follow the price. A sealed one keeps the price that it was sealed at, and has no value if it had none then, like every lot that was sealed before there were prices. A copy of it has today's price, and today's table.
 
 ## Rules that must always hold
 
@@ -15,6 +15,7 @@
 - Foresters invite and disable growers, whose trees stay. A disabled account's waiting trees stay until they're decided on.
 - An admin is a forester who also gives out roles.
 - Only its member can see or change a lot. A forester or an admin can't, and gets the same answer as for a lot that doesn't exist.
+- Only its member can see or change a price. A forester or an admin can't.
 
 ### Trees
 - A new or edited tree stays out of the table until a forester accepts it.
@@ -35,8 +36,9 @@
 ### Lots
 - Every tree of a lot is counted once, at the table's figure for its nearest size, or as having none. A figure is never guessed.
 - No total hides what's estimated, suspicious or missing. Wherever one is shown, the estimated and the suspicious volume are beside it, if there are any, and it's called "incomplete" with the number of trees that have no figure.
-- A sealed lot shows exactly what its member saw when sealing it, whatever happens later. It can't be changed or reopened, only copied or removed, and it names no felled tree.
-- Sealing is refused if the lot has no lines, or if its name, its lines, or a figure or label in its tally differ from what the member saw. Other changes to the table don't matter.
+- A value is always its lot's total times the price that's shown with it, to the nearest 0.01.
+- A sealed lot shows exactly what its member saw when sealing it, whatever happens later. That includes its price and value, or that it had none. It can't be changed or reopened, only copied or removed, and it names no felled tree.
+- Sealing is refused if the lot has no lines, or if its name, its lines, its price, or a figure or label in its tally differ from what the member saw. Other changes to the table don't matter.
 - Nobody corrects or removes a line that has changed since they saw it.
 - A paste adds all of its lines or none.
 - A member has at most 100 lots, and a lot at most 2,000 lines.
@@ -60,9 +62,12 @@
 - The first click on a cell looks it up, however much of the table is in view.
 - A lot's name has 1 to 60 characters, isn't all spaces, and needn't be unique. Lots are listed newest first, and a copy is a new, open lot.
 - A line has a width and a height, limited as for a felled tree, and a count from 1 to 999, which is 1 if it's left out. Lines stay as typed, in order, and are never merged.
-- A pasted line has a width, a height and perhaps a count, parted by tabs or spaces. A point or a comma marks a decimal, and a count has only digits. Blank lines are skipped, and a paste with nothing else is refused. A refused paste keeps its text, and names the first bad line, or else the first that doesn't fit, counting blank lines.
-- A tally has a row for each size, narrowest first and then shortest. Its total is the measured and the estimated volume added, and its suspicious trees are among those. An open lot follows the table.
+- A pasted line has a width, a height and perhaps a count, parted by tabs or spaces. A point or a comma marks a decimal, and a count has only digits. Tabs part its cells, and a cell with nothing but spaces is empty. An empty cell before a number makes the line bad, even at its start, and one after the last number is ignored. Lines of only tabs and spaces are skipped, and a paste with nothing else is refused. A refused paste keeps its text, and names the first bad line, or else the first that doesn't fit, counting blank lines.
+- A tally has a row for each size, narrowest first and then shortest. Its total is the measured and the estimated volume added, and its suspicious trees are among those. An open lot follows the table and its member's price.
+- Each member has one price per m³, or none, as at the start. They set, change or clear it on My lots. It's from 0.01 to 99,999.99, with at most two decimals, and anything else is refused with a message that says so. No currency is named.
+- A value is rounded once, and a half goes up. It's shown with the total and its caveats, on the lot's screen, in the list and on paper, as "Value 1,332.00 at 200.00 per m³". With no price there's no value.
+- A change of price is stopped once if the price was changed on another device meanwhile.
 - Removing a lot is refused if it has been renamed or sealed, or its lines have changed, since the member saw it.
-- If a lot's tally changes on the screen by anything but the member's own doing there, the next try at sealing is stopped once, so that they can look again.
+- If a lot's tally or price changes on the screen by anything but the member's own doing there, the next try at sealing is stopped once, so that they can look again.
 - The day of sealing is the server's time, in the zone of the device that sealed it. It reads the same in any other zone.
 - A lot prints on A4 with its name, its member's name, the tally and totals, and the day it was sealed or "Not sealed". Its download has only the tally's rows.
