@@ -8,7 +8,7 @@ import ./helpers {
 import ./lot_lines { correction, kept_line }
 import ./lots { sealing }
 import ./main { play }
-import ./pasting { three_lines }
+import ./pasting { ragged_lines, three_lines }
 import ./trees
 
 with scenarios, test_tabs
@@ -150,6 +150,32 @@ test "a bad paste keeps its text, and a good one is added once, whatever the net
     expect lines_of(ann, id) == north_ridge_lines() + [line(24.5, 18, 2), line(30, 16)]
     expect tab.texts(css(".summary .muted, .summary strong")) == ["Total for 28 trees", "7.860 m³"]
     expect tab.value("Lines to add") == "" and tab.is_visible("Added 2 lines.")
+  })
+}
+
+test "a paste with an empty cell before a number adds nothing, and keeps its text" {
+  play(() => {
+    Ridge { ann, id, .. } = north_ridge()
+    tab = ann.open_tab("/lots/{id}")
+    tab.click("Paste many lines")
+    for (text, number) in [
+      ("{ragged_lines}\n24\t\t5", 4),
+      ("{ragged_lines}\n24\t \t5", 4),
+      ("\t18\t5", 1),
+      ("{ragged_lines}\n\t18\t5", 4),
+      ("{ragged_lines}\n24\t18\t\t5", 4),
+    ] {
+      tab.paste("Lines to add", text)
+      tab.click("Add these lines")
+      expect tab.has_text(css(".field-error"), "line {number}. It has an empty cell")
+      expect tab.value("Lines to add") == text and lines_of(ann, id) == north_ridge_lines()
+      tab.type("Lines to add", "")
+    }
+
+    tab.paste("Lines to add", ragged_lines)
+    tab.click("Add these lines")
+    expect lines_of(ann, id) == north_ridge_lines() + [line(24, 18, 1), line(20, 16, 2)]
+    expect tab.texts(css(".total strong")) == ["7.440 m³"]
   })
 }
 

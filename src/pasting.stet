@@ -34,6 +34,10 @@ pub fn read(text: Str, room: Size) -> List<Line> {
 }
 
 fn read_line(typed: Str, number: Int) -> Line {
+  if has_empty_cell(typed) {
+    fail refusal(number, "It has an empty cell before a number.")
+  }
+
   words = unicode.words(typed)
   if words.size is not 2 | 3 {
     fail refusal(number, "Give a width, a height and perhaps a count, parted by tabs or spaces.")
@@ -46,6 +50,16 @@ fn read_line(typed: Str, number: Int) -> Line {
   count =
     count_in(words.get(2) else "1") else fail refusal(number, "Enter a whole count from 1 to 999.")
   Line { width, height, count }
+}
+
+// Tabs part the cells. Those after the last that's filled don't count.
+fn has_empty_cell(typed: Str) -> Bool {
+  var follows_empty = false
+  for cell in typed.split('\t') {
+    if cell.is_blank() { follows_empty = true } else if follows_empty { return true }
+  }
+
+  false
 }
 
 fn width_in(word: Str) -> Width? { Width.of(try Centimeters.read(word.replace(",", "."))) }

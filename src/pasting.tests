@@ -30,6 +30,46 @@ test "the first bad line is named, with what's wrong" {
     and e.message.contains(reason)
 }
 
+test "an empty cell before a number makes a line bad, even the first" {
+  bad = each(
+    "24\t\t5",
+    "24\t \t5",
+    "\t18\t5",
+    "24\t18\t\t5",
+    " \t24 18",
+    "24\t\u{a0}\t5",
+    "\t\t5",
+    "24\t\t5\t\t\r",
+  )
+  (before, number) = each(("", 1), ("{three_lines}\n", 4))
+  expect read("{before}{bad}\nworse", each(0, 9)) fails e
+    and e.message
+      == "Nothing was added, because of line {number}. It has an empty cell before a number."
+}
+
+pub const ragged_lines = "24\t18\t\n\t\t\n20   16\t2\t\t"
+
+test "empty cells after the last number are ignored, and so are spaces around a number" {
+  expect read(ragged_lines, 2) == [line(24, 18, 1), line(20, 16, 2)]
+  expect read(" 24 \t 18 \t \t ", 1) == [line(24, 18, 1)]
+}
+
+test "a row of five cells is read just if its two or three numbers come first" {
+  cells = List.filled_by(5, _ => each("", " ", "24"))
+  numbers = cells.count(cell => cell == "24")
+  text = "20 16\n{cells.join("\t")}"
+  if cells[..numbers].any(cell => cell != "24") {
+    expect read(text, 2) fails e and e.message.contains("line 2. It has an empty cell")
+  } else {
+    match numbers {
+      0 => expect read(text, 2) == [line(20, 16)]
+      2 => expect read(text, 2) == [line(20, 16), line(24, 24, 1)]
+      3 => expect read(text, 2) == [line(20, 16), line(24, 24, 24)]
+      else => expect read(text, 2) fails e and e.message.contains("line 2. Give a width")
+    }
+  }
+}
+
 test "if they don't all fit, the first that doesn't is named" {
   expect read("{three_lines}\n20 16", 1) fails e
     and e.message.contains("line 3. It doesn't fit.")
