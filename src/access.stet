@@ -1,8 +1,9 @@
-// Who may see and do what. Trees and lots are private rows, and only this file's functions can open
-// one for a query or a mutation (see the claim in main.stet).
+// Who may see and do what. Trees, lots and prices are private rows, and only this file's functions
+// can open one for a query or a mutation (see the claim in main.stet).
 import calls { Seen }
 import server/backend { User }
 import server/private_rows { Private }
+import ../share/price { Price }
 import ../share/tree { Sample, Version }
 import ./roles { Role }
 import ./state { Lot, State, Tree }
@@ -142,4 +143,12 @@ pub fn lot_to_change(db: State, user: User, id: Str) -> Lot {
 // The newest comes first.
 pub fn own_lot_ids(db: State, user: User) -> List<Text> {
   db.lots.all().under(user.id).reversed().keys().map(((_, id)) => copy id)
+}
+
+// Whatever the user's role, there's no way to ask for someone else's.
+pub fn own_price(db: State, user: User) -> Price? {
+  claim result == db.price_of(user.id)
+
+  stored = try db.prices.get(user.id)
+  stored.read(private_rows.read_as(user.id))
 }

@@ -6,7 +6,7 @@ import ../share/sizes { TreeSize }
 import ../share/statement { ShownLot }
 import ../share/tree { Details }
 import ./account { joined, signed_in }
-import ./helpers { Ridge, accept, enter, felled, forester, line, north_ridge, remeasure, seen }
+import ./helpers { Ridge, accept, enter, felled, forester, line, north_ridge, remeasure, seen, set_price }
 import ./lot_lines { correction, kept_line }
 import ./lots { removal, sealing }
 import ./main { play }
@@ -106,8 +106,8 @@ test "a grower can't tell whose an accepted tree is" with scenarios {
 }
 
 // The first test lets staff see anyone's data, so these two hold them to the same as a grower.
-test "nobody else can tell that a member has a lot, even a forester or an admin" with scenarios {
-  set_time_limit(5m)
+test "nobody else can tell that a member has a lot or a price, even a forester or an admin" with scenarios {
+  set_time_limit(20m)
   two_worlds.run(play, worlds => {
     (ann, outsiders) = (joined("ann"), [joined("bo"), forester(), signed_in("admin")])
     _ = worlds.secretly(owner: ann, outsiders: outsiders, () => {
@@ -201,8 +201,9 @@ fn set_up_users(name: Str) -> Customer {
   }
 }
 
-// Also makes a sealed copy, and returns the open one's id.
+// Also sets the member's price and makes a sealed copy, and returns the open one's id.
 fn set_up_lot(member: TestClient, name: Str) -> Text {
+  set_price(member, if name == "ann" { 85.5 } else { 70 })
   id = member.send(Server.lots.add("{name}'s lot"))
   member.send(Server.lot_lines.add(id, line(24, 16).typed()))
   _ = member.send(Server.lot_lines.paste(id, "28 16\n24 16\n90 40"))

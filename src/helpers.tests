@@ -4,11 +4,13 @@ import time
 import server/scenarios { TestClient }
 import ../share/lot { Count, Line }
 import ../share/measures { Centimeters, CubicMeters, Height, Meters, Volume, Width }
+import ../share/price { Price }
 import ../share/tree { Details, Status, Version }
 import ./lot_lines
 import ./lots
 import ./main { play_on }
 import ./people { invited }
+import ./prices
 import ./review
 import ./trees
 
@@ -104,6 +106,12 @@ pub fn north_ridge() -> Ridge {
 
 pub fn lines_of(member: TestClient, id: Str) -> List<Line> {
   member.send(Server.lots.one(id)).lines.map(kept => kept.line)
+}
+
+pub fn price_of(member: TestClient) -> Price? { member.send(Server.prices.mine()) }
+
+pub fn set_price(member: TestClient, price: Price?) {
+  _ = member.send(Server.prices.update(Edit.of(price_of(member), price)))
 }
 
 const old_state_0: [u8] = embed "old_data/state.0"

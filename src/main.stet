@@ -30,17 +30,18 @@ import ./trees
 claim never uses password_reset.invite except [people.Invitation.save]
 claim never uses members.add_admin_from_env_with except [people.add_first_admin]
 
-// Nothing else can look inside a saved tree or lot, apart from the index of waiting trees.
+// Nothing else can look inside a saved tree, lot or price, apart from the index of waiting trees.
 claim never uses private_rows.read_as except [
   access.open,
   access.sample_of,
   access.own_lot,
+  access.own_price,
   state.State.rules,
 ]
 
 // No rule can see whether a decision was on the version that was shown. These have claims of their
-// own about what they save, so give those to any other that's listed. The last two can only make a
-// lot's row.
+// own about what they save, so give those to any other that's listed. The last three can only make
+// a lot's row or a price's.
 claim never uses private_rows.Private.new except [
   trees.add,
   trees.update,
@@ -48,6 +49,7 @@ claim never uses private_rows.Private.new except [
   review.exclude,
   state.State.add_lot,
   state.State.put_lot,
+  state.State.set_price,
 ]
 
 // What someone saw comes from their page. A Seen that the server made up would always be current.

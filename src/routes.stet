@@ -7,6 +7,7 @@ import ./lot_lines
 import ./lots
 import ./people
 import ./planning
+import ./prices
 import ./reset
 import ./review
 import ./state { database }
@@ -28,6 +29,7 @@ pub fn add(edit router: backend.Router) {
   lots.add_routes(edit router)
   people.add_routes(edit router)
   planning.add_routes(edit router)
+  prices.add_routes(edit router)
   reset.add_routes(edit router)
   review.add_routes(edit router)
   tree_lists.add_routes(edit router)

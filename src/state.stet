@@ -8,6 +8,7 @@ import server/saved_state
 import server/store
 import ../share/lot { KeptLine, Line, LotName, max_lines }
 import ../share/plan { Plan }
+import ../share/price { Price }
 import ../share/tally { Row }
 import ../share/tree { Details, Status, Verdict, Version }
 import ./roles { Role }
@@ -78,6 +79,9 @@ pub type State {
 
   // By member and id. Each is private to its member.
   pub readonly lots: store.Table<(Text, Text), Private<Lot>> = store.Table(),
+
+  // By member, to whom it's private. One who has no price has no row.
+  pub readonly prices: store.Table<Text, Private<Price>> = store.Table(),
 }
 
 pub fn State.add_tree(edit self, id: Text, take row: Private<Tree>) { @trees.insert(id, row) }
@@ -99,6 +103,14 @@ pub fn State.put_lot(edit self, member_id: Text, id: Text, lot: Lot) {
 }
 
 pub fn State.remove_lot(edit self, member_id: Text, id: Text) { @lots.remove((member_id, id)) }
+
+pub fn State.set_price(edit self, member_id: Text, price: Price?) {
+  if price is some(given) {
+    @prices.put(member_id, Private(member_id, given))
+  } else {
+    @prices.remove(member_id)
+  }
+}
 
 pub State is store.Tables
 
@@ -123,7 +135,7 @@ pub State is saved_state.Stored {
   // This runs after every change, whichever mutation, job or sign-up made it. If a rule is broken,
   // nothing is saved.
   fn rules(before: State, after: State, edit tx: saved_state.Tx) {
-    State { names, trees, plan, lots } = after
+    State { names, trees, plan, lots, prices } = after
 
     only_own_name = names.all_changes(before.names, (member_id, _, _) => member_id == tx.user_id)
     kept_names = tx.keeps_rule(
@@ -231,6 +243,14 @@ pub State is saved_state.Stored {
     kept_sealing =
       tx.keeps_rule("a lot is sealed with the name and lines that it had", sealed_as_it_was)
     proved require kept_sealing
+
+    only_own_price = prices.all_changes(before.prices, (member_id, _, now) => {
+      member_id == tx.user_id and (now is none or now?.owner == tx.user_id)
+    })
+
+    kept_own_price =
+      tx.keeps_rule("only its member sets, changes or clears a price", only_own_price)
+    proved require kept_own_price
   }
 }
 
@@ -258,6 +278,11 @@ pub spec fn State.lot_at(self, member_id: Str, id: Str) -> Lot? {
 pub spec fn State.open_lot_at(self, member_id: Str, id: Str) -> Lot? {
   saved = try @lot_at(member_id, id)
   if saved.seal is none { saved } else { none }
+}
+
+pub spec fn State.price_of(self, member_id: Str) -> Price? {
+  stored = try @prices.row(member_id)
+  stored.read(private_rows.read_as(member_id))
 }
 
 // The rules look inside everyone's trees and lots. The claim in main.stet keeps other code from

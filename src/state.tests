@@ -175,3 +175,16 @@ test "a lot is sealed with the name and lines that it had" {
   expect not may_change_lot("ann", none, sealed(ridge()))
   for now in altered_ridges() { expect not may_change_lot("ann", ridge(), sealed(now)) }
 }
+
+test "only its member sets, changes or clears a price" {
+  user_id = each("ann", "bo", "fern")
+  changes: List<(Price?, Price?)> = [(none, 85.5), (85.5, 90), (85.5, none)]
+  for (was, now) in changes {
+    var before = State {}
+    before.set_price("ann", was)
+    expect is_allowed(user_id, before, current => current.set_price("ann", now))
+      == (user_id == "ann")
+  }
+
+  expect not is_allowed(user_id, State {}, current => current.prices.put("ann", Private("bo", 70)))
+}

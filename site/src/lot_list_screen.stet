@@ -3,12 +3,15 @@ import icons { Icon }
 import router
 import extra/data_table { DataTable }
 import ../../src/lots
+import ../../src/prices
 import ./layout { Field }
+import ./price_form { PriceForm }
 import ./shell { Shell }
 import ./total_views { Total, seal_text, trees_text }
 
 view MyLotsScreen() at "/lots" in Shell {
   live rows = await Server.lots.mine()
+  live price = await Server.prices.mine()
   live columns = lot_columns()
   live table = data_table.table(@rows, row => row.id, @columns)
 
@@ -30,6 +33,7 @@ view MyLotsScreen() at "/lots" in Shell {
       <Field label="Name of a new lot" name="name" required/>
       <footer><button class="primary"><Icon name={icons.plus}/>"Start the lot"</button></footer>
     </form>
+    <PriceForm saved={@price}/>
     <DataTable table={@table} label="Lots" empty="You haven't started a lot yet.">
       view cell(row, field) {
         match field {
