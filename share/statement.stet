@@ -1,6 +1,7 @@
 // A lot as the server sends it to the page, and what its member agrees to by sealing it.
 import time
 import ./lot { KeptLine, Line, LotName, LotVersion }
+import ./price { Price }
 import ./tally { Row }
 
 pub data ShownLot {
@@ -9,11 +10,12 @@ pub data ShownLot {
   member: Text,
   lines: List<KeptLine>,
   rows: List<Row>,
+  price: Price?,
   sealed_on: time.Date?,
 }
 
 // It has no revisions, so only a difference that the member could see stops a seal.
-pub data Statement { id: Text, name: LotName, member: Text, lines: List<Line>, rows: List<Row> }
+pub data Statement { id: Text, name: LotName, member: Text, lines: List<Line>, rows: List<Row>, price: Price? }
 
 pub fn ShownLot.statement(self) -> Statement {
   Statement {
@@ -22,6 +24,7 @@ pub fn ShownLot.statement(self) -> Statement {
     member: @member,
     lines: @lines.map(kept => kept.line),
     rows: @rows,
+    price: @price,
   }
 }
 

@@ -1,7 +1,8 @@
-// How much wood a lot holds, size by size and in all.
+// How much wood a lot holds, size by size and in all, and what it's worth.
 import ./cells { Cell, VolumeTable }
 import ./lot { Line }
 import ./measures { CubicMeters, Volume }
+import ./price { Money, Price }
 import ./sizes { TreeSize }
 
 // What the table says of a size. Unlike a Figure, it doesn't say what an estimate was drawn from,
@@ -158,4 +159,12 @@ pub fn Totals.total(self) -> (CubicMeters, List<Caveat>) {
   if @suspicious.trees > 0 { caveats.push(:suspicious(@suspicious.volume)) }
   if @without_figure > 0 { caveats.push(:incomplete(@without_figure)) }
   (@measured.volume + @estimated.volume, caveats)
+}
+
+pub fn Totals.value_at(self, price: Price) -> Money {
+  // It's within half of 0.01 of the total times the price, and a half goes up.
+  spec exact = (@measured.volume.units + @estimated.volume.units) * price.units
+  claim if exact >= 0 { -500 < result.units * 1000 - exact <= 500 }
+
+  Money(price).mul(@total().0, :half_up) else panic("the largest lot's value fits")
 }

@@ -106,3 +106,34 @@ test "a tally agrees with looking up each line" (
   for found in sizes { in_order.push(found) }
   expect rows.map(row => (Int(row.size.width), Int(row.size.height))) == in_order.sorted()
 }
+
+// ## A lot's value
+
+test "the whole total is valued and rounded once, and a half goes up" {
+  totals = Totals {
+    measured: Part { trees: 14, volume: 3.54 },
+    estimated: Part { trees: 7, volume: 3.12 },
+  }
+
+  prices: List<Price> = [85.5, 92.25, 85.52, 0.01, 200]
+  expect prices.map(price => totals.value_at(price)) == [569.43, 614.39, 569.56, 0.07, 1332]
+}
+
+// Two of these are as much as a lot can hold.
+type LotLiters = Int where 0 <= it <= 99_900_000_000
+
+// This goes by the product's digits, as one would on paper.
+test "a value agrees with long multiplication" (
+  measured: LotLiters,
+  estimated: LotLiters,
+  price: Price,
+) {
+  totals = Totals {
+    measured: Part { trees: 1, volume: CubicMeters.units(measured) },
+    estimated: Part { trees: 1, volume: CubicMeters.units(estimated) },
+  }
+
+  product = (measured + estimated) * price.units
+  expect totals.value_at(price).units
+    == product / 1000 + (if product / 100 % 10 >= 5 { 1 } else { 0 })
+}

@@ -5,6 +5,7 @@ import time
 import server/backend { Tx, User }
 import ../share/cells { VolumeTable }
 import ../share/lot { LotName, LotVersion }
+import ../share/price { Price }
 import ../share/statement { ShownLot, Statement, ZoneMinutes }
 import ../share/tally { Row, Totals }
 import ./access
@@ -21,6 +22,7 @@ export query one(user: User, db: State, id: Text) -> ShownLot {
       and result.name == kept.name
       and result.lines == kept.lines
       and result.rows == rows_now(db, kept)
+      and result.price == price_now(db, user, kept)
       and result.sealed_on == kept.seal?.day
       and (kept.seal is none or result.member == kept.seal?.member)
   }
@@ -32,11 +34,12 @@ export query one(user: User, db: State, id: Text) -> ShownLot {
     member: saved.seal?.member else account.name_of(db, user.id),
     lines: saved.lines,
     rows: rows_of(saved, volumes.current(user, db)),
+    price: price_of(saved, access.own_price(db, user)),
     sealed_on: saved.seal?.day,
   }
 }
 
-pub data ListedLot { id: Text, name: Text, totals: Totals, sealed_on: time.Date? }
+pub data ListedLot { id: Text, name: Text, totals: Totals, price: Price?, sealed_on: time.Date? }
 pub ListedLot is fields.Fields
 
 // The newest comes first.
@@ -46,17 +49,19 @@ export query mine(user: User, db: State) -> List<ListedLot> {
       db.lot_at(user.id, listed.id) is some(kept)
         and listed.name == kept.name
         and listed.totals == Totals.of(rows_now(db, kept))
+        and listed.price == price_now(db, user, kept)
         and listed.sealed_on == kept.seal?.day
     }
   }
 
-  current = volumes.current(user, db)
+  (current, own_price) = (volumes.current(user, db), access.own_price(db, user))
   access.own_lot_ids(db, user).map(id => {
     saved = access.own_lot(db, user, id)
     ListedLot {
       id,
       name: saved.name,
       totals: Totals.of(rows_of(saved, current)),
+      price: price_of(saved, own_price),
       sealed_on: saved.seal?.day,
     }
   })
@@ -70,6 +75,15 @@ fn rows_of(saved: Lot, current: VolumeTable) -> List<Row> {
 spec fn rows_now(db: State, kept: Lot) -> [Row] {
   if kept.seal is some(sealed) { return sealed.rows }
   tally.rows_of(kept.typed_lines(), tabulate.table_of(access.accepted_samples(db), db.plan))
+}
+
+fn price_of(saved: Lot, own_price: Price?) -> Price? {
+  if saved.seal is some(sealed) { sealed.price } else { own_price }
+}
+
+// A lot that was sealed with no price never gets one.
+spec fn price_now(db: State, user: User, kept: Lot) -> Price? {
+  if kept.seal is none { db.price_of(user.id) } else { kept.seal?.price }
 }
 
 // Returns the new lot's id.
@@ -111,7 +125,8 @@ export mutation seal(
       and agreed.name == was.name
       and agreed.member == account.name_of(old db, user.id)
       and agreed.lines == was.typed_lines()
-      and agreed.rows == rows_now(old db, was))
+      and agreed.rows == rows_now(old db, was)
+      and agreed.price == (old db).price_of(user.id))
 
   // What's kept is what the member saw.
   claim if succeeds {
@@ -121,6 +136,7 @@ export mutation seal(
       and kept.lines == (old db).lot_at(user.id, agreed.id)?.lines
       and kept.seal?.member == agreed.member
       and kept.seal?.rows == agreed.rows
+      and kept.seal?.price == agreed.price
       and db.lots.differs_only_at(old db.lots, (user.id, agreed.id))
   }
 
@@ -129,11 +145,17 @@ export mutation seal(
   current = one(user, db, id)
   seen.check_unchanged(
     current.statement(),
-    "This lot or its tally has changed since you saw it, so it wasn't sealed. Look at it again first.",
+    "This lot, its tally or your price has changed since you saw it, so it wasn't sealed. Look at it again first.",
   )
   if saved.lines.is_empty() { fail calls.invalid("Add a line before you seal this lot.") }
 
-  sealed = Seal { day: time.date(tx.now + 1m * zone), member: current.member, rows: current.rows }
+  sealed = Seal {
+    day: time.date(tx.now + 1m * zone),
+    member: current.member,
+    rows: current.rows,
+    price: current.price,
+  }
+
   db.put_lot(user.id, id, Lot { ..saved, seal: sealed })
 }
 

@@ -6,10 +6,11 @@ import ../share/tree { Details }
 import ./account { joined, signed_in }
 import ./helpers {
   Ridge, accept, day, enter, felled, line, lines_of, north_ridge, north_ridge_lines,
-  play_on_old_data, remeasure, seen,
+  play_on_old_data, remeasure, seen, set_price,
 }
 import ./lot_lines { correction, kept_line }
 import ./main { play }
+import ./prices
 import ./review
 import ./trees
 
@@ -136,11 +137,13 @@ pub fn sealing(member: TestClient, id: Str, zone: ZoneMinutes = 0) -> calls.Expo
 test "a sealed lot outlasts its felled trees, a restart and any request to change it" {
   play(() => {
     Ridge { ann, fern, id, tree_ids } = north_ridge()
+    set_price(ann, 85.5)
     (as_seen, first_line) = (ann.send(Server.lots.one(id)), kept_line(ann, id, 0))
     ann.send(sealing(ann, id))
     sealed = ann.send(Server.lots.one(id))
     expect sealed.statement() == as_seen.statement() and sealed.sealed_on == day("2027-03-01")
 
+    set_price(ann, 90)
     remeasure(fern, tree_ids[0], 0.3)
     fern.send(Server.review.exclude(seen(fern, tree_ids[1]), "It was hollow."))
     expect ann.send(Server.lots.one(id)) == sealed
@@ -211,6 +214,21 @@ test "sealing is refused if the name, a line, a figure or its basis differs" {
   })
 }
 
+test "sealing is refused if the price was set, changed or cleared since it was seen" {
+  changes: List<(Price?, Price?)> = [(none, 85.5), (85.5, 90), (85.5, none)]
+  (was, now) = each(changes)
+  play(() => {
+    Ridge { ann, id, .. } = north_ridge()
+    set_price(ann, was)
+    as_seen = sealing(ann, id)
+    set_price(ann, now)
+    expect ann.send(as_seen) fails e and e.code == "changed_elsewhere"
+    set_price(ann, was)
+    ann.send(as_seen)
+    expect ann.send(Server.lots.one(id)).price == was
+  })
+}
+
 test "changes that leave the lot reading the same don't stop a seal" {
   play(() => {
     Ridge { ann, fern, id, .. } = north_ridge()
@@ -269,5 +287,24 @@ test "if a seal races a new line and a forester, it keeps just what was seen or 
     (now, is_sealed) = (ann.send(Server.lots.one(id)), replies[0].status() == 200)
     expect (now.sealed_on is not none) == is_sealed and (replies[1].status() == 200) != is_sealed
     expect (now.statement() == as_seen) == is_sealed
+  })
+}
+
+test "if a seal races a new price, it keeps the one that was seen or is refused" {
+  play(() => {
+    Ridge { ann, id, .. } = north_ridge()
+    set_price(ann, 85.5)
+    (as_seen, repricing) = (sealing(ann, id), Server.prices.update(Edit.of(85.5, 90)))
+    replies = simulate(only: [], () => {
+      tasks.map_index(2, i => if i == 0 {
+        ann.post_call(as_seen)
+      } else {
+        ann.post_call(repricing)
+      })
+    })
+
+    (now, is_sealed) = (ann.send(Server.lots.one(id)), replies[0].status() == 200)
+    expect (now.sealed_on is not none) == is_sealed and replies[1].status() == 200
+    expect now.price == if is_sealed { 85.5 } else { 90 }
   })
 }

@@ -56,8 +56,9 @@ pub TreeIndexes is store.Indexes<Text, Private<Tree>> {
 
 pub const max_lots = 100
 
-// All that a sealed lot shows besides its name and lines, so it never needs the table again.
-pub data Seal { day: time.Date, member: Text, rows: List<Row> }
+// All that a sealed lot shows besides its name and lines, so it never needs the table or its
+// member's price again.
+pub data Seal { day: time.Date, member: Text, rows: List<Row>, price: Price? = none }
 
 pub data Lot {
   name: LotName,

@@ -17,7 +17,7 @@ pub view SealButton(lot: ShownLot) {
   fn seal() {
     // This is read before asking, since the question covers the tally.
     seen = @decision.seen
-    detail = "It will keep its name, lines, figures and labels for good, whatever happens to the table. You can't reopen it, though you can copy it."
+    detail = "It will keep its name, lines, figures, labels and any value for good, whatever happens to the table or your price. You can't reopen it, though you can copy it."
     if await dialog.confirm("Seal this lot?", detail: detail, accept: "Seal it") {
       await Server.lots.seal(seen, device_zone())
     }

@@ -1,1 +1,2 @@
 .row-link { overflow-wrap: anywhere }
+form { align-content: space-between }

@@ -21,25 +21,27 @@ view MyLotsScreen() at "/lots" in Shell {
       <h1>"My lots"</h1>
       <p>"Tally standing trees by the table, and seal them for a buyer. Only you can see these."</p>
     </hgroup>
-    <form
-      class="card"
-      key={1}
-      on.submit={
-        id = await Server.lots.add(form)
-        form.reset()
-        router.push("/lots/{id}")
-      }
-    >
-      <Field label="Name of a new lot" name="name" required/>
-      <footer><button class="primary"><Icon name={icons.plus}/>"Start the lot"</button></footer>
-    </form>
-    <PriceForm saved={@price}/>
+    <div class="columns">
+      <form
+        class="card"
+        key={1}
+        on.submit={
+          id = await Server.lots.add(form)
+          form.reset()
+          router.push("/lots/{id}")
+        }
+      >
+        <Field label="Name of a new lot" name="name" required/>
+        <footer><button class="primary"><Icon name={icons.plus}/>"Start the lot"</button></footer>
+      </form>
+      <PriceForm saved={@price}/>
+    </div>
     <DataTable table={@table} label="Lots" empty="You haven't started a lot yet.">
       view cell(row, field) {
         match field {
           "name" => <a class="row-link" href="/lots/{row.id}">{row.name}</a>
           "trees" => "{trees_text(row.totals.trees())}"
-          "total" => <Total totals={row.totals}/>
+          "total" => <Total totals={row.totals} price={row.price}/>
           else => "{seal_text(row.sealed_on)}"
         }
       }

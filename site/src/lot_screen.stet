@@ -39,7 +39,7 @@ view LotScreen(id: Text) at "/lots/{id}" in Shell {
     </header>
     <div class="summary" role="status">
       <p class="muted">"Total for {trees_text(@totals.trees())}"</p>
-      <p><Total totals={@totals}/></p>
+      <p><Total totals={@totals} price={@lot.price}/></p>
     </div>
     if @lot.sealed_on is none { <div class="entry"><AddLines lot_id={id}/></div> }
     <section class="stack">
