@@ -5,7 +5,7 @@ import ./account { joined, sign_in_by_form, signed_in }
 import ./helpers { Ridge, accept, enter, north_ridge, price_of, set_price }
 import ./lot_lines
 import ./lots { sealing }
-import ./main { play }
+import ./main { play, play_on }
 
 with scenarios, test_tabs
 
@@ -221,6 +221,31 @@ test "a sealed lot keeps its value or its lack of one, and its copy follows the 
     expect values_at(tab, "/lots") == [first_value]
       and values_at(tab, "/lots/{id}") == [first_value]
   })
+}
+
+// A scene of commit efc67ca saved these, with idempotency keys of its own. Ann has a sealed lot of
+// 2.400 m³, and an open copy of it.
+const old_state_0: [u8] = embed "old_lots/state.0"
+const old_state_1: [u8] = embed "old_lots/state.1"
+const old_state_end: [u8] = embed "old_lots/state.end"
+
+test "of the lots from before there were prices, only an open one gets a value" {
+  play_on(
+    [
+      ("data/state.0", old_state_0),
+      ("data/state.1", old_state_1),
+      ("data/state.end", old_state_end),
+    ],
+    () => {
+      tab = signed_in("ann").open_tab("/lots")
+      expect tab.value(field) == "" and tab.texts(css(".total")) == ["2.400 m³", "2.400 m³"]
+      save_price(tab, "70")
+      expect tab.texts(css("td")) == [
+        "North ridge", "10 trees", "2.400 m³ Value 168.00 at 70.00 per m³", "Not sealed",
+        "North ridge", "10 trees", "2.400 m³", "Sealed on Mar 1, 2027",
+      ]
+    },
+  )
 }
 
 test "a seal is stopped once if the price changes while it asks" {
