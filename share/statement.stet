@@ -15,7 +15,14 @@ pub data ShownLot {
 }
 
 // It has no revisions, so only a difference that the member could see stops a seal.
-pub data Statement { id: Text, name: LotName, member: Text, lines: List<Line>, rows: List<Row>, price: Price? }
+pub data Statement {
+  id: Text,
+  name: LotName,
+  member: Text,
+  lines: List<Line>,
+  rows: List<Row>,
+  price: Price?,
+}
 
 pub fn ShownLot.statement(self) -> Statement {
   Statement {

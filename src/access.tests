@@ -6,7 +6,9 @@ import ../share/sizes { TreeSize }
 import ../share/statement { ShownLot }
 import ../share/tree { Details }
 import ./account { joined, signed_in }
-import ./helpers { Ridge, accept, enter, felled, forester, line, north_ridge, remeasure, seen, set_price }
+import ./helpers {
+  Ridge, accept, enter, felled, forester, line, north_ridge, remeasure, seen, set_price,
+}
 import ./lot_lines { correction, kept_line }
 import ./lots { removal, sealing }
 import ./main { play }
@@ -106,7 +108,8 @@ test "a grower can't tell whose an accepted tree is" with scenarios {
 }
 
 // The first test lets staff see anyone's data, so these two hold them to the same as a grower.
-test "nobody else can tell that a member has a lot or a price, even a forester or an admin" with scenarios {
+test "nobody else can tell that a member has a lot or a price, even a forester or an admin"
+    with scenarios {
   set_time_limit(20m)
   two_worlds.run(play, worlds => {
     (ann, outsiders) = (joined("ann"), [joined("bo"), forester(), signed_in("admin")])

@@ -1,16 +1,18 @@
-// Proves that what a member is told doesn't depend on what's hidden in another's tree or lot.
-// Nothing calls this code. Each function asks, changes the tree or the lot, and asks again.
+// Proves that what a member is told doesn't depend on what's hidden in another's tree, lot or
+// price. Nothing calls this code. Each function asks, changes one of those, and asks again.
 import calls { CallError, Seen }
 import error
 import server/backend { User }
 import server/private_rows { Private }
 import ../share/cells { VolumeTable }
 import ../share/measures { Volume }
+import ../share/price { Price }
 import ../share/sizes { TreeSize }
 import ../share/statement { ShownLot }
 import ../share/tree { Version }
 import ./access
 import ./lots { ListedLot }
+import ./prices
 import ./review { Queue }
 import ./roles { Role }
 import ./state { Lot, State, Tree }
@@ -81,6 +83,7 @@ data TableReplies {
   current: Outcome<VolumeTable>,
   behind: Outcome<List<Volume>>,
   lot: Outcome<ShownLot>,
+  price: Outcome<Price?>,
 }
 
 fn ask_about_table(db: State, user: User, size: TreeSize, lot_id: Text) -> TableReplies {
@@ -88,6 +91,7 @@ fn ask_about_table(db: State, user: User, size: TreeSize, lot_id: Text) -> Table
     current: outcome(() => volumes.current(user, db)),
     behind: outcome(() => volumes.behind(user, db, size)),
     lot: outcome(() => lots.one(user, db, lot_id)),
+    price: outcome(() => prices.mine(user, db)),
   }
 }
 
@@ -131,4 +135,21 @@ pub fn others_lots_leave_no_trace(
   (samples_after, after) = (access.accepted_samples(db), ask_about_table(db, user, size, asked_id))
   prove identical(samples_before, samples_after)
   proof_only(identical(before, after))
+}
+
+// Whatever the user's role, another's price may be set, changed or cleared.
+pub fn others_prices_leave_no_trace(
+  edit db: State,
+  user: User,
+  size: TreeSize,
+  lot_id: Text,
+  member_id: Text,
+  other: Price?,
+) -> ProofOnly<Bool> fails nothing {
+  claim result
+
+  if member_id == user.id { return proof_only(true) }
+  before = ask_about_table(db, user, size, lot_id)
+  db.set_price(member_id, other)
+  proof_only(identical(before, ask_about_table(db, user, size, lot_id)))
 }

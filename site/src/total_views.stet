@@ -27,7 +27,9 @@ pub view Total(totals: Totals, price: Price?) {
       <span class="badge {tone(caveat)}">{caveat_text(caveat)}</span>
     }
     if price is some(per_unit) {
-      <span class="value">"Value {money_text(totals.value_at(per_unit))} at {money_text(per_unit)} per m³"</span>
+      <span class="value">
+        "Value {money_text(totals.value_at(per_unit))} at {money_text(per_unit)} per m³"
+      </span>
     }
   </span>
 }
