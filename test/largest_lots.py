@@ -16,7 +16,7 @@ def liters_of(width, height):
 
 def statement_of(lot):
     lines = [kept["line"] for kept in lot["lines"]]
-    parts = {name: lot[name] for name in ("name", "member", "rows")}
+    parts = {name: lot[name] for name in ("name", "member", "rows", "price")}
     return parts | {"id": lot["version"]["id"], "lines": lines}
 
 
@@ -26,6 +26,7 @@ with server() as admin:
         admin.accept(admin.call("trees/add", details=tree | {"felled_on": "2020-01-01"}))
 
     ann = invited(admin, "ann")
+    ann.timed("prices/update", change={"now": 99999.99})
     lot_id = ann.call("lots/add", name="North ridge")
     text = "".join(f"{width}\t{height}\t999\n" for width, height in LINES[:-1])
     ann.timed("lot_lines/paste", id=lot_id, text=text)
@@ -39,10 +40,12 @@ with server() as admin:
 
     copies = [ann.call("lots/duplicate", id=lot_id) for _ in range(99)]
     ann.timed("lots/seal", seen=statement_of(ann.timed("lots/one", id=lot_id)), zone=0)
+    ann.call("prices/update", change={"was": 99999.99, "now": 85.5})
 
 with server(), chromium_tab() as send:
     listed = ann.timed("lots/mine")
     assert [lot["id"] for lot in listed] == copies[::-1] + [lot_id]
+    assert [lot["price"] for lot in listed] == [85.5] * 99 + [99999.99]
     for lot in listed:
         parts = lot["totals"]["measured"], lot["totals"]["estimated"]
         assert sum(part["trees"] for part in parts) == 1_998_000
@@ -56,6 +59,8 @@ with server(), chromium_tab() as send:
 
 first = " ".join(sheets[0])
 assert all(words in first for words in ("North ridge", "ann", "Sealed on", "estimated")), first
+hundredths = (sum(999 * liters_of(*size) for size in LINES) * 9_999_999 + 500) // 1000
+assert f"Value {hundredths // 100:,}.{hundredths % 100:02} at 99,999.99 per m³" in first, first
 
 # Each row is whole, on a sheet that has the headings.
 printed = []
