@@ -65,6 +65,7 @@
 - A pasted line has a width, a height and perhaps a count, parted by tabs or spaces. A point or a comma marks a decimal, and a count has only digits. Tabs part its cells, and a cell with nothing but spaces is empty. An empty cell before a number makes the line bad, even at its start, and one after the last number is ignored. Lines of only tabs and spaces are skipped, and a paste with nothing else is refused. A refused paste keeps its text, and names the first bad line, or else the first that doesn't fit, counting blank lines.
 - A tally has a row for each size, narrowest first and then shortest. Its total is the measured and the estimated volume added, and its suspicious trees are among those. An open lot follows the table and its member's price.
 - Each member has one price per m³, or none, as at the start. They set, change or clear it on My lots. It's from 0.01 to 99,999.99, with at most two decimals, and anything else is refused with a message that says so. No currency is named.
+- A typed price is read as the device's language writes numbers, so in English 1,332 is 1332.00. Saving an empty field clears the price.
 - A value is rounded once, and a half goes up. It's shown with the total and its caveats, on the lot's screen, in the list and on paper, as "Value 1,332.00 at 200.00 per m³". With no price there's no value.
 - A change of price is stopped once if the price was changed on another device meanwhile.
 - Removing a lot is refused if it has been renamed or sealed, or its lines have changed, since the member saw it.

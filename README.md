@@ -3,7 +3,7 @@
 A cedar cooperative's timber table, built from the trees that its members fell. It shows which figures are measured, estimated or suspicious, and which sizes need measuring.
 
 - **Growers** look up a standing tree, see what's behind its figure, and print, download or copy from the table. They enter and correct their own felled trees.
-- **Every member** can tally lots of standing trees under My lots, and seal, print or download one for a buyer. Nobody else can see them.
+- **Every member** can tally lots of standing trees under My lots, and seal, print or download one for a buyer. They can give one price per m³, at which their open lots are valued, and which a lot keeps once it's sealed. Nobody else can see their lots or their price.
 - **Foresters** also accept or exclude each tree, having seen what it would do to the table. They choose which sizes are wanted, and invite or disable growers.
 - **Admins** are foresters who also give out roles, under People in the account menu. They can demote or disable each other.
 
@@ -31,6 +31,7 @@ Whichever mutation is called, and by whomever:
 - Only a forester changes the measuring plan, or sets someone else's name.
 - A new tree never leaves its grower with more than 1,000 waiting. That goes by an index of the waiting trees, which is only tested to have the right ones.
 - Only its member makes, changes or removes a lot, and a new one never leaves them with more than 100.
+- Only its member sets, changes or clears a price.
 - A sealed lot never changes, though it can be removed. Sealing doesn't change a lot's name or lines, and no lot is sealed from the start.
 
 Of the five mutations that change trees today:
@@ -60,10 +61,16 @@ Of lots:
 - A tally has one row for each nearest size of its lines, narrowest first and then shortest. A row has all the trees of that size, with the table's figure and labels or no figure, and the rows' trees add up to the lines'.
 - The measured, the estimated and the suspicious volume are each trees times figure, added over those rows. Each tree is measured, estimated or without a figure, and only one of those.
 - A total is the measured and the estimated volume added. It comes with a caveat for each of estimated, suspicious and missing just if it has such trees, and with the right amount. Drawing those beside it is only tested.
-- Sealing succeeds just if the lot is the caller's, is open and has lines, and the request has its name, member's name, lines and rows as they are now. It keeps just those, and changes no other lot. Which day it records is only tested.
+- Sealing succeeds just if the lot is the caller's, is open and has lines, and the request has its name, member's name, lines, rows and price as they are now. It keeps just those, and changes no other lot. Which day it records is only tested.
 - A copy is open, with the same name and lines. Removing a lot succeeds just if it's the caller's and the request has its current revision.
 - Adding a line succeeds just if the lot is the caller's, is open and has fewer than 2,000, and puts it last. A paste adds all the lines that were read from it, or changes nothing. Reading its text, and taking a blank count as 1, are only tested.
 - Correcting or removing a line changes no other line of its lot, and needs the line and its revision as they are now. That it isn't refused otherwise is only tested.
+
+Of prices:
+- A member who asks for their price gets their own. Another's makes no difference to that, to the table, or to a lot that they open, whatever anyone's role is.
+- A change of price saves what was sent, and only over the price that was seen. It changes no other price and no lot, and a refused one changes nothing. That a good one isn't refused is only tested.
+- By itself and in the list, an open lot comes with its member's price as it is now. A sealed one comes with the price that it was sealed at, or with none if it had none.
+- A value is the total times the price, to the nearest 0.01, and a half goes up. That the page draws it with that total and that price, and that the largest fits, are only tested.
 
 ## What the compiler checks
 
@@ -80,6 +87,9 @@ Of lots:
 - That the page sends the revision that was seen, that an edit doesn't overwrite a newer one, and what happens in a race, a lost reply, a crash or a restart.
 - That the list of lots leaves none out, is newest first, and gives nothing away about another's lots or trees. That a mutation on another's lot gets the same refusal as on one that doesn't exist.
 - Making and renaming a lot, the limits on a name and a line, that each change raises a lot's revision, and that a removed line's id isn't used again.
+- The limits on a price, its form and its messages, and that the list of lots and the replies to mutations give nothing away about another's.
+- That a pasted line is refused if an empty cell comes before a number, which is tried for every row of five cells that are empty, a space or a number.
+- That lots which were saved before there were prices still open, and that a sealed one gets no value.
 - A lot's screens, printout and download, and that the page seals the tally that it showed. A row's own volume is worked out there, so it's only tested too.
 - That the first click on a cell looks it up, at a laptop's and a phone's size.
 - The forester's preview, which is compared with what accepting then does, and the list of sizes to measure.
@@ -87,17 +97,17 @@ Of lots:
 - The page, including that it labels estimates in the table, the lookup, a cell's explanation and chart, the two lists, the preview and the download. The colors and the screen's layout were only looked at.
 - That each cell is copied and printed in its place with its labels, for generated tables and the largest, and that it's printed at one size, within an A4 sheet's width. Only Chromium is tried.
 
-The table, a lot's tally and the server's trees are also compared with plain models, on generated trees, lines and steps.
+The table, a lot's tally and value, and the server's trees are also compared with plain models, on generated trees, lines and steps.
 
 `stet test` notes that the access test has nothing to compare in `review/waiting_count`. That's because it gives every grower 0, which is proved, and tested by a scene with and without another's tree. It also notes that the leak test for trees that aren't accepted found no arguments for `reset/set_password`. The leak tests do call that with wrong codes, and compare its refusals, but not its reply to a real code.
 
-Four scripts run the built server. One fills the largest table, with 1,073 cells and about 3,200 trees. In another, growers enter more trees than the server has room to copy, and the table and the queue still have to answer. The third prints the largest table as a PDF, and checks that each figure is on one sheet, with its label and both its headings. The fourth fills 100 lots with 2,000 lines each, and reads back all 1,073 rows of one from a PDF.
+Four scripts run the built server. One fills the largest table, with 1,073 cells and about 3,200 trees. In another, growers enter more trees than the server has room to copy, and the table and the queue still have to answer. The third prints the largest table as a PDF, and checks that each figure is on one sheet, with its label and both its headings. The fourth fills 100 lots with 2,000 lines each, and reads back the value and all 1,073 rows of one from a PDF.
 
 The table is worked out afresh for each query, which takes 0.1 s with 250,000 trees waiting. A list of trees is sent whole, so All trees stops opening at about 100,000 trees with the longest notes, and would then need paging. Open lots are tallied afresh too, and a list of 100 full ones takes 0.1 s.
 
 ## Reading the code
 
-Start with src/state.stet, which has the saved data and its rules, and src/access.stet, which says who may see and do what. src/tabulate.stet makes the table, using median, estimates and suspicion.stet. share/tally.stet tallies a lot, and src/lots.stet seals it. src/privacy.stet proves what a member can't learn. The page starts in site/src/app.stet, and share/ has what both sides use.
+Start with src/state.stet, which has the saved data and its rules, and src/access.stet, which says who may see and do what. src/tabulate.stet makes the table, using median, estimates and suspicion.stet. share/tally.stet tallies and values a lot, and src/lots.stet seals it. src/privacy.stet proves what a member can't learn. The page starts in site/src/app.stet, and share/ has what both sides use.
 
 The page uses Stet's look, data tables and their grid, dialogs, toasts, menus and icons. It leaves out tooltips, since a cell's explanation has to work on a phone, and tabs, since each screen has an address. The plan's ranges are selects and not range sliders, so that an exact size is easy to pick. The printout's bands are plain tables, since a data table draws only a page or the rows in view, and cuts off a figure that's wider than its column. So is a lot's tally, which as a data table printed only 26 of 1,073 rows. A lot's lines are corrected in a dialog and not in the grid, whose editing and pasting go by keys that a phone lacks. Stet has no part for charts, so a row's chart is drawn by hand.
 
