@@ -21,56 +21,68 @@ Then open http://127.0.0.1:8081 and sign in. Joining is by invitation only. To l
 
 ## What's proved
 
-These are about calls that return. They trust Stet's store, and that signing in gives a call its real user and role.
+These rules hold for each request that the server finishes. They trust Stet's store, and that signing in gives a request its real user and role. They cover what's saved and worked out. How the page draws or prints any of it is only tested.
 
-Whichever mutation is called, and by whomever:
+A revision is a mark that goes up each time a tree, a lot or a line changes. A request names the one that was seen, so that an old screen can't overrule a newer change.
+
+Whatever anyone sends:
 - Only its grower enters, edits or removes a tree, and it stays theirs.
 - A new or edited tree waits. Only a forester accepts or excludes it, in their own name.
-- Each change to a tree gives it a later revision, so editing it back doesn't bring back an old one.
+- Each change to a tree gives it a later revision, even an edit that puts it back as it was.
 - A new or edited tree was felled in 1900 or later.
 - Only a forester changes the measuring plan, or sets someone else's name.
-- A new tree never leaves its grower with more than 1,000 waiting. That goes by an index of the waiting trees, which is only tested to have the right ones.
+- A new tree never leaves its grower with more than 1,000 waiting. They're counted from an index, which is only tested to have the right ones.
 - Only its member makes, changes or removes a lot, and a new one never leaves them with more than 100.
 - Only its member sets, changes or clears a price.
 - A sealed lot never changes, though it can be removed. Sealing doesn't change a lot's name or lines, and no lot is sealed from the start.
 
-Of the five mutations that change trees today:
-- Accepting, excluding or removing succeeds just if the right person asks, and names the tree's current revision. It then does what was asked, and to no other tree.
-- Entering or editing saves what its grower typed, and changes no other tree. A felling day is refused if it's before 1900, or later than the date at UTC+14, unless the tree is saved unchanged. A new tree is refused only for its day, or for the limit above.
+Of changing a tree:
+- Accepting, excluding or removing succeeds exactly when the right person asks, and names the tree's current revision. It then does what was asked, and to no other tree.
+- Entering or editing saves what its grower typed, and changes no other tree.
+- A felling day is refused if it's before 1900 or hasn't begun anywhere on Earth, unless the tree is saved unchanged. A new tree is refused only for its day, or for the limit of 1,000.
 
-Of what the queries give:
-- The whole tree is given only to its grower or a forester. On a tree's own screen and in the queue, its details, status and revision are all those that are saved. A grower's list has only their own trees.
-- A forester's count of waiting trees is exact, and their queue has the ten with the lowest ids, or all of them if there are fewer.
-- A grower who asks for a tree, everyone's trees, the queue or its count gets the same reply or refusal, whatever happens to another's tree.
-- The table, and the volumes behind a cell, are made from each accepted tree once, and from no other. A tree counts with the numbers that its review recorded, in the nearest size. Nothing else about it, such as its grower or its note, makes any difference to them.
+Of who sees a tree:
+- The whole tree is given only to its grower or a forester. On its own screen and in the queue for review, it has the details, status and revision that are saved. A grower's list has only their own trees.
+- A forester's count of waiting trees is exact. Their queue has the first ten by id, or all of them if there are fewer.
+- A grower learns nothing of another's tree by asking for a tree, everyone's trees, the queue or its count.
+- The table, and the volumes behind a cell, are made from each accepted tree once, and from no other. A tree counts in its nearest size, with the numbers that the forester accepted. Its grower, its note and its day make no difference.
 
-Of the table, for any list of accepted trees:
-- Each size in the plan has exactly one cell, as does each size that has a tree, and every other size within the table's edges.
+Of the table, whichever trees are accepted:
+- The table takes in the plan's sizes and every tree's size, and each size within its edges has exactly one cell.
 - A cell's count is the number of trees of its size.
-- It's measured just if it has trees, and then shows their middle volume.
-- Otherwise it's estimated just if there's a measured cell on both sides at its height. The estimate is on the line between the nearest two, to the nearest liter, and is never beyond them.
-- It's flagged just if a larger size holds less, or a smaller one holds more.
+- It's measured exactly when it has trees, and then shows their middle volume.
+- Otherwise it's estimated exactly when there's a measured cell on both sides at its height. The estimate is on the line between the nearest two, to the nearest liter, and is never more than both or less than both.
+- It's flagged exactly when a larger size holds less, or a smaller one holds more.
 - No plan changes or hides a size's figure, count or flag.
-- A cell needs measuring just when NOTES.md says, so a suspicious one always does.
-- The bands that it's printed in have each of its sizes once, with all the heights and 12 widths to a band, narrowest first. Only the last can have fewer. Drawing them is only tested.
-- The range of measurements that's worked out for a size holds just the trees that can be entered, and would count toward it.
+- A cell needs measuring exactly when NOTES.md says, so a suspicious one always does.
+- For printing, the table is cut into bands of 12 widths and all the heights, narrowest first. Each size is in one band, and only the last band can be narrower.
+- The range of widths and heights that's given for a size holds the trees that would count toward it, and no others.
 
-Of lots:
-- A lot is given only to its member, whatever anyone's role is, and their list has only their own. Another's lot makes no difference to the table, the volumes behind a cell, or the reply or refusal when they ask for a lot.
-- An open lot's tally comes from its lines and the table as it is now. A sealed one's rows, day and member's name come from its seal alone. The list has the totals of the same rows.
-- A tally has one row for each nearest size of its lines, narrowest first and then shortest. A row has all the trees of that size, with the table's figure and labels or no figure, and the rows' trees add up to the lines'.
-- The measured, the estimated and the suspicious volume are each trees times figure, added over those rows. Each tree is measured, estimated or without a figure, and only one of those.
-- A total is the measured and the estimated volume added. It comes with a caveat for each of estimated, suspicious and missing just if it has such trees, and with the right amount. Drawing those beside it is only tested.
-- Sealing succeeds just if the lot is the caller's, is open and has lines, and the request has its name, member's name, lines, rows and price as they are now. It keeps just those, and changes no other lot. Which day it records is only tested.
-- A copy is open, with the same name and lines. Removing a lot succeeds just if it's the caller's and the request has its current revision.
-- Adding a line succeeds just if the lot is the caller's, is open and has fewer than 2,000, and puts it last. A paste adds all the lines that were read from it, or changes nothing. Reading its text, and taking a blank count as 1, are only tested.
-- Correcting or removing a line changes no other line of its lot, and needs the line and its revision as they are now. That it isn't refused otherwise is only tested.
+Of a lot's tally:
+- An open lot's tally comes from its lines and the table as it is now. A sealed one's rows, day and member's name come from its seal alone. The list of lots has the totals of the same rows.
+- A tally has one row for each size among its lines, narrowest first and then shortest, and each tree is in one row. That a line is given its nearest size is only tested.
+- A row has the table's figure for its size, or none, and says whether it's an estimate. That it gets the table's "suspicious" label is only tested.
+- The measured, the estimated and the suspicious volume are each trees times figure, added over the rows of that kind. Each tree is measured, estimated or without a figure, and only one of those.
+- A total is the measured and the estimated volume added. It comes with the estimated volume, the suspicious volume and the number of trees with no figure, each exactly when there are such trees.
+
+Of seeing and changing a lot:
+- A lot is given only to its member, whatever anyone's role is, and their list has only their own. They learn nothing of another's lot from the table, from the volumes behind a cell, or by asking for a lot.
+- A member can seal a lot exactly when it's theirs, is open and has lines, and the request has its name, member's name, lines, rows and price as they are now. The seal keeps those, and changes no other lot. Which day it records is only tested.
+- They can remove a lot exactly when it's theirs, and they name its current revision.
+- They can add a line exactly when the lot is theirs, is open and has fewer than 2,000. It goes last.
+- A paste adds all the lines that were read from it, or changes nothing.
+- Correcting or removing a line changes no other line of its lot. A line is removed only if it's still as it was seen, and corrected only if what its form began with is still current.
+- A copy is open, with the same name and lines.
 
 Of prices:
-- A member who asks for their price gets their own. Another's makes no difference to that, to the table, or to a lot that they open, whatever anyone's role is.
-- A change of price saves what was sent, and only over the price that was seen. It changes no other price and no lot, and a refused one changes nothing. That a good one isn't refused is only tested.
+- A member who asks for their price gets their own. Whatever their role is, they learn nothing of another's from that, from the table, or from a lot that they open.
+- A change of price saves what was sent, and only if the price is still the one that was seen. It changes no other price and no lot, and a refused one changes nothing.
 - By itself and in the list, an open lot comes with its member's price as it is now. A sealed one comes with the price that it was sealed at, or with none if it had none.
-- A value is the total times the price, to the nearest 0.01, and a half goes up. That the page draws it with that total and that price, and that the largest fits, are only tested.
+- A value is the total times the price, to the nearest 0.01, and a half goes up. That the largest value doesn't overflow is only tested.
+
+The rules on lots and prices share two gaps, where there are only tests:
+- That a line has the numbers that were typed or pasted, with 1 for a blank count, and that the form for correcting it begins with its numbers and revision.
+- That a good request isn't refused, for a paste, a copy, correcting or removing a line, and a change of price.
 
 ## What the compiler checks
 
