@@ -31,3 +31,46 @@ All of it was on the built server or in scenes, and Chromium was the only browse
 - **Twice, and at once:** double clicks, double taps and a held key on Remove line, and double clicks on Accept. Eight pastes at once at the limit on lines, 130 new lots from eight callers, stale corrections and prices, Back during a question, and random steps on six screens.
 - **Restarts:** a kill during pastes, which kept each one that was answered, and a journal cut short, which the server refused to open.
 - **Size:** 15,000 accepted trees in all 1,073 cells, and 98 sealed lots of 2,000 lines. Each of seven screens opened within 1.5 s.
+
+## 2027-01-08, a second review, of commit b4082e1
+This looked where the first didn't, and found four small bugs. None loses data, leaks any, or saves a wrong figure. The code hasn't changed, so the two bugs above are still open.
+
+### Bugs
+Each starts with the ticket's three accepted trees: 20 cm × 16 m with 0.240, 32 cm × 16 m with 0.600, and 24 cm × 18 m with 0.300.
+
+1. **If the table gains a narrower column, the selection moves to other sizes, and those are copied.**
+   - Input: Ann clicks 24 cm × 16 m, and shift-clicks 32 cm × 16 m. A forester accepts a tree of 8 cm × 10 m with 0.025. Two seconds later Ann presses Ctrl+C.
+   - Right answer: "0.360 estimate suspicious", "0.480 estimate" and "0.600". Those are the cells that she chose, and none has changed.
+   - What it did: it copied "0.240", "0.360 estimate suspicious" and "0.480 estimate", which are 20 to 28 cm. The selection's outline had moved, but there was no notice, and a copy has no widths to check it by. With only 24 cm chosen, it copied "0.240" while the lookup still showed 0.360.
+
+2. **The review queue shows and prints a suspicious figure with no label.**
+   - Input: Ann enters 24 cm × 18 m with 0.500. A forester opens Review, and prints it from the browser.
+   - Right answer: the cell's present 0.300 is called suspicious, as it is in the table. NOTES.md says that a suspicious figure "never loses its label, on paper or when copied".
+   - What it did: it printed "Now 0.300 m³ from 1 tree", "If accepted 0.400 m³ from 2 trees" and "It would raise no flag". The word "suspicious" is nowhere on the sheet, so the forester can't tell that the cell is flagged, or that this tree would clear it.
+
+3. **Where a comma marks a decimal, a volume of 1 m³ or more is refused if it has its usual three decimals.**
+   - Input: on a device that's set to French, Swedish, German or Spanish, Ann enters 40 cm × 20 m with the volume 1,255.
+   - Right answer: 1.255 is saved. It's within a tree's limits, 0,425 and 1,25 are saved there, and the other reading, 1255, is over the limit of 100.
+   - What it did: it refused it with "That could be two numbers. Write 1255 or 1,2550." In German and Spanish it refuses 1.255 too. So a German grower can't correct the edit form's own 1.250 to 1.255 with either mark. Adding a fourth decimal works.
+
+4. **Searching for a size as the list writes it finds nothing.**
+   - Input: on To measure, whose first row is "24 cm × 16 m", Ann searches for that, or for "24 cm".
+   - Right answer: that row is found, since it has those very words.
+   - What it did: it said "No results", as if that size weren't wanted. "24 16" finds it. My trees does the same for a tree's "40.0 cm × 20.0 m" or "1.255 m³", and My lots finds no lot by "Not sealed" or its total.
+
+### For the owner to decide
+- If the mail relay refuses an invitation's address, only the server's log says so. Inviting succeeds, so the forester isn't told that no link went out.
+- Printing To measure gives only the page that's shown, which was 25 of 60 sizes, though it's a list to take to the forest.
+- Dragging across the table's cells selects only the first. Shift with a click or an arrow key selects a block, but the page doesn't say so. Ctrl+Insert copies nothing, and nor did Ctrl+C as a Russian keyboard sends it.
+- In English, the lookup erases a width of 20,5 or 20.55 when the field is left, and doesn't say why. A paste takes 20,5.
+
+### What I tried
+All of it was on the built server, with Chromium as the only browser and no real phone.
+- **Accounts:** two admins demoting each other at once, 150 times, which always left one. Old links and sessions after a second invitation, a new password or being disabled. A stranger asking to reset an invited address, odd addresses, and a restart after the first admin was demoted and had changed their password.
+- **Open screens:** being demoted or disabled, another member's session taking over the browser, Back after signing out, and requests from another site. Two edits of the plan, and a lot sealed or changed elsewhere while it's being corrected or removed. Typing the next line or tree on a slow connection, where any missed keys were reported.
+- **Mail:** a relay on this machine that refused, deferred or stalled on some addresses among good ones, and a kill while it was down. The good ones arrived, and a withdrawn invitation didn't.
+- **Input:** volumes in six languages, felling days in six time zones, years of five digits, markup and invisible characters in a lot's name, and clearing a price over bad text.
+- **The table and paper:** copying by mouse and keys as the table grows, the lookup as it shrinks, printing in dark mode, and a forester's screens at a width of 360.
+- **Storage:** a file size limit reached during saves, which kept exactly the 402 lines that were answered, and a second server on the same data, which waited.
+- **Size:** 149,769 suspicious pairs opened in 0.8 s. With 15,000 trees and 18 screens following changes, adding a line took about 0.1 s and Accept about 1 s.
+- **Not tried:** backing up and restoring, since this copy of Stet couldn't make out/backup. `stet release` passed.
