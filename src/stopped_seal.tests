@@ -1,8 +1,14 @@
 // When a try at sealing is stopped, so that its member can look again.
+import calls { Edit }
 import test_tabs { BrowserTab, css }
 import server/scenarios { wait }
-import ./helpers { Ridge, accept, enter, north_ridge, set_price }
+import ../share/measures { Centimeters, CubicMeters }
+import ../share/price { Money }
+import ./helpers { Ridge, accept, enter, line, north_ridge, seen, set_price }
+import ./lot_lines
+import ./lots
 import ./main { play }
+import ./trees
 
 with scenarios, test_tabs
 
@@ -12,14 +18,19 @@ fn add_line(tab: BrowserTab, width: Str, height: Str) {
   tab.click("Add the line")
 }
 
+fn is_try_stopped(tab: BrowserTab) -> Bool {
+  tab.click("Seal")
+  tab.click("Seal it")
+  wait(1s)
+  if tab.has_text(css("hgroup"), "Sealed on") { return false }
+  expect tab.has_text(css("#notices"), "has changed since")
+  true
+}
+
 // Tries until the lot is sealed, and returns how many of the tries were stopped.
 fn stops_before_sealed(tab: BrowserTab) -> Int {
   for stops in 0..3 {
-    tab.click("Seal")
-    tab.click("Seal it")
-    wait(1s)
-    if tab.has_text(css("hgroup"), "Sealed on") { return stops }
-    expect tab.has_text(css("#notices"), "has changed since")
+    if not is_try_stopped(tab) { return stops }
   }
 
   panic("the lot can't be sealed")
@@ -76,4 +87,133 @@ test "a seal isn't stopped by the member's own lines, or a tree that leaves the 
     wait(11m)
     expect stops_before_sealed(tab) == 0 and total(tab) == ["4.500 m³"]
   })
+}
+
+// ## Any mix of the member's doing and others'
+
+type Own =
+  | nothing
+  | add
+  | paste
+  | correct
+  | save_line_unchanged
+  | remove
+  | rename
+  | save_name_unchanged
+  | cancel_sealing
+  | leave_and_return
+  | idle
+
+type Small = Int where 0 <= it <= 2
+type Other = nothing | tree(Small) | far_tree | last_tree_removed | price(Small) | line | name
+
+// Whether the other's change comes before the member's, or while hers or its answer is on its way.
+type Timing = before | request_late | reply_late
+
+data Step { other: Other, own: Own, timing: Timing, tries_if_changed: Bool }
+type Steps = List<Step> where it.size <= 4
+
+fn is_saved(own: Own) -> Bool {
+  own is not :nothing | :cancel_sealing | :leave_and_return | :idle
+}
+
+// Her lines are 22 m tall, which no drawn tree is, so they neither hide nor bring another's change.
+fn do_own(tab: BrowserTab, own: Own, number: Int) {
+  match own {
+    :nothing => {}
+    :add => add_line(tab, "{40 + number * 4}", "22")
+    :paste => {
+      if not tab.is_visible("Add these lines") { tab.click("Paste many lines") }
+      tab.type("Lines to add", "12 22\n16 22 3")
+      tab.click("Add these lines")
+    }
+    :correct | :save_line_unchanged => {
+      tab.click("Correct line 7")
+      if own is :correct { tab.type(css("#corrected-line"), "{60 + number * 4}") }
+      tab.click("Save")
+    }
+    :remove => tab.click("Remove line 7")
+    :rename | :save_name_unchanged => {
+      tab.click("More")
+      tab.click("Rename")
+      if own is :rename { tab.type("Name", "Ridge {number}") }
+      tab.click("Save")
+    }
+    :cancel_sealing => {
+      tab.click("Seal")
+      tab.click("Cancel")
+    }
+    :leave_and_return => {
+      tab.click("My lots")
+      tab.click(css(".row-link"))
+    }
+    :idle => wait(11m)
+  }
+}
+
+// Returns whether the lot then reads differently.
+fn do_other(edit ridge: Ridge, other: Other) -> Bool {
+  (ann, fern, id) = (copy ridge.ann, copy ridge.fern, copy ridge.id)
+  was = ann.send(Server.lots.one(id))
+  match other {
+    :nothing => {}
+    :tree(n) => {
+      tree_id = enter(fern, Centimeters.units(320 + n * 40), 16, CubicMeters.units(600 + n * 200))
+      accept(fern, tree_id)
+      ridge.tree_ids.push(tree_id)
+    }
+    :far_tree => accept(fern, enter(fern, 56, 28, 3.5))
+    :last_tree_removed => if ridge.tree_ids.pop() is some(tree_id) {
+      fern.send(Server.trees.remove(seen(fern, tree_id)))
+    }
+    :price(n) => set_price(ann, if n > 0 { Money.units(n * 7000) } else { none })
+    :line => ann.send(Server.lot_lines.add(id, line(20, 16).typed()))
+    :name => _ = ann.send(Server.lots.rename(id, Edit.of(was.name, "{was.name}!")))
+  }
+
+  now = ann.send(Server.lots.one(id))
+  (now.name, now.rows, now.price) != (was.name, was.rows, was.price)
+}
+
+fn expect_stops_for_others_alone(steps: [Step]) {
+  var ridge = north_ridge(), is_changed = false
+  _ = ridge.ann.send(Server.lot_lines.paste(ridge.id, "20 22\n24 22\n28 22\n32 22"))
+  tab = ridge.ann.open_tab("/lots/{ridge.id}")
+  for number, step in steps {
+    // Of two names at once, the form would ask which to keep.
+    is_clash = step.other is :name and step.own is :rename | :save_name_unchanged
+    if step.timing is :before or not is_saved(step.own) or is_clash {
+      if do_other(edit ridge, step.other) { is_changed = true }
+      wait(2s)
+      do_own(tab, step.own, number)
+    } else {
+      tab.set_network(
+        if step.timing is :request_late { :late_request(2s) } else { :late_reply(2s) }
+      )
+      do_own(tab, step.own, number)
+      if do_other(edit ridge, step.other) { is_changed = true }
+    }
+
+    wait(5s)
+    if is_changed and step.tries_if_changed {
+      expect is_try_stopped(tab)
+      is_changed = false
+    }
+  }
+
+  expect stops_before_sealed(tab) == if is_changed { 1 } else { 0 }
+}
+
+test "a try is stopped exactly when another's doing has changed the lot since the last" (
+  steps: Steps,
+) {
+  set_time_limit(10m)
+  play(() => expect_stops_for_others_alone(steps))
+}
+
+test "no doing of the member's stops a seal, or hides another's change" {
+  set_time_limit(10m)
+  (own, other) = (each(Own.all), each(Other.nothing, Other.tree(2), Other.line))
+  timing = each(Timing.before, Timing.request_late)
+  play(() => expect_stops_for_others_alone([Step { other, own, timing, tries_if_changed: false }]))
 }
