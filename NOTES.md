@@ -39,6 +39,7 @@
 - A value is always its lot's total times the price that's shown with it, to the nearest 0.01.
 - A sealed lot shows exactly what its member saw when sealing it, whatever happens later. That includes its price and value, or that it had none. It can't be changed or reopened, only copied or removed, and it names no felled tree.
 - Sealing is refused if the lot has no lines, or if its name, its lines, its price, or a figure or label in its tally differ from what the member saw. Other changes to the table don't matter.
+- If anything but the member's own doing on a lot's screen changes its tally or price there, their next try at sealing is stopped once, however old the change is, and whatever they did meanwhile.
 - Nobody corrects or removes a line that has changed since they saw it.
 - A paste adds all of its lines or none.
 - A member has at most 100 lots, and a lot at most 2,000 lines.
@@ -69,6 +70,7 @@
 - A value is rounded once, and a half goes up. It's shown with the total and its caveats, on the lot's screen, in the list and on paper, as "Value 1,332.00 at 200.00 per m³". With no price there's no value.
 - A change of price is stopped once if the price was changed on another device meanwhile.
 - Removing a lot is refused if it has been renamed or sealed, or its lines have changed, since the member saw it.
-- If a lot's tally or price changes on the screen by anything but the member's own doing there, the next try at sealing is stopped once, so that they can look again.
+- A try at sealing is a press of Seal it, so canceling doesn't use up a stop. A stop that's due waits through a visit to other screens, but a reload starts afresh. A name or a line from another device stops a try too.
+- The member's own changes on a lot's screen don't stop a seal, unless one was still on its way when they pressed Seal, so that they hadn't seen it. Nor does a tree that leaves the tally on the screen as it was.
 - The day of sealing is the server's time, in the zone of the device that sealed it. It reads the same in any other zone.
 - A lot prints on A4 with its name, its member's name, the tally and totals, and the day it was sealed or "Not sealed". Its download has only the tally's rows.

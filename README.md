@@ -103,6 +103,7 @@ The rules on lots and prices share two gaps, where there are only tests:
 - That a pasted line is refused if an empty cell comes before a number, which is tried for every row of five cells that are empty, a space or a number.
 - That lots which were saved before there were prices still open, and that a sealed one gets no value.
 - A lot's screens, printout and download, and that the page seals the tally that it showed. A row's own volume is worked out there, so it's only tested too.
+- That a try at sealing is stopped once after someone else's change, and not after the member's own. That's tried for generated mixes of the two, with hers or its answer on the way.
 - That the first click on a cell looks it up, at a laptop's and a phone's size.
 - The forester's preview, which is compared with what accepting then does, and the list of sizes to measure.
 - A tree's limits, the millisecond at which a felling day begins, and the warning about an odd volume, which is tried at both edges for every width and height.

@@ -35,5 +35,7 @@ pub fn ShownLot.statement(self) -> Statement {
   }
 }
 
+pub const changed_since_seen = "This lot, its tally or your price has changed since you saw it, so it wasn't sealed. Look at it again first."
+
 // How far a device's time zone is ahead of UTC.
 pub type ZoneMinutes = Int where -12 * 60 <= it <= 14 * 60

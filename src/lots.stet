@@ -6,7 +6,7 @@ import server/backend { Tx, User }
 import ../share/cells { VolumeTable }
 import ../share/lot { LotName, LotVersion }
 import ../share/price { Price }
-import ../share/statement { ShownLot, Statement, ZoneMinutes }
+import ../share/statement { ShownLot, Statement, ZoneMinutes, changed_since_seen }
 import ../share/tally { Row, Totals }
 import ./access
 import ./account
@@ -143,10 +143,7 @@ export mutation seal(
   id = seen.value.id
   saved = access.lot_to_change(db, user, id)
   current = one(user, db, id)
-  seen.check_unchanged(
-    current.statement(),
-    "This lot, its tally or your price has changed since you saw it, so it wasn't sealed. Look at it again first.",
-  )
+  seen.check_unchanged(current.statement(), changed_since_seen)
   if saved.lines.is_empty() { fail calls.invalid("Add a line before you seal this lot.") }
 
   sealed = Seal {

@@ -89,6 +89,75 @@ test "a seal isn't stopped by the member's own lines, or a tree that leaves the 
   })
 }
 
+test "a seal is stopped once by a change that has been undone, or whose row she has removed" {
+  is_undone = each(false, true)
+  play(() => {
+    Ridge { ann, fern, id, .. } = north_ridge()
+    (tab, tree_id) = (ann.open_tab("/lots/{id}"), enter(fern, 40, 16, 1))
+    accept(fern, tree_id)
+    wait(5s)
+    if is_undone {
+      fern.send(Server.trees.remove(seen(fern, tree_id)))
+      wait(5s)
+    } else {
+      tab.click("Remove line 6")
+    }
+
+    expect stops_before_sealed(tab) == 1 and total(tab) == ["6.660 m³"]
+  })
+}
+
+test "a change from before the screen was opened stops nothing, unless Back shows the old tally" {
+  goes_back = each(false, true)
+  play(() => {
+    Ridge { ann, fern, id, .. } = north_ridge()
+    tab = ann.open_tab("/lots/{id}")
+    tab.click("My lots")
+    accept(fern, enter(fern, 40, 16, 1))
+    wait(5s)
+    if goes_back {
+      tab.set_network(:late_reply(1s), only: "/_calls/lots/one")
+      tab.back()
+      expect total(tab) == ["6.660 m³"]
+      wait(5s)
+    } else {
+      tab.click("North ridge")
+    }
+
+    expect stops_before_sealed(tab) == if goes_back { 1 } else { 0 }
+    expect total(tab) == ["9.860 m³"]
+  })
+}
+
+test "a change while the member's two removals wait in turn stops one try, and they stop none" {
+  is_changed = each(false, true)
+  play(() => {
+    Ridge { ann, id, .. } = north_ridge()
+    tab = ann.open_tab("/lots/{id}")
+    tab.set_network(:late_request(2s))
+    tab.click("Remove line 1")
+    tab.click("Remove line 6")
+    if is_changed { ann.send(Server.lot_lines.add(id, line(20, 16).typed())) }
+    wait(5s)
+    expect stops_before_sealed(tab) == if is_changed { 1 } else { 0 }
+    expect total(tab) == [if is_changed { "4.500 m³" } else { "4.260 m³" }]
+  })
+}
+
+test "a lot isn't sealed with a line that wasn't on the screen when it asked" {
+  play(() => {
+    Ridge { ann, id, .. } = north_ridge()
+    tab = ann.open_tab("/lots/{id}")
+    tab.set_network(:late_request(2s))
+    add_line(tab, "20", "16")
+    tab.click("Seal")
+    wait(5s)
+    tab.click("Seal it")
+    expect tab.has_text(css("#notices"), "has changed since")
+    expect stops_before_sealed(tab) == 0 and total(tab) == ["6.900 m³"]
+  })
+}
+
 // ## Any mix of the member's doing and others'
 
 type Own =

@@ -4,6 +4,7 @@ import widgets/dialog
 import ../../share/lot { KeptLine, TypedLine }
 import ../../src/lot_lines
 import ./layout { Field }
+import ./lot_watch
 
 pub view AddLines(lot_id: Text) {
   var draft = Draft<TypedLine>.blank()
@@ -17,6 +18,7 @@ pub view AddLines(lot_id: Text) {
         @news = ""
         added = @draft.value()?.line()
         await Server.lot_lines.add(lot_id, form)
+        lot_watch.count_own_change(lot_id)
         form.reset()
         if added is some(line) { @news = "Added {line.count} of {line.title()}." }
         Window.focus("new-line")
@@ -32,6 +34,7 @@ pub view AddLines(lot_id: Text) {
         on.submit={
           @news = ""
           added = await Server.lot_lines.paste(lot_id, form)
+          lot_watch.count_own_change(lot_id)
           form.reset()
           @news = "Added {added.with_noun("line", "lines")}."
         }
@@ -59,7 +62,9 @@ pub view LineEditor(lot_id: Text, kept: KeptLine, on.close) {
       edits={edit @draft}
       key={kept.id}
       on.submit={
+        is_change = @draft.typed.value()?.line() != kept.line
         await Server.lot_lines.correct(lot_id, kept.id, form)
+        if is_change { lot_watch.count_own_change(lot_id) }
         on.close()
       }
     >

@@ -7,6 +7,7 @@ import ../../share/lot { KeptLine }
 import ../../share/statement { ShownLot }
 import ../../src/lot_lines
 import ./line_forms { LineEditor }
+import ./lot_watch
 
 data NumberedLine { number: Int, kept: KeptLine }
 NumberedLine is fields.Fields
@@ -54,7 +55,10 @@ view LineButtons(lot_id: Text, row: NumberedLine, on.correct) {
   <button
     class="ghost icon danger"
     aria-label="Remove line {row.number}"
-    on.click={await Server.lot_lines.remove(lot_id, @decision.seen)}
+    on.click={
+      await Server.lot_lines.remove(lot_id, @decision.seen)
+      lot_watch.count_own_change(lot_id)
+    }
   >
     <Icon name={icons.trash_2}/>
   </button>

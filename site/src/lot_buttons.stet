@@ -1,5 +1,5 @@
 // What a member can do with a whole lot.
-import calls
+import calls { Seen }
 import editing { Draft }
 import icons { Icon }
 import locale
@@ -7,22 +7,35 @@ import router
 import widgets/dialog
 import widgets/menus
 import widgets/toasts
-import ../../share/statement { ShownLot, ZoneMinutes }
+import ../../share/statement { ShownLot, ZoneMinutes, changed_since_seen }
 import ../../src/lots
 import ./layout { Field }
+import ./lot_watch { LotWatcher }
 
 pub view SealButton(lot: ShownLot) {
-  live decision = calls.deciding_on(lot.statement())
-
   fn seal() {
     // This is read before asking, since the question covers the tally.
-    seen = @decision.seen
+    // allow(unchecked-edit): lot_watch stops a try after a change that has been shown.
+    seen = Seen.of(lot.statement())
     detail = "It will keep its name, lines, figures, labels and any value for good, whatever happens to the table or your price. You can't reopen it, though you can copy it."
-    if await dialog.confirm("Seal this lot?", detail: detail, accept: "Seal it") {
-      await Server.lots.seal(seen, device_zone())
+    if not await dialog.confirm("Seal this lot?", detail: detail, accept: "Seal it") { return }
+    if lot_watch.has_news(lot.version.id) {
+      lot_watch.mark_warned(lot)
+      fail calls.invalid(changed_since_seen)
+    }
+
+    await Server.lots.seal(seen, device_zone()) catch e {
+      // The refusal comes with the change that caused it, which mustn't stop another try.
+      if e.code == "changed_elsewhere" {
+        await next_draw()
+        lot_watch.mark_warned(lot)
+      }
+
+      fail e
     }
   }
 
+  <LotWatcher lot={lot}/>
   <button disabled={lot.lines.is_empty()} on.click={await seal()}>
     <Icon name={icons.lock}/>"Seal"
   </button>
@@ -74,7 +87,9 @@ view Renamer(lot: ShownLot, on.close) {
       edits={edit @draft}
       key={lot.version.id}
       on.submit={
+        is_change = @draft.value() != lot.name
         await Server.lots.rename(lot.version.id, form)
+        if is_change { lot_watch.count_own_change(lot.version.id) }
         on.close()
       }
     >
