@@ -3,7 +3,7 @@ import calls { Edit }
 import test_tabs { BrowserTab, css }
 import server/scenarios { TestClient, wait }
 import ../share/plan { Plan }
-import ../share/sizes { Extent }
+import ../share/sizes { Extent, TreeSize }
 import ./helpers { Ridge, accept, enter, north_ridge, seen }
 import ./main { play }
 import ./planning
@@ -81,4 +81,99 @@ test "once a chosen size has left the table, nothing is copied until the member 
     tab.click(tile("20 cm × 16 m"))
     expect copy_selection(tab) == "0.240\r\n"
   })
+}
+
+// ## Any selection, through any changes
+
+// How many widths or heights a plan has beyond North ridge's trees, on each side.
+type Margin = Int where 0 <= it <= 2
+data Margins { left: Margin, right: Margin, top: Margin, bottom: Margin }
+
+fn Margins.extent(self) -> Extent {
+  Extent {
+    narrowest: 20 - @left * 4,
+    widest: 32 + @right * 4,
+    shortest: 16 - @top * 2,
+    tallest: 18 + @bottom * 2,
+  }
+}
+
+// A cell of the table, counting round. Column 0 has the heights.
+type Place = Int where 0 <= it <= 8
+data Corner { row: Place, column: Place }
+
+fn Corner.within(self, extent: Extent) -> Corner {
+  Corner { row: @row % extent.heights().size, column: @column % (extent.widths().size + 1) }
+}
+
+fn Corner.target(self, extent: Extent) -> Text {
+  height = extent.heights()[@row]
+  if @column == 0 { return css(".height", text: "{height} m") }
+  tile("{extent.widths()[@column - 1]} cm × {height} m")
+}
+
+fn expect_selection_lasts(first: Margins, from: Corner, to: Corner, later: [Margins]) {
+  Ridge { ann, fern, .. } = north_ridge()
+  start = first.extent()
+  set_extent(fern, start)
+  (tab, a, b) = (ann.open_tab("/"), from.within(start), to.within(start))
+  select(tab, a.target(start), b.target(start))
+  heights = start.heights()[min(a.row, b.row)..=max(a.row, b.row)].map(it => it)
+  (left, right) = (min(a.column, b.column), max(a.column, b.column))
+  widths = start.widths()[max(left - 1, 0)..right].map(it => it)
+  sizes = heights.flat_map(height => widths.map(width => TreeSize { width, height }))
+
+  current = ann.send(Server.volumes.current())
+  lines = heights.map(height => {
+    figures = widths.map(width => current.cell(TreeSize { width, height }).text())
+    (if left == 0 { ["{height} m"] + figures } else { figures }).join("\t") + "\r\n"
+  })
+
+  var has_left = false
+  for margins in later {
+    extent = margins.extent()
+    set_extent(fern, extent)
+    wait(2s)
+    if not heights.all(it => extent.heights().has(it)) or not sizes.all(it => extent.has(it)) {
+      has_left = true
+    }
+
+    if has_left {
+      expect copy_selection(tab) is none
+    } else {
+      expect copy_selection(tab) == lines.join("")
+      expect tab.count(css("td[aria-selected=true] .tile")) == sizes.size
+      expect sizes.all(size => {
+        tab.count(css("td[aria-selected=true] [aria-label^='{size.title()}:']")) == 1
+      })
+    }
+  }
+}
+
+type Later = List<Margins> where 1 <= it.size <= 3
+
+test "a copy has just the chosen sizes, or nothing once one has left" (
+  first: Margins,
+  from: Corner,
+  to: Corner,
+  later: Later,
+) {
+  set_time_limit(10m)
+  play(() => expect_selection_lasts(first, from, to, later))
+}
+
+test "each kind of selection lasts as the table grows on every side, shrinks and grows again" {
+  set_time_limit(10m)
+  (from, to) = each(
+    (Corner { row: 1, column: 2 }, Corner { row: 2, column: 4 }),
+    (Corner { row: 2, column: 4 }, Corner { row: 1, column: 2 }),
+    (Corner { row: 1, column: 0 }, Corner { row: 2, column: 3 }),
+    (Corner { row: 1, column: 3 }, Corner { row: 1, column: 0 }),
+    (Corner { row: 1, column: 0 }, Corner { row: 2, column: 0 }),
+    (Corner { row: 0, column: 1 }, Corner { row: 3, column: 1 }),
+    (Corner { row: 1, column: 3 }, Corner { row: 3, column: 3 }),
+    (Corner { row: 1, column: 6 }, Corner { row: 1, column: 3 }),
+  )
+  margins = [1, 2, 1, 0, 2].map(n => Margins { left: n, right: n, top: n, bottom: n })
+  play(() => expect_selection_lasts(margins[0], from, to, margins[1..]))
 }
