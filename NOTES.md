@@ -30,6 +30,7 @@
 - A gap is estimated only on the straight line between the nearest measured cells on both sides of it, at the same height. Any other gap stays blank.
 - An estimate is labeled as one wherever it's shown.
 - An estimate or a suspicious figure never loses its label, on paper or when copied.
+- A copy has only the figures of the sizes that were chosen.
 - Every cell is printed exactly once, at a size that doesn't depend on how wide the table is.
 - Wherever a larger size shows less wood than a smaller one, both figures are flagged. So an estimate can be suspicious.
 
@@ -59,6 +60,7 @@
 - A size needs measuring if it's suspicious, or if it's in the plan and is estimated, short of trees or blank. A blank only counts if its height is within the plan's ratios to its width, which start at 45 and 100.
 - The table prints in bands of 12 widths, narrowest first, one below another, and the last has the widths that are left. Each has its own headings and all the heights. No row is split between sheets, and a band that runs on repeats its headings. On paper a flagged figure also has the word "suspicious".
 - A cell copies as its volume with three decimals, then " estimate" if it's estimated, then " suspicious" if it's flagged. A blank copies as nothing, and a height as "16 m". Tabs part the cells, and each row is a line.
+- A selection stays on its sizes as the table grows or shrinks. Once one of them has left, Ctrl+C copies nothing and says why, until the member chooses again, even if the size comes back. Chosen heights are still copied if a new width comes between them and the chosen sizes, though only the sizes are then outlined.
 - A grower can remove their tree at any time, even once it's been decided on. It then leaves the table, and leaves no trace.
 - The first click on a cell looks it up, however much of the table is in view.
 - A lot's name has 1 to 60 characters, isn't all spaces, and needn't be unique. Lots are listed newest first, and a copy is a new, open lot.

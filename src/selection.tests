@@ -68,6 +68,8 @@ test "a selection stays on its size as the table shrinks" {
   })
 }
 
+type Choice = click | click_at_cursor | keys
+
 test "once a chosen size has left the table, nothing is copied until the member chooses again" {
   play(() => {
     Ridge { ann, fern, .. } = north_ridge()
@@ -77,9 +79,67 @@ test "once a chosen size has left the table, nothing is copied until the member 
     tab.click(tile("8 cm × 10 m"))
     fern.send(Server.trees.remove(seen(fern, tree_id)))
     wait(2s)
-    expect copy_selection(tab) is none
+    expect copy_selection(tab) is none and tab.has_text(css(".toast"), "Nothing was copied")
+    expect tab.count(css("td[aria-selected=true] .tile")) == 0
+    match each(Choice.all) {
+      :click => {
+        tab.click(tile("20 cm × 16 m"))
+        expect copy_selection(tab) == "0.240\r\n"
+      }
+      :click_at_cursor => {
+        tab.click(css("td[aria-selected=true]"))
+        expect copy_selection(tab) == "10 m\r\n"
+      }
+      :keys => {
+        for key in ["down", "down", "down", "right", "right", "right"] { tab.press(key) }
+        expect copy_selection(tab) == "0.240\r\n"
+      }
+    }
+  })
+}
+
+test "the keys go on from the same corner after the table has grown" {
+  play(() => {
+    Ridge { ann, fern, .. } = north_ridge()
+    tab = ann.open_tab("/")
+    select(tab, tile("32 cm × 18 m"), tile("24 cm × 16 m"))
+    accept(fern, enter(fern, 8, 6, 0.025))
+    wait(2s)
+    tab.press("shift+arrowleft")
+    expect outlined(tab) == ["0.240", "0.360", "0.480", "0.600", "0.300"]
+    tab.press("shift+arrowdown")
+    expect copy_selection(tab) == "\t0.300 suspicious\t\t\r\n"
+  })
+}
+
+test "keeping a selection doesn't take the focus, or scroll the page" {
+  play(() => {
+    Ridge { ann, fern, .. } = north_ridge()
+    tab = ann.open_tab("/")
+    tab.resize(390, 600)
+    select(tab, tile("16 cm × 26 m"), tile("12 cm × 28 m"))
+    tab.scroll_by(css(".volumes"), 200.0, 0.0)
+    tab.click("Height (m)")
+    parts = css(".lookup, [role=grid]")
+    before = tab.bounding_boxes(parts).map(box => (box.x, box.y))
+    accept(fern, enter(fern, 8, 6, 0.025))
+    wait(2s)
+    expect tab.is_focused("Height (m)")
+    expect tab.bounding_boxes(parts).map(box => (box.x, box.y)) == before
+  })
+}
+
+test "all of a table is still what's copied once it has grown to the largest" {
+  play(() => {
+    Ridge { ann, fern, .. } = north_ridge()
+    tab = ann.open_tab("/")
     tab.click(tile("20 cm × 16 m"))
-    expect copy_selection(tab) == "0.240\r\n"
+    tab.press("ctrl+a")
+    before = copy_selection(tab)
+    expect before?.lines().size == 10
+    set_extent(fern, Extent { narrowest: 8, widest: 152, shortest: 4, tallest: 60 })
+    wait(2s)
+    expect copy_selection(tab) == before
   })
 }
 
