@@ -54,6 +54,7 @@
 - A size is larger if it's wider or taller, and neither narrower nor shorter. Equal volumes aren't flagged.
 - A tree is 6 to 152 cm wide and 3 to 60 m tall, and holds 0.001 to 100 m³. It can't be felled on a day that hasn't begun anywhere on Earth.
 - Changing anything about a tree, even its note, is an edit. Saving it unchanged isn't.
+- In Review, the figures under "Now" and "If accepted" are each labeled "Suspicious" exactly when the table flags them, or would.
 - Excluding a tree takes a reason, which its grower sees. A forester can reverse a decision later.
 - A volume under 25% or over 80% of a solid cylinder of the tree's size gets a warning, but isn't refused. That goes by the exact share, though the warning rounds it to a whole percent.
 - The table shows the sizes in the measuring plan, and grows to hold any accepted tree outside them. The plan starts at 12 to 56 cm and 10 to 28 m, with 3 trees wanted of each size.

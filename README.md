@@ -107,7 +107,7 @@ The rules on lots and prices share two gaps, where there are only tests:
 - That the first click on a cell looks it up, at a laptop's and a phone's size.
 - The forester's preview, which is compared with what accepting then does, and the list of sizes to measure.
 - A tree's limits, the millisecond at which a felling day begins, and the warning about an odd volume, which is tried at both edges for every width and height.
-- The page, including that it labels estimates in the table, the lookup, a cell's explanation and chart, the two lists, the preview and the download. The colors and the screen's layout were only looked at.
+- The page, including that it labels estimates in the table, the lookup, a cell's explanation and chart, the two lists, the preview and the download. That the preview and the sizes to measure label just the suspicious figures is tried for generated trees. The colors and the screen's layout were only looked at.
 - That a selection keeps its sizes, or copies nothing once one has left, for generated selections and changes to the table's edges.
 - That each cell is copied and printed in its place with its labels, for generated tables and the largest, and that it's printed at one size, within an A4 sheet's width. Only Chromium is tried.
 

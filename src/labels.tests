@@ -8,7 +8,6 @@ import ../share/sizes { TreeSize }
 import ./account { signed_in }
 import ./helpers { accept, enter }
 import ./main { play }
-import ./review
 import ./volumes
 
 with scenarios, test_tabs

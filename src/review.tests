@@ -103,7 +103,7 @@ test "a forester sees what each tree would do to the table, and decides" with te
     expect tab.is_visible("Review (2)")
     expect tab.texts(css(".effect dd, .effect p")) == [
       "0.600 m³ from 2 trees", "0.620 m³ from 3 trees", "It would raise no flag.",
-      "No figure", "0.390 m³ from 1 tree", "It would make 3 figures suspicious.",
+      "No figure", "0.390 m³ from 1 tree Suspicious", "It would make 3 figures suspicious.",
     ]
 
     tab.double_click("Accept 33.0 cm × 16.0 m")

@@ -10,7 +10,8 @@ pub view FigureBadges(cell: Cell) {
   if cell.is_suspicious { <span class="badge danger">"Suspicious"</span> }
 }
 
-pub view FigureText(cell: Cell) {
+// `is_flag_given` is for a row or a screen that already calls the figure suspicious.
+pub view FigureText(cell: Cell, is_flag_given: Bool = false) {
   <span>
     match cell.figure {
       :measured(volume) => {
@@ -22,6 +23,9 @@ pub view FigureText(cell: Cell) {
         <span class="badge warning">"Estimate"</span>
       }
       :blank => <span class="muted">"No figure"</span>
+    }
+    if cell.is_suspicious and not is_flag_given {
+      " " <span class="badge danger">"Suspicious"</span>
     }
   </span>
 }

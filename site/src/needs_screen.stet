@@ -43,7 +43,10 @@ view NeedsScreen() at "/to-measure" in Shell {
           "size.width" => <SizeLink size={row.size}/>
           "range" => "{range_of(row.size)}"
           "need" => <span class="badge {row.need.tone}">{row.need.label}</span>
-          "figure" => <FigureText cell={@current.cell(row.size)}/>
+          "figure" => <FigureText
+            cell={@current.cell(row.size)}
+            is_flag_given={row.need is :recheck}
+          />
           else => "{row.trees_to_go}"
         }
       }

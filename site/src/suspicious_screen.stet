@@ -44,9 +44,9 @@ view SuspiciousScreen() at "/suspicious" in Shell {
       view cell(pair, field) {
         match field {
           "larger.width" => <SizeLink size={pair.larger}/>
-          "larger_figure" => <FigureText cell={@current.cell(pair.larger)}/>
+          "larger_figure" => <FigureText cell={@current.cell(pair.larger)} is_flag_given={true}/>
           "smaller.width" => <SizeLink size={pair.smaller}/>
-          "smaller_figure" => <FigureText cell={@current.cell(pair.smaller)}/>
+          "smaller_figure" => <FigureText cell={@current.cell(pair.smaller)} is_flag_given={true}/>
           else => <strong class="danger">"{pair.shortfall} m³"</strong>
         }
       }
