@@ -1,0 +1,64 @@
+// How a tree's volume is read, whatever the device's language is.
+import test_tabs { BrowserTab, css, open_blank_tab }
+import server/scenarios { TestClient, wait }
+import ../share/measures { CubicMeters, Volume }
+import ./account { joined, sign_in_by_form }
+import ./helpers { enter }
+import ./main { play }
+import ./tree_lists
+import ./trees { fill_in }
+
+with scenarios, test_tabs
+
+const languages: List<Text> = ["en", "fr", "de", "es", "sv"]
+const field = "Measured volume (m³)"
+
+fn open_in(language: Str, address: Str) -> BrowserTab {
+  tab = open_blank_tab()
+  tab.set_language(language)
+  tab.visit(address)
+  sign_in_by_form(tab, "ann", "a-password")
+  tab
+}
+
+fn saved_volumes(grower: TestClient) -> List<Volume> {
+  grower.send(Server.tree_lists.mine()).map(row => row.details.volume).reversed()
+}
+
+fn send(tab: BrowserTab, volume: Str) {
+  fill_in(tab, "40", "20", volume)
+  tab.click("Send to the forester")
+  wait(1s)
+}
+
+test "a point or a comma marks a new tree's decimals on any device" {
+  language = each(languages)
+  play(() => {
+    (ann, tab) = (joined("ann"), open_in(language, "/trees/new"))
+    for typed in ["1,255", "1.255", "0,425", "100,000"] { send(tab, typed) }
+    expect saved_volumes(ann) == [1.255, 1.255, 0.425, 100]
+
+    for (typed, message) in [
+      ("100,001", "Enter a volume from 0.001 to 100 m³."),
+      ("1,2555", "Enter a plain number such as 0.500, with at most 3 decimal places."),
+      ("1.255,5", "Enter a plain number such as 0.500, with at most 3 decimal places."),
+    ] {
+      send(tab, typed)
+      expect tab.texts(css(".field-error")) == [message] and tab.value(field) == typed
+    }
+
+    expect saved_volumes(ann).size == 4
+  })
+}
+
+test "a point or a comma marks an edited tree's decimals on any device" {
+  (language, typed) = (each(languages), each("1,255", "1.255"))
+  play(() => {
+    ann = joined("ann")
+    tab = open_in(language, "/trees/{enter(ann, 40, 20, 1.25)}")
+    tab.click("Edit")
+    tab.type(field, typed)
+    tab.click("Save")
+    expect saved_volumes(ann) == [1.255]
+  })
+}
