@@ -62,3 +62,52 @@ test "a point or a comma marks an edited tree's decimals on any device" {
     expect saved_volumes(ann) == [1.255]
   })
 }
+
+// ## Any volume
+
+type Liters = Int where 1 <= it <= 100_000
+
+table Digits | zero: Int {
+  western    | 0x30
+  full_width | 0xff10
+  arabic     | 0x660
+}
+
+table Mark         | text: Str {
+  point            | "."
+  comma            | ","
+  full_width_point | "．"
+  full_width_comma | "，"
+  arabic           | "٫"
+}
+
+type Language = Int where 0 <= it <= 4
+
+fn spelled(number: Str, digits: Digits) -> Text {
+  var text = ""
+  for digit in number.bytes {
+    text.push_char(Char.of(digits.zero + Int(digit - '0')) else panic("that's a digit"))
+  }
+
+  text
+}
+
+test "any volume is saved as it's written with one mark, and refused with two" (
+  liters: Liters,
+  digits: Digits,
+  mark: Mark,
+  second_mark: Mark,
+  language: Language,
+) {
+  set_time_limit(5m)
+  (whole, decimals) =
+    (spelled("{liters / 1000}", digits), spelled((liters % 1000).zero_pad(3), digits))
+  typed = "{whole}{mark.text}{decimals}"
+  play(() => {
+    (ann, tab) = (joined("ann"), open_in(languages[language], "/trees/new"))
+    send(tab, "{typed}{second_mark.text}0")
+    expect tab.count(css(".field-error")) == 1
+    send(tab, typed)
+    expect saved_volumes(ann) == [CubicMeters.units(liters)]
+  })
+}
