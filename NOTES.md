@@ -53,6 +53,7 @@
 - With an even number of trees, the middle volume is halfway between the two in the middle. That and each estimate are rounded to the nearest 0.001 m³, and a half goes up.
 - A size is larger if it's wider or taller, and neither narrower nor shorter. Equal volumes aren't flagged.
 - A tree is 6 to 152 cm wide and 3 to 60 m tall, and holds 0.001 to 100 m³. It can't be felled on a day that hasn't begun anywhere on Earth.
+- On any device, a single point or comma in a tree's volume marks its decimals, so 1,255 and 1.255 are the same. A volume with two marks is refused.
 - Changing anything about a tree, even its note, is an edit. Saving it unchanged isn't.
 - In Review, the figures under "Now" and "If accepted" are each labeled "Suspicious" exactly when the table flags them, or would.
 - Excluding a tree takes a reason, which its grower sees. A forester can reverse a decision later.

@@ -106,6 +106,7 @@ The rules on lots and prices share two gaps, where there are only tests:
 - That a try at sealing is stopped once after someone else's change, and not after the member's own. That's tried for generated mixes of the two, with hers or its answer on the way.
 - That the first click on a cell looks it up, at a laptop's and a phone's size.
 - The forester's preview, which is compared with what accepting then does, and the list of sizes to measure.
+- That a typed volume is read with a point or a comma, which is tried for generated volumes in five languages and three sets of digits.
 - A tree's limits, the millisecond at which a felling day begins, and the warning about an odd volume, which is tried at both edges for every width and height.
 - The page, including that it labels estimates in the table, the lookup, a cell's explanation and chart, the two lists, the preview and the download. That the preview and the sizes to measure label just the suspicious figures is tried for generated trees. The colors and the screen's layout were only looked at.
 - That a selection keeps its sizes, or copies nothing once one has left, for generated selections and changes to the table's edges.

@@ -3,7 +3,7 @@ import test_tabs { BrowserTab, css, open_blank_tab }
 import server/scenarios { TestClient, wait }
 import ../share/measures { CubicMeters, Volume }
 import ./account { joined, sign_in_by_form }
-import ./helpers { enter }
+import ./helpers { accept, enter, forester, remeasure, status_of }
 import ./main { play }
 import ./tree_lists
 import ./trees { fill_in }
@@ -57,7 +57,53 @@ test "a point or a comma marks an edited tree's decimals on any device" {
     ann = joined("ann")
     tab = open_in(language, "/trees/{enter(ann, 40, 20, 1.25)}")
     tab.click("Edit")
-    tab.type(field, typed)
+    for _ in 0..2 { tab.type(field, typed) }
+    tab.press("enter")
+    expect saved_volumes(ann) == [1.255]
+  })
+}
+
+test "a volume with a comma can be typed key by key, is warned of, and outlasts a reload" {
+  play(() => {
+    (ann, tab) = (joined("ann"), open_in("de", "/trees/new"))
+    fill_in(tab, "40", "20", "")
+    for key in ["2", ",", "5", "5", "left", "left", "2"] { tab.press(key) }
+    expect tab.value(field) == "2,255" and tab.has_text(css(".shape"), "is 90% of")
+    tab.reload()
+    expect tab.value(field) == "2,255"
+    tab.click("Send to the forester")
+    expect saved_volumes(ann) == [2.255] and tab.value(field) == ""
+
+    send(tab, "")
+    expect tab.texts(css(".field-error")) == ["This is required."]
+  })
+}
+
+test "a volume that's typed again with a comma isn't an edit" {
+  play(() => {
+    ann = joined("ann")
+    id = enter(ann, 40, 20, 1.25)
+    accept(forester(), id)
+    tab = open_in("de", "/trees/{id}")
+    tab.click("Edit")
+    tab.type(field, "1,250")
+    tab.click("Save")
+    expect tab.count(css("form")) == 0 and status_of(ann, id) == :accepted
+  })
+}
+
+test "a volume with a comma is kept through a question about another device's edit" {
+  play(() => {
+    ann = joined("ann")
+    id = enter(ann, 40, 20, 1.25)
+    tab = open_in("de", "/trees/{id}")
+    tab.click("Edit")
+    tab.type(field, "1,255")
+    remeasure(ann, id, 1.3)
+    wait(5s)
+    tab.click("Save")
+    expect tab.has_text(css("body"), "while you were editing") and saved_volumes(ann) == [1.3]
+    tab.click(css("button", text: "Keep mine"))
     tab.click("Save")
     expect saved_volumes(ann) == [1.255]
   })

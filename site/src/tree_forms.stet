@@ -2,7 +2,9 @@
 import calls
 import editing { Draft }
 import locale
+import unicode
 import widgets/toasts
+import ../../share/measures { CubicMeters }
 import ../../share/tree { Details }
 import ../../src/trees { ShownTree }
 import ./layout { Field }
@@ -69,6 +71,18 @@ pub view TreeEditor(tree: ShownTree, on.close) {
 }
 
 view TreeFields(edit draft: Draft<Details>) {
+  // The field reads a number in the device's language, and this overrules it. If the field's own
+  // handler did that, the form's text wouldn't be put back after a reload.
+  task read_volume {
+    restart on @draft.volume
+
+    typed = Text(@draft.volume.text())
+    plain = plain_number(typed)
+    if CubicMeters.read(plain) != @draft.volume.value() {
+      editing.enter(edit @draft.volume, plain, shown: typed)
+    }
+  }
+
   <div class="pair">
     <Field
       label="Trunk width (cm)"
@@ -103,4 +117,19 @@ view TreeFields(edit draft: Draft<Details>) {
     hint="Where it stood, or anything unusual. Other growers can't see this."
     value={edit @draft.note}
   />
+}
+
+// No tree holds 1,000 m³, so a mark in a volume is never for thousands, whatever the device's
+// language is. The last three marks are Japanese and Arabic keyboards'.
+fn plain_number(typed: Str) -> Text {
+  var plain = ""
+  for character in unicode.trim(typed).chars {
+    if unicode.digit_value(character) is some(digit) {
+      plain.add("{digit}")
+    } else {
+      plain.push_char(if character is ',' | '，' | '．' | '٫' { '.' } else { character })
+    }
+  }
+
+  plain
 }
