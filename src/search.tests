@@ -1,7 +1,11 @@
 // Searching the lists.
 import test_tabs { BrowserTab, css }
 import server/scenarios
-import ./helpers { Ridge, enter, north_ridge }
+import ../share/lot { Count }
+import ../share/measures { Height, Volume, Width }
+import ./account { signed_in }
+import ./helpers { Ridge, accept, enter, line, north_ridge }
+import ./lot_lines
 import ./lots { sealing }
 import ./main { play }
 
@@ -47,5 +51,44 @@ test "a lot is found by its total, or as not sealed" {
     for words in ["Mar 1, 2027", "2027-03-01"] {
       expect search(tab, words, column: 4) == ["Sealed on Mar 1, 2027"]
     }
+  })
+}
+
+// Reads these parts of the first rows off the screen, and searches for each.
+fn expect_found_as_shown(tab: BrowserTab, address: Str, parts: [Text]) {
+  tab.visit(address)
+  for part in parts {
+    tab.type("Search", "")
+    shown = tab.texts(part)
+    expect not shown.is_empty()
+    for words in shown[..min(shown.size, 4)] {
+      tab.type("Search", words)
+      expect tab.texts(part).has(words)
+    }
+  }
+}
+
+type Felled = List<(Width, Height, Volume, Count)> where 1 <= it.size <= 3
+
+test "any row is found by its size, volume, total or seal, as its list shows them" (
+  felled: Felled,
+) {
+  set_time_limit(5m)
+  play(() => {
+    fern = signed_in("admin")
+    for i, (width, height, volume, count) in felled {
+      accept(fern, enter(fern, width, height, volume))
+      id = fern.send(Server.lots.add("Lot"))
+      fern.send(Server.lot_lines.add(id, line(width, height, count).typed()))
+      if i == 1 { fern.send(sealing(fern, id)) }
+    }
+
+    tab = fern.open_tab("/trees")
+    for address in ["/trees", "/review/all"] {
+      expect_found_as_shown(tab, address, [css("td a"), css("td:nth-child(2)")])
+    }
+
+    expect_found_as_shown(tab, "/lots", [css(".total strong"), css("td:nth-child(4)")])
+    expect_found_as_shown(tab, "/to-measure", [css("td a")])
   })
 }
