@@ -64,6 +64,7 @@
 - A cell copies as its volume with three decimals, then " estimate" if it's estimated, then " suspicious" if it's flagged. A blank copies as nothing, and a height as "16 m". Tabs part the cells, and each row is a line.
 - A selection stays on its sizes as the table grows or shrinks. Once one of them has left, Ctrl+C copies nothing and says why, until the member chooses again, even if the size comes back. Chosen heights are still copied if a new width comes between them and the chosen sizes, though only the sizes are then outlined.
 - A grower can remove their tree at any time, even once it's been decided on. It then leaves the table, and leaves no trace.
+- A search finds a row that has each of its words. As a list writes them, that includes a size on To measure, a size or a volume in the lists of trees, and on My lots a total's volume, "Not sealed" or "Sealed on" and its day.
 - The first click on a cell looks it up, however much of the table is in view.
 - A lot's name has 1 to 60 characters, isn't all spaces, and needn't be unique. Lots are listed newest first, and a copy is a new, open lot.
 - A line has a width and a height, limited as for a felled tree, and a count from 1 to 999, which is 1 if it's left out. Lines stay as typed, in order, and are never merged.

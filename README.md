@@ -104,6 +104,7 @@ The rules on lots and prices share two gaps, where there are only tests:
 - That lots which were saved before there were prices still open, and that a sealed one gets no value.
 - A lot's screens, printout and download, and that the page seals the tally that it showed. A row's own volume is worked out there, so it's only tested too.
 - That a try at sealing is stopped once after someone else's change, and not after the member's own. That's tried for generated mixes of the two, with hers or its answer on the way.
+- That a list's search finds a size, a volume, a total or a seal as the list writes it.
 - That the first click on a cell looks it up, at a laptop's and a phone's size.
 - The forester's preview, which is compared with what accepting then does, and the list of sizes to measure.
 - That a typed volume is read with a point or a comma, which is tried for generated volumes in five languages and three sets of digits.

@@ -1,19 +1,30 @@
 // A member's lots, and the form that starts another.
+import fields
 import icons { Icon }
 import router
 import extra/data_table { DataTable }
-import ../../src/lots
+import ../../src/lots { ListedLot }
 import ../../src/prices
 import ./layout { Field }
 import ./price_form { PriceForm }
 import ./shell { Shell }
-import ./total_views { Total, seal_text, trees_text }
+import ./total_views { Total, seal_text, trees_text, volume_text }
+
+// The search reads a row's fields, and not what's drawn. Draw a total only with `Total`.
+data WrittenLot { lot: ListedLot, total: Text, seal: Text }
+WrittenLot is fields.Fields
 
 view MyLotsScreen() at "/lots" in Shell {
   live rows = await Server.lots.mine()
   live price = await Server.prices.mine()
   live columns = lot_columns()
-  live table = data_table.table(@rows, row => row.id, @columns)
+  live written = @rows.map(lot => WrittenLot {
+    lot,
+    total: volume_text(lot.totals.total().0),
+    seal: seal_text(lot.sealed_on),
+  })
+
+  live table = data_table.table(@written, row => row.lot.id, @columns)
 
   <title>"My lots"</title>
   <main class="flow">
@@ -39,10 +50,10 @@ view MyLotsScreen() at "/lots" in Shell {
     <DataTable table={@table} label="Lots" empty="You haven't started a lot yet.">
       view cell(row, field) {
         match field {
-          "name" => <a class="row-link" href="/lots/{row.id}">{row.name}</a>
-          "trees" => "{trees_text(row.totals.trees())}"
-          "total" => <Total totals={row.totals} price={row.price}/>
-          else => "{seal_text(row.sealed_on)}"
+          "lot.name" => <a class="row-link" href="/lots/{row.lot.id}">{row.lot.name}</a>
+          "trees" => "{trees_text(row.lot.totals.trees())}"
+          "total" => <Total totals={row.lot.totals} price={row.lot.price}/>
+          else => "{row.seal}"
         }
       }
     </DataTable>
@@ -51,9 +62,9 @@ view MyLotsScreen() at "/lots" in Shell {
 
 fn lot_columns() -> List<data_table.Column> {
   [
-    data_table.column("name", "Name", cell_class: "wrap"),
+    data_table.column("lot.name", "Name", cell_class: "wrap"),
     data_table.column("trees", "Trees", has_data: false),
-    data_table.column("total", "Total", cell_class: "wrap", has_data: false),
-    data_table.column("sealed_on", "Sealed", cell_class: "card-top"),
+    data_table.column("total", "Total", sortable: false, cell_class: "wrap"),
+    data_table.column("lot.sealed_on", "Sealed", cell_class: "card-top", also_shows: ["seal"]),
   ]
 }

@@ -9,7 +9,8 @@ import ../../src/volumes
 import ./figure_views { FigureText, SizeLink }
 import ./shell { Shell }
 
-data Wanted { size: TreeSize, need: Need, trees_to_go: Int }
+// The search reads a row's fields, and not what's drawn.
+data Wanted { size: TreeSize, title: Text, need: Need, trees_to_go: Int }
 Wanted is fields.Fields
 
 view NeedsScreen() at "/to-measure" in Shell {
@@ -17,7 +18,7 @@ view NeedsScreen() at "/to-measure" in Shell {
   live is_forester = await Server.account.is_forester()
   live wanted = wanted_in(@current)
   live columns = need_columns()
-  live table = data_table.table(@wanted, row => row.size.title(), @columns)
+  live table = data_table.table(@wanted, row => row.title, @columns)
 
   <title>"Sizes to measure"</title>
   <main class="flow">
@@ -56,7 +57,12 @@ view NeedsScreen() at "/to-measure" in Shell {
 
 fn wanted_in(current: VolumeTable) -> List<Wanted> {
   wanted = current.cells.filter_map(cell => current.plan.need_for(cell).map(need => {
-    Wanted { size: cell.size, need, trees_to_go: current.plan.trees_to_go(cell) }
+    Wanted {
+      size: cell.size,
+      title: cell.size.title(),
+      need,
+      trees_to_go: current.plan.trees_to_go(cell),
+    }
   }))
 
   wanted.sorted_by(row => (Int(row.need), row.size.width, row.size.height))
@@ -65,7 +71,7 @@ fn wanted_in(current: VolumeTable) -> List<Wanted> {
 fn need_columns() -> List<data_table.Column> {
   needs = Need.all.map(need => FilterOption { value: need.name, label: need.label })
   [
-    data_table.column("size.width", "Size", width: 120, also_shows: ["size.height"]),
+    data_table.column("size.width", "Size", width: 120, also_shows: ["title"]),
     data_table.column("range", "Any tree of", has_data: false),
     data_table.column("need", "Why", options: needs, cell_class: "card-top"),
     data_table.column("figure", "In the table now", has_data: false),

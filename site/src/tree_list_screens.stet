@@ -1,4 +1,5 @@
 // The lists of trees.
+import fields
 import icons { Icon }
 import locale
 import extra/data_table { DataTable, FilterOption }
@@ -36,9 +37,19 @@ view AllTreesScreen(cell: Text? = none) at "/review/all" in Shell {
   </main>
 }
 
+// The search reads a row's fields, and not what's drawn.
+data WrittenTree { tree: TreeRow, title: Text, volume: Text }
+WrittenTree is fields.Fields
+
 view TreeList(rows: List<TreeRow>, shows_grower: Bool, empty: Str) {
-  live columns = tree_columns().filter(column => shows_grower or column.field != "grower")
-  live table = data_table.table(rows, row => row.id, @columns)
+  live columns = tree_columns().filter(column => shows_grower or column.field != "tree.grower")
+  live written = rows.map(tree => WrittenTree {
+    tree,
+    title: tree.details.title(),
+    volume: "{tree.details.volume} m³",
+  })
+
+  live table = data_table.table(@written, row => row.tree.id, @columns)
 
   <dl class="stats">
     for status in Status.all {
@@ -48,10 +59,10 @@ view TreeList(rows: List<TreeRow>, shows_grower: Bool, empty: Str) {
   <DataTable table={@table} label="Trees" empty={empty}>
     view cell(row, field) {
       match field {
-        "details.width" => <a class="row-link" href="/trees/{row.id}">{row.details.title()}</a>
-        "details.volume" => "{row.details.volume} m³"
-        "details.felled_on" => "{locale.date(row.details.felled_on)}"
-        "status" => <StatusBadge status={row.status}/>
+        "tree.details.width" => <a class="row-link" href="/trees/{row.tree.id}">{row.title}</a>
+        "tree.details.volume" => "{row.volume}"
+        "tree.details.felled_on" => "{locale.date(row.tree.details.felled_on)}"
+        "tree.status" => <StatusBadge status={row.tree.status}/>
         else => "{@table.cell_text(row, field)}"
       }
     }
@@ -61,13 +72,11 @@ view TreeList(rows: List<TreeRow>, shows_grower: Bool, empty: Str) {
 fn tree_columns() -> List<data_table.Column> {
   statuses = Status.all.map(status => FilterOption { value: status.name, label: status.label })
   [
-    data_table.column("details.width", "Width × height", width: 145, also_shows: [
-      "details.height",
-    ]),
-    data_table.column("details.volume", "Volume"),
-    data_table.column("status", "Status", options: statuses, cell_class: "card-top"),
-    data_table.column("grower", "Grower", filter: true),
-    data_table.column("details.felled_on", "Felled on"),
-    data_table.column("details.note", "Note", cell_class: "wrap"),
+    data_table.column("tree.details.width", "Width × height", width: 145, also_shows: ["title"]),
+    data_table.column("tree.details.volume", "Volume", also_shows: ["volume"]),
+    data_table.column("tree.status", "Status", options: statuses, cell_class: "card-top"),
+    data_table.column("tree.grower", "Grower", filter: true),
+    data_table.column("tree.details.felled_on", "Felled on"),
+    data_table.column("tree.details.note", "Note", cell_class: "wrap"),
   ]
 }
