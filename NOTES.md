@@ -1,7 +1,7 @@
 # Notes
 
 ## Open questions for the owner
-- Should a sealed lot follow its member's price? You asked to change the price in one place for every lot, but a sealed lot has to show what its member saw when sealing it, whatever happens later. So only open lots follow the price. A sealed one keeps the price that it was sealed at, and has no value if it had none then, like every lot that was sealed before there were prices. A copy of it has today's price, and today's table.
+None.
 
 ## Rules that must always hold
 
@@ -69,9 +69,9 @@
 - A lot's name has 1 to 60 characters, isn't all spaces, and needn't be unique. Lots are listed newest first, and a copy is a new, open lot.
 - A line has a width and a height, limited as for a felled tree, and a count from 1 to 999, which is 1 if it's left out. Lines stay as typed, in order, and are never merged.
 - A pasted line has a width, a height and perhaps a count, parted by tabs or spaces. A point or a comma marks a decimal, and a count has only digits. Tabs part its cells, and a cell with nothing but spaces is empty. An empty cell before a number makes the line bad, even at its start, and one after the last number is ignored. Lines of only tabs and spaces are skipped, and a paste with nothing else is refused. A refused paste keeps its text, and names the first bad line, or else the first that doesn't fit, counting blank lines.
-- A tally has a row for each size, narrowest first and then shortest. Its total is the measured and the estimated volume added, and its suspicious trees are among those. An open lot follows the table and its member's price.
+- A tally has a row for each size, narrowest first and then shortest. Its total is the measured and the estimated volume added, and its suspicious trees are among those. An open lot follows the table and its member's price. A sealed one keeps its price, or its having none, and a copy of it has today's table and price.
 - Each member has one price per m³, or none, as at the start. They set, change or clear it on My lots. It's from 0.01 to 99,999.99, with at most two decimals, and anything else is refused with a message that says so. No currency is named.
-- A typed price is read as the device's language writes numbers, so in English 1,332 is 1332.00. Saving an empty field clears the price.
+- A typed price is read as the device's language writes numbers, so in English 1,332 is 1332.00. But a point is never read as marking thousands, so 1.332,00 is refused even in German, and has to be typed as 1332,00. Saving an empty field clears the price.
 - A value is rounded once, and a half goes up. It's shown with the total and its caveats, on the lot's screen, in the list and on paper, as "Value 1,332.00 at 200.00 per m³". With no price there's no value.
 - A change of price is stopped once if the price was changed on another device meanwhile.
 - Removing a lot is refused if it has been renamed or sealed, or its lines have changed, since the member saw it.

@@ -3,7 +3,7 @@
 A cedar cooperative's timber table, built from the trees that its members fell. It shows which figures are measured, estimated or suspicious, and which sizes need measuring.
 
 - **Growers** look up a standing tree, see what's behind its figure, and print, download or copy from the table. They enter and correct their own felled trees.
-- **Every member** can tally lots of standing trees under My lots, and seal, print or download one for a buyer. They can give one price per m³, at which their open lots are valued, and which a lot keeps once it's sealed. Nobody else can see their lots or their price.
+- **Every member** can tally lots of standing trees under My lots, and seal, print or download one for a buyer. They can give one price per m³, at which their open lots are valued, and which a lot keeps once it's sealed. Nobody else can see their lots or their price. A price can't have points for thousands, so on a German device 1.332,00 is refused, and has to be typed as 1332,00.
 - **Foresters** also accept or exclude each tree, having seen what it would do to the table. They choose which sizes are wanted, and invite or disable growers.
 - **Admins** are foresters who also give out roles, under People in the account menu. They can demote or disable each other.
 

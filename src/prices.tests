@@ -67,6 +67,19 @@ test "where a comma marks a decimal, a third decimal isn't read as thousands" {
   })
 }
 
+test "a price with a point for thousands is refused, even in German" {
+  play(() => {
+    (ann, tab) = (joined("ann"), open_blank_tab())
+    tab.set_language("de")
+    tab.visit("/lots")
+    sign_in_by_form(tab, "ann", "a-password")
+    save_price(tab, "1.332,00")
+    expect tab.texts(css(".field-error")) == [rule] and price_of(ann) is none
+    save_price(tab, "1332,00")
+    expect price_of(ann) == 1332
+  })
+}
+
 test "a price doesn't overwrite one from the member's other device" {
   play(() => {
     ann = joined("ann")
