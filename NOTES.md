@@ -76,6 +76,6 @@ None.
 - A change of price is stopped once if the price was changed on another device meanwhile.
 - Removing a lot is refused if it has been renamed or sealed, or its lines have changed, since the member saw it.
 - A try at sealing is a press of Seal it, so canceling doesn't use up a stop. A stop that's due waits through a visit to other screens, but a reload starts afresh. A name or a line from another device stops a try too.
-- The member's own changes on a lot's screen don't stop a seal, unless one was still on its way when they pressed Seal, so that they hadn't seen it. Nor does a tree that leaves the tally on the screen as it was.
+- The member's own changes on a lot's screen don't stop a seal, unless one was still on its way when they pressed Seal, so that they hadn't seen it. Nor does a tree that leaves the tally on the screen as it was. A size that their own line brings into the tally is taken at the figure that it first shows.
 - The day of sealing is the server's time, in the zone of the device that sealed it. It reads the same in any other zone.
 - A lot prints on A4 with its name, its member's name, the tally and totals, and the day it was sealed or "Not sealed". Its download has only the tally's rows.

@@ -123,7 +123,7 @@ The table is worked out afresh for each query, which takes 0.1 s with 250,000 tr
 
 ## Reading the code
 
-Start with src/state.stet, which has the saved data and its rules, and src/access.stet, which says who may see and do what. src/tabulate.stet makes the table, using median, estimates and suspicion.stet. share/tally.stet tallies and values a lot, and src/lots.stet seals it. src/privacy.stet proves what a member can't learn. The page starts in site/src/app.stet, and share/ has what both sides use.
+Start with src/state.stet, which has the saved data and its rules, and src/access.stet, which says who may see and do what. src/tabulate.stet makes the table, using median, estimates and suspicion.stet. share/tally.stet tallies and values a lot, and src/lots.stet seals it, unless site/src/lot_watch.stet has seen someone else's change first. src/privacy.stet proves what a member can't learn. The page starts in site/src/app.stet, and share/ has what both sides use.
 
 The page uses Stet's look, data tables and their grid, dialogs, toasts, menus and icons. It leaves out tooltips, since a cell's explanation has to work on a phone, and tabs, since each screen has an address. The plan's ranges are selects and not range sliders, so that an exact size is easy to pick. The printout's bands are plain tables, since a data table draws only a page or the rows in view, and cuts off a figure that's wider than its column. So is a lot's tally, which as a data table printed only 26 of 1,073 rows. A lot's lines are corrected in a dialog and not in the grid, whose editing and pasting go by keys that a phone lacks. Stet has no part for charts, so a row's chart is drawn by hand.
 

@@ -1,5 +1,7 @@
 # Reviews
 
+Of the six bugs in these two reviews, five have since been fixed. The owner has kept the refusal of a price such as 1.332,00, and the other points as they are.
+
 ## 2027-01-08, of commit 837cef3
 There are two small bugs. I found no wrong figure or value, no lost data and no leak.
 
