@@ -5,14 +5,13 @@ import server/two_worlds
 import ../share/sizes { TreeSize }
 import ../share/statement { ShownLot }
 import ../share/tree { Details }
-import ./account { joined, signed_in }
 import ./helpers {
-  Ridge, accept, enter, felled, forester, line, north_ridge, remeasure, seen, set_price,
+  Ridge, accept, correction, enter, felled, forester, invited, joined, kept_line, line, north_ridge,
+  play, remeasure, removal, sealing, seen, set_price, signed_in,
 }
-import ./lot_lines { correction, kept_line }
-import ./lots { removal, sealing }
-import ./main { play }
-import ./people { invited }
+import ./lot_lines
+import ./lots
+import ./people
 import ./review
 import ./trees
 import ./volumes

@@ -1,8 +1,7 @@
 import test_tabs { css }
 import server/scenarios
 import ../share/measures { Centimeters }
-import ./helpers { accept, accept_small_stand, enter, forester }
-import ./main { play }
+import ./helpers { accept, accept_small_stand, enter, forester, play }
 
 fn size(width: Int, height: Int = 16) -> TreeSize { TreeSize { width, height } }
 

@@ -1,26 +1,97 @@
-// What the tests of several features share.
+// All that more than one file of tests uses.
+//
+// `Server.FILE.NAME(…)` makes the call that the page would. A client's `send` sends it and returns
+// the result, or fails as it would on the page. `post_call` returns the whole reply.
 import calls { Edit, Seen }
+import test_tabs { BrowserTab }
 import time
-import server/scenarios { TestClient }
-import ../share/lot { Count, Line }
+import server/scenarios {
+  Checkpoint, TestClient, anonymous, as_user, becomes_true, checkpoint, last_as_reply,
+}
+import ../share/lot { Count, KeptLine, Line, LineForm }
 import ../share/measures { Centimeters, CubicMeters, Height, Meters, Volume, Width }
 import ../share/price { Price }
+import ../share/statement { ZoneMinutes }
+import ../share/tally { Caveat, Totals }
 import ../share/tree { Details, Status, Version }
+import ./account
 import ./lot_lines
 import ./lots
 import ./main { play_on }
-import ./people { invited }
+import ./people
 import ./prices
+import ./reset
 import ./review
+import ./roles { Role }
 import ./trees
+
+// ## Starting the server
+
+pub fn play(scene: fn()) { play_on([], scene) }
+
+const old_state_0: [u8] = embed "old_data/state.0"
+const old_state_1: [u8] = embed "old_data/state.1"
+const old_state_end: [u8] = embed "old_data/state.end"
+
+// A scene of commit 51f4861 saved this data, at a scene's usual starting time. It gave its calls
+// idempotency keys of its own, so that the scene that opens it doesn't seem to repeat them.
+// - Ann joined by herself, and Fern is a forester. Both have the usual password.
+// - Ann has two accepted trees. One of 24 cm, 18 m and 0.4 m³ was felled on 1026-03-01, and one of
+//   40 cm, 22 m and 1.25 m³ on 0000-01-01.
+// - Bo has just been mailed `old_code_to_join`, and hasn't used it.
+pub fn play_on_old_data(scene: fn()) {
+  play_on(
+    [
+      ("data/state.0", old_state_0),
+      ("data/state.1", old_state_1),
+      ("data/state.end", old_state_end),
+    ],
+    scene,
+  )
+}
+
+pub const old_code_to_join = "59ay-pmaa-styv"
+
+// ## People
+
+// The settings in `play` add an admin, who is `signed_in("admin")`.
+pub fn signed_in(name: Str) -> TestClient {
+  signing_in = Server.account.sign_in("{name}@example.com", "a-password")
+  as_user(name).with_login(anonymous().post_call(signing_in))
+}
+
+// Returns someone whom the admin has invited, and their account's id.
+pub fn invited(name: Str, role: Role = :grower) -> (TestClient, Text) {
+  (admin, since) = (signed_in("admin"), checkpoint())
+  admin.send(Server.people.invite(name, "{name}@example.com", role))
+  anonymous().send(Server.reset.set_password(mailed_code(name, since), "a-password"))
+  (signed_in(name), id_of(admin, name))
+}
+
+pub fn joined(name: Str) -> TestClient { invited(name).0 }
+
+pub fn forester() -> TestClient { invited("fern", :forester).0 }
+
+pub fn id_of(staff: TestClient, name: Str) -> Text {
+  everyone = staff.send(Server.people.list())
+  copy (everyone.first_where(it => it.email == "{name}@example.com") else panic("not listed")).id
+}
+
+// Returns the code in the newest mail to them, which starts with a link that ends in it.
+pub fn mailed_code(name: Str, since: Checkpoint) -> Text {
+  to_them: Text = "MAIL {name.lower_ascii()}@example.com"
+  expect becomes_true(20s, () => not since.outgoing_calls(to_them).is_empty())
+  line = copy last_as_reply(since.outgoing_calls(to_them)).body.lines()[0]
+  Text(line.cut('#').1 else panic("that isn't a link"))
+}
+
+// ## Trees
 
 pub fn day(text: Str) -> time.Date { time.Date.parse(text) else panic("that isn't a date") }
 
 pub fn felled(width: Width, height: Height, volume: Volume) -> Details {
   Details { width, height, volume, felled_on: day("2027-02-10") }
 }
-
-pub fn forester() -> TestClient { invited("fern", :forester).0 }
 
 // Returns the new tree's id.
 pub fn enter(grower: TestClient, width: Width, height: Height, volume: Volume) -> Text {
@@ -73,6 +144,8 @@ pub fn accept_extremes(by: TestClient) {
   for id in [enter(by, 6, 3, 0.005), enter(by, 152, 60, 100)] { accept(by, id) }
 }
 
+// ## Lots and prices
+
 pub fn line(width: Width, height: Height, count: Count = 1) -> Line {
   Line { width, height, count }
 }
@@ -108,31 +181,53 @@ pub fn lines_of(member: TestClient, id: Str) -> List<Line> {
   member.send(Server.lots.one(id)).lines.map(kept => kept.line)
 }
 
+pub fn kept_line(member: TestClient, id: Str, at: Int) -> KeptLine {
+  member.send(Server.lots.one(id)).lines[at]
+}
+
+// The lot's own rows and the list have to agree.
+pub fn total_of(member: TestClient, id: Str) -> (CubicMeters, List<Caveat>) {
+  totals = Totals.of(member.send(Server.lots.one(id)).rows)
+  expect member.send(Server.lots.mine()).first_where(it => it.id == id)?.totals == totals
+  totals.total()
+}
+
+// These two are for pasting. Each has two good lines and a blank one.
+pub const three_lines = "24,5\t18\t2\n\n30 16"
+pub const ragged_lines = "24\t18\t\n\t\t\n20   16\t2\t\t"
+
+// These three make a call from what a screen shows now, for a test to send when it likes.
+pub fn correction(id: Str, was: KeptLine, now: Line) -> calls.ExportCall<LineForm> {
+  Server.lot_lines.correct(id, was.id, Edit.of(was.form(), LineForm {
+    ..was.form(),
+    typed: now.typed(),
+  }))
+}
+
+pub fn sealing(member: TestClient, id: Str, zone: ZoneMinutes = 0) -> calls.ExportCall<()> {
+  Server.lots.seal(Seen.of(member.send(Server.lots.one(id)).statement()), zone)
+}
+
+pub fn removal(member: TestClient, id: Str) -> calls.ExportCall<()> {
+  Server.lots.remove(Seen.of(member.send(Server.lots.one(id)).version))
+}
+
 pub fn price_of(member: TestClient) -> Price? { member.send(Server.prices.mine()) }
 
 pub fn set_price(member: TestClient, price: Price?) {
   _ = member.send(Server.prices.update(Edit.of(price_of(member), price)))
 }
 
-const old_state_0: [u8] = embed "old_data/state.0"
-const old_state_1: [u8] = embed "old_data/state.1"
-const old_state_end: [u8] = embed "old_data/state.end"
+// ## On the page
 
-// A scene of commit 51f4861 saved this data, at a scene's usual starting time. It gave its calls
-// idempotency keys of its own, so that the scene that opens it doesn't seem to repeat them.
-// - Ann joined by herself, and Fern is a forester. Both have the usual password.
-// - Ann has two accepted trees. One of 24 cm, 18 m and 0.4 m³ was felled on 1026-03-01, and one of
-//   40 cm, 22 m and 1.25 m³ on 0000-01-01.
-// - Bo has just been mailed `old_code_to_join`, and hasn't used it.
-pub fn play_on_old_data(scene: fn()) {
-  play_on(
-    [
-      ("data/state.0", old_state_0),
-      ("data/state.1", old_state_1),
-      ("data/state.end", old_state_end),
-    ],
-    scene,
-  )
+pub fn sign_in_by_form(tab: BrowserTab, name: Str, password: Str) {
+  tab.type("Email", "{name}@example.com")
+  tab.type("Password", password)
+  tab.click("Sign in")
 }
 
-pub const old_code_to_join = "59ay-pmaa-styv"
+pub fn fill_in(tab: BrowserTab, width: Str, height: Str, volume: Str) {
+  tab.type("Trunk width (cm)", width)
+  tab.type("Height (m)", height)
+  tab.type("Measured volume (m³)", volume)
+}

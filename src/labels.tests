@@ -5,9 +5,7 @@ import server/scenarios
 import ../share/cells { Cell }
 import ../share/measures { Centimeters, CubicMeters, Meters }
 import ../share/sizes { TreeSize }
-import ./account { signed_in }
-import ./helpers { accept, enter }
-import ./main { play }
+import ./helpers { accept, enter, play, signed_in }
 import ./volumes
 
 with scenarios, test_tabs

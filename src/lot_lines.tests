@@ -1,24 +1,13 @@
 import tasks
-import server/scenarios { TestClient, kill, start }
+import server/scenarios { kill, start }
 import ../share/tally { Totals }
-import ./account { joined }
-import ./helpers { Ridge, accept, enter, forester, line, lines_of, north_ridge, north_ridge_lines }
-import ./lots { total_of }
-import ./main { play }
-import ./pasting { three_lines }
+import ./helpers {
+  Ridge, accept, correction, enter, forester, joined, kept_line, line, lines_of, north_ridge,
+  north_ridge_lines, play, three_lines, total_of,
+}
+import ./lots
 
 with scenarios
-
-pub fn kept_line(member: TestClient, id: Str, at: Int) -> KeptLine {
-  member.send(Server.lots.one(id)).lines[at]
-}
-
-pub fn correction(id: Str, was: KeptLine, now: Line) -> calls.ExportCall<LineForm> {
-  Server.lot_lines.correct(id, was.id, Edit.of(was.form(), LineForm {
-    ..was.form(),
-    typed: now.typed(),
-  }))
-}
 
 test "lines stay as typed and in order, as they're added, corrected and removed" {
   play(() => {

@@ -1,14 +1,12 @@
 // The screens for lots.
 import test_tabs { BrowserTab, css, open_blank_tab }
 import server/scenarios { becomes_true, wait }
-import ./account { joined, sign_in_by_form }
 import ./helpers {
-  Ridge, accept, enter, forester, line, lines_of, north_ridge, north_ridge_lines, seen,
+  Ridge, accept, correction, enter, forester, joined, kept_line, line, lines_of, north_ridge,
+  north_ridge_lines, play, ragged_lines, sealing, seen, sign_in_by_form, three_lines,
 }
-import ./lot_lines { correction, kept_line }
-import ./lots { sealing }
-import ./main { play }
-import ./pasting { ragged_lines, three_lines }
+import ./lot_lines
+import ./lots
 import ./trees
 
 with scenarios, test_tabs

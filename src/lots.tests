@@ -1,15 +1,12 @@
 import tasks
 import server/scenarios { TestClient, anonymous, kill, start, wait }
-import ../share/tally { Caveat }
-import ../share/measures { CubicMeters }
 import ../share/tree { Details }
-import ./account { joined, signed_in }
 import ./helpers {
-  Ridge, accept, day, enter, felled, line, lines_of, north_ridge, north_ridge_lines,
-  play_on_old_data, remeasure, seen, set_price,
+  Ridge, accept, correction, day, enter, felled, joined, kept_line, line, lines_of, north_ridge,
+  north_ridge_lines, play, play_on_old_data, remeasure, removal, sealing, seen, set_price,
+  signed_in, total_of,
 }
-import ./lot_lines { correction, kept_line }
-import ./main { play }
+import ./lot_lines
 import ./prices
 import ./review
 import ./trees
@@ -18,10 +15,6 @@ with scenarios
 
 fn names(member: TestClient) -> List<Text> {
   member.send(Server.lots.mine()).map(it => copy it.name)
-}
-
-pub fn removal(member: TestClient, id: Str) -> calls.ExportCall<()> {
-  Server.lots.remove(Seen.of(member.send(Server.lots.one(id)).version))
 }
 
 test "a member makes, renames and removes lots, which are listed newest first" {
@@ -97,13 +90,6 @@ test "data from before there were lots opens with none, and takes one" {
   })
 }
 
-// The lot's own rows and the list have to agree.
-pub fn total_of(member: TestClient, id: Str) -> (CubicMeters, List<Caveat>) {
-  totals = Totals.of(member.send(Server.lots.one(id)).rows)
-  expect member.send(Server.lots.mine()).first_where(it => it.id == id)?.totals == totals
-  totals.total()
-}
-
 test "a lot leaves the table as it was" {
   play(() => {
     Ridge { ann, fern, id, .. } = north_ridge()
@@ -129,10 +115,6 @@ test "an open lot follows the table" {
 }
 
 // ## Sealing
-
-pub fn sealing(member: TestClient, id: Str, zone: ZoneMinutes = 0) -> calls.ExportCall<()> {
-  Server.lots.seal(Seen.of(member.send(Server.lots.one(id)).statement()), zone)
-}
 
 test "a sealed lot outlasts its felled trees, a restart and any request to change it" {
   play(() => {

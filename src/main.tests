@@ -4,16 +4,16 @@ import tasks
 import test_tabs { css }
 import server/scenarios { becomes_true, kill, start, wait }
 import ../share/sizes { TreeSize }
-import ./account { joined, signed_in }
-import ./helpers { accept, enter, felled, forester, remeasure, seen, status_of }
+import ./helpers {
+  accept, enter, felled, fill_in, forester, joined, play, remeasure, seen, signed_in, status_of,
+}
 import ./review
 import ./tree_lists
-import ./trees { fill_in }
+import ./trees
 import ./volumes
 
-// Starts the server and runs a scene. Put any settings that the server needs here, as in "LIMIT=5".
-pub fn play(scene: fn()) { play_on([], scene) }
-
+// Only this file can name `main`, so `helpers.play` comes here. Put any settings that the server
+// needs below, as in "LIMIT=5".
 pub fn play_on(files: [(Str, [u8])], scene: fn()) {
   settings: [Str] = [
     "ADMIN_EMAIL=admin@example.com",

@@ -4,9 +4,7 @@ import server/scenarios { TestClient, kill, start }
 import ../share/measures { CubicMeters }
 import ../share/sizes { TreeSize }
 import ../share/tree { Details, Status, Version }
-import ./account { joined }
-import ./helpers { felled, forester, seen }
-import ./main { play }
+import ./helpers { felled, forester, joined, play, remeasure, seen }
 import ./review
 import ./tree_lists
 import ./trees

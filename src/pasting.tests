@@ -1,6 +1,4 @@
-import ./helpers { line }
-
-pub const three_lines = "24,5\t18\t2\n\n30 16"
+import ./helpers { line, ragged_lines, three_lines }
 
 test "a paste takes tabs or spaces, and a point or a comma, and skips blank lines" {
   expect read(three_lines, 2) == [line(24.5, 18, 2), line(30, 16, 1)]
@@ -46,8 +44,6 @@ test "an empty cell before a number makes a line bad, even the first" {
     and e.message
       == "Nothing was added, because of line {number}. It has an empty cell before a number."
 }
-
-pub const ragged_lines = "24\t18\t\n\t\t\n20   16\t2\t\t"
 
 test "empty cells after the last number are ignored, and so are spaces around a number" {
   expect read(ragged_lines, 2) == [line(24, 18, 1), line(20, 16, 2)]

@@ -1,9 +1,7 @@
 import test_tabs { css }
 import server/scenarios
 import ../share/sizes { Extent }
-import ./account { joined }
-import ./helpers { accept_small_stand, forester }
-import ./main { play }
+import ./helpers { accept_small_stand, forester, joined, play }
 
 with scenarios
 

@@ -1,11 +1,13 @@
 import tasks
 import test_tabs { BrowserTab, css, open_blank_tab }
 import server/scenarios { TestClient, anonymous, becomes_true, kill, start, wait }
-import ./account { joined, sign_in_by_form, signed_in }
-import ./helpers { Ridge, accept, enter, north_ridge, price_of, set_price }
+import ./helpers {
+  Ridge, accept, enter, joined, north_ridge, play, price_of, sealing, set_price, sign_in_by_form,
+  signed_in,
+}
 import ./lot_lines
-import ./lots { sealing }
-import ./main { play, play_on }
+import ./lots
+import ./main { play_on }
 
 with scenarios, test_tabs
 

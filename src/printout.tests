@@ -5,9 +5,9 @@ import server/scenarios { TestClient }
 import ../share/cells { Cell }
 import ../share/plan { Plan }
 import ../share/sizes { Extent, TreeSize }
-import ./account { signed_in }
-import ./helpers { DrawnStand, accept, accept_drawn_stand, accept_extremes, enter, forester, seen }
-import ./main { play }
+import ./helpers {
+  DrawnStand, accept, accept_drawn_stand, accept_extremes, enter, forester, play, seen, signed_in,
+}
 import ./planning
 import ./trees
 import ./volumes

@@ -1,9 +1,9 @@
 import test_tabs { css }
 import server/scenarios
 import ../share/measures { Centimeters, CubicMeters }
-import ./account { joined, signed_in }
-import ./helpers { Ridge, accept_small_stand, enter, forester, north_ridge, seen, status_of }
-import ./main { play }
+import ./helpers {
+  Ridge, accept_small_stand, enter, forester, joined, north_ridge, play, seen, signed_in, status_of,
+}
 import ./trees
 import ./volumes
 

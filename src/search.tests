@@ -3,11 +3,9 @@ import test_tabs { BrowserTab, css }
 import server/scenarios
 import ../share/lot { Count }
 import ../share/measures { Height, Volume, Width }
-import ./account { signed_in }
-import ./helpers { Ridge, accept, enter, line, north_ridge }
+import ./helpers { Ridge, accept, enter, line, north_ridge, play, sealing, signed_in }
 import ./lot_lines
-import ./lots { sealing }
-import ./main { play }
+import ./lots
 
 with scenarios, test_tabs
 

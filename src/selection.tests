@@ -4,8 +4,7 @@ import test_tabs { BrowserTab, css }
 import server/scenarios { TestClient, wait }
 import ../share/plan { Plan }
 import ../share/sizes { Extent, TreeSize }
-import ./helpers { Ridge, accept, enter, north_ridge, seen }
-import ./main { play }
+import ./helpers { Ridge, accept, enter, north_ridge, play, seen }
 import ./planning
 import ./trees
 import ./volumes

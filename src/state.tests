@@ -1,6 +1,6 @@
 // These tests break each rule in `State.rules` on purpose. The mutations never do, so nothing else
 // would notice if a rule were weakened or removed.
-import ./helpers { day, felled, line }
+import ./helpers { Ridge, day, felled, line }
 
 fn cedar() -> Tree { Tree { details: felled(24, 16, 0.35), revision: "1" } }
 

@@ -4,10 +4,9 @@ import test_tabs { BrowserTab, css }
 import server/scenarios { wait }
 import ../share/measures { Centimeters, CubicMeters }
 import ../share/price { Money }
-import ./helpers { Ridge, accept, enter, line, north_ridge, seen, set_price }
+import ./helpers { Ridge, accept, enter, line, north_ridge, play, seen, set_price }
 import ./lot_lines
 import ./lots
-import ./main { play }
 import ./trees
 
 with scenarios, test_tabs

@@ -2,9 +2,7 @@ import test_tabs { css }
 import server/scenarios
 import ../share/plan { Plan }
 import ../share/tree { Details }
-import ./account { joined }
-import ./helpers { accept, accept_small_stand, enter, felled, forester }
-import ./main { play }
+import ./helpers { accept, accept_small_stand, enter, felled, forester, joined, play }
 import ./tabulate
 
 fn flags_for(trees: [Details]) -> List<Text> {

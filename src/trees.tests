@@ -1,11 +1,9 @@
 import test_tabs { BrowserTab, css, open_tab }
 import server/scenarios { TestClient, anonymous, served_routes, wait }
-import ./account { joined, sign_in_by_form, signed_in }
 import ./helpers {
-  accept, day, enter, felled, forester, play_on_old_data, remeasure, seen, status_of,
+  accept, day, enter, felled, fill_in, forester, invited, joined, play, play_on_old_data, remeasure,
+  seen, sign_in_by_form, signed_in, status_of,
 }
-import ./main { play }
-import ./people { invited }
 import ./review
 import ./roles { Role }
 import ./tree_lists
@@ -194,12 +192,6 @@ fn post_with_id(caller: TestClient, path: Str, id: Str) {
 }
 
 // ## Through the page
-
-pub fn fill_in(tab: BrowserTab, width: Str, height: Str, volume: Str) {
-  tab.type("Trunk width (cm)", width)
-  tab.type("Height (m)", height)
-  tab.type("Measured volume (m³)", volume)
-}
 
 test "a grower enters a day's trees, and finds them listed" with test_tabs {
   play(() => {

@@ -2,11 +2,10 @@
 import test_tabs { BrowserTab, css, open_blank_tab }
 import server/scenarios { TestClient, wait }
 import ../share/measures { CubicMeters, Volume }
-import ./account { joined, sign_in_by_form }
-import ./helpers { accept, enter, forester, remeasure, status_of }
-import ./main { play }
+import ./helpers {
+  accept, enter, fill_in, forester, joined, play, remeasure, sign_in_by_form, status_of,
+}
 import ./tree_lists
-import ./trees { fill_in }
 
 with scenarios, test_tabs
 

@@ -1,12 +1,10 @@
 import test_tabs { BrowserTab, css, open_blank_tab }
 import server/scenarios { TestClient, anonymous }
 import ../share/figure { Figure }
-import ./account { joined, sign_in_by_form, signed_in }
 import ./helpers {
   DrawnStand, accept, accept_drawn_stand, accept_extremes, accept_small_stand, enter, forester,
-  remeasure, seen,
+  joined, play, remeasure, seen, sign_in_by_form, signed_in,
 }
-import ./main { play }
 import ./review
 import ./trees
 
