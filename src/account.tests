@@ -1,7 +1,7 @@
 import test_tabs { css, open_tab }
 import server/scenarios { Reply, TestClient, anonymous, checkpoint, wait }
 import ./helpers {
-  fill_in, forester, invited, joined, mailed_code, old_code_to_join, play, play_on_old_data,
+  fill_in, forester, invited, joined, mailed_code, old_code_to_join, old_data, play, play_on_saved,
   sign_in_by_form, signed_in,
 }
 import ./people
@@ -56,7 +56,7 @@ test "a visitor can't join, until a forester invites them" with scenarios, test_
 
 test "a code to join that was mailed earlier doesn't work, and its owner can be invited"
     with scenarios {
-  play_on_old_data(() => {
+  play_on_saved(old_data, () => {
     expect ask_to_join("bo", "\"{old_code_to_join}\"").status() == 400
     expect signed_in("admin").send(Server.people.list()).map(it => (it.name[..], it.role))
       == [("Admin", :admin), ("ann", :grower), ("fern", :forester)]

@@ -1,7 +1,7 @@
 import test_tabs { css }
 import server/scenarios
 import ../share/measures { Centimeters }
-import ./helpers { accept, accept_small_stand, enter, forester, play }
+import ./helpers { accept, accept_small_stand, enter, forester, open_on_paper, play, sheet_width }
 
 fn size(width: Int, height: Int = 16) -> TreeSize { TreeSize { width, height } }
 
@@ -76,9 +76,6 @@ test "on a phone, the table and the lookup keep their labels" with scenarios, te
   })
 }
 
-// An A4 sheet with margins of 1 cm, in pixels.
-const sheet_width = 718
-
 test "the printout has every estimate on the sheet, with its label" with scenarios, test_tabs {
   // The usual table and the widest, each with a row that's all estimates between its ends.
   (narrowest, widest) = each((12, 56), (8, 152))
@@ -86,9 +83,7 @@ test "the printout has every estimate on the sheet, with its label" with scenari
     fern = forester()
     accept(fern, enter(fern, Centimeters.units(narrowest * 10), 28, 10))
     accept(fern, enter(fern, Centimeters.units(widest * 10), 28, 40))
-    tab = fern.open_tab("/")
-    tab.resize(sheet_width, 1047)
-    tab.set_printing(true)
+    tab = open_on_paper(fern, "/")
     labels = tab.texts(css(".tile b + small"))
     expect labels.join(",") == "1 tree,{"estimate,".repeat((widest - narrowest) / 4 - 1)}1 tree"
 

@@ -3,7 +3,7 @@
 // `Server.FILE.NAME(…)` makes the call that the page would. A client's `send` sends it and returns
 // the result, or fails as it would on the page. `post_call` returns the whole reply.
 import calls { Edit, Seen }
-import test_tabs { BrowserTab }
+import test_tabs { BrowserTab, open_blank_tab }
 import time
 import server/scenarios {
   Checkpoint, TestClient, anonymous, as_user, becomes_true, checkpoint, last_as_reply,
@@ -29,27 +29,19 @@ import ./trees
 
 pub fn play(scene: fn()) { play_on([], scene) }
 
-const old_state_0: [u8] = embed "old_data/state.0"
-const old_state_1: [u8] = embed "old_data/state.1"
-const old_state_end: [u8] = embed "old_data/state.end"
+// Starts the server on the files that an earlier version saved. The scenes that saved them began at
+// the usual time, and gave their calls idempotency keys that a new scene doesn't repeat.
+pub fn play_on_saved(folder: [(Str, [u8])], scene: fn()) {
+  paths = folder.map(((name, _)) => "data/{name}")
+  play_on(List.filled_by(folder.size, i => (paths[i][..], folder[i].1)), scene)
+}
 
-// A scene of commit 51f4861 saved this data, at a scene's usual starting time. It gave its calls
-// idempotency keys of its own, so that the scene that opens it doesn't seem to repeat them.
+// A scene of commit 51f4861 saved this.
 // - Ann joined by herself, and Fern is a forester. Both have the usual password.
 // - Ann has two accepted trees. One of 24 cm, 18 m and 0.4 m³ was felled on 1026-03-01, and one of
 //   40 cm, 22 m and 1.25 m³ on 0000-01-01.
 // - Bo has just been mailed `old_code_to_join`, and hasn't used it.
-pub fn play_on_old_data(scene: fn()) {
-  play_on(
-    [
-      ("data/state.0", old_state_0),
-      ("data/state.1", old_state_1),
-      ("data/state.end", old_state_end),
-    ],
-    scene,
-  )
-}
-
+pub const old_data = embed "old_data/"
 pub const old_code_to_join = "59ay-pmaa-styv"
 
 // ## People
@@ -125,6 +117,12 @@ pub fn accept_small_stand(grower: TestClient, by: TestClient) {
   for id in ids { accept(by, id) }
 }
 
+// Enters a generated tree, whose width is `column` times 4 cm and whose height is `row` times 2 m.
+// A test draws those from ranges that suit it.
+pub fn enter_drawn(grower: TestClient, column: Int, row: Int, liters: Int) -> Text {
+  enter(grower, Centimeters.units(column * 40), Meters.units(row * 20), CubicMeters.units(liters))
+}
+
 // These sizes are close together, so that trees share cells, leave gaps and raise flags. Some are
 // wider than the first plan.
 type Column = Int where 12 <= it <= 17
@@ -133,10 +131,7 @@ type Liters = Int where 1 <= it <= 100_000
 pub type DrawnStand = List<(Column, Row, Liters)> where it.size <= 6
 
 pub fn accept_drawn_stand(by: TestClient, stand: DrawnStand) {
-  for (column, row, liters) in stand {
-    (width, height) = (Centimeters.units(column * 40), Meters.units(row * 20))
-    accept(by, enter(by, width, height, CubicMeters.units(liters)))
-  }
+  for (column, row, liters) in stand { accept(by, enter_drawn(by, column, row, liters)) }
 }
 
 // These make the largest table, and its largest figure.
@@ -226,8 +221,33 @@ pub fn sign_in_by_form(tab: BrowserTab, name: Str, password: Str) {
   tab.click("Sign in")
 }
 
+// Signs Ann in on a device that's set to this language. She has to have joined.
+pub fn open_in(language: Str, address: Str) -> BrowserTab {
+  tab = open_blank_tab()
+  tab.set_language(language)
+  tab.visit(address)
+  sign_in_by_form(tab, "ann", "a-password")
+  tab
+}
+
 pub fn fill_in(tab: BrowserTab, width: Str, height: Str, volume: Str) {
   tab.type("Trunk width (cm)", width)
   tab.type("Height (m)", height)
   tab.type("Measured volume (m³)", volume)
+}
+
+pub fn try_to_seal(tab: BrowserTab) {
+  tab.click("Seal")
+  tab.click("Seal it")
+}
+
+// An A4 sheet inside margins of 1 cm, in pixels.
+pub const sheet_width = 718
+const sheet_height = 1047
+
+pub fn open_on_paper(reader: TestClient, address: Str) -> BrowserTab {
+  tab = reader.open_tab(address)
+  tab.resize(sheet_width, sheet_height)
+  tab.set_printing(true)
+  tab
 }

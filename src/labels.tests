@@ -3,9 +3,8 @@
 import test_tabs { css }
 import server/scenarios
 import ../share/cells { Cell }
-import ../share/measures { Centimeters, CubicMeters, Meters }
 import ../share/sizes { TreeSize }
-import ./helpers { accept, enter, play, signed_in }
+import ./helpers { accept, enter_drawn, play, signed_in }
 import ./volumes
 
 with scenarios, test_tabs
@@ -28,9 +27,8 @@ test "a figure has just the labels that the table gives it, or would" (stand: St
     fern = signed_in("admin")
     tab = fern.open_tab("/review")
     for (column, row, tenths) in stand {
-      (width, height) = (Centimeters.units(column * 40), Meters.units(row * 20))
-      id = enter(fern, width, height, CubicMeters.units(tenths * 100))
-      size = TreeSize.nearest(width, height)
+      id = enter_drawn(fern, column, row, tenths * 100)
+      size = TreeSize { width: column * 4, height: row * 2 }
       tab.reload()
       (now, if_accepted) = (tab.texts(css(".effect dd"))[0], tab.texts(css(".effect dd"))[1])
       expect_labels(now, fern.send(Server.volumes.current()).cell(size))

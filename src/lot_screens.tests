@@ -3,7 +3,8 @@ import test_tabs { BrowserTab, css, open_blank_tab }
 import server/scenarios { becomes_true, wait }
 import ./helpers {
   Ridge, accept, correction, enter, forester, joined, kept_line, line, lines_of, north_ridge,
-  north_ridge_lines, play, ragged_lines, sealing, seen, sign_in_by_form, three_lines,
+  north_ridge_lines, open_on_paper, play, ragged_lines, sealing, seen, sheet_width, sign_in_by_form,
+  three_lines, try_to_seal,
 }
 import ./lot_lines
 import ./lots
@@ -184,11 +185,6 @@ fn choose(tab: BrowserTab, item: Str) {
   tab.click(item)
 }
 
-fn seal(tab: BrowserTab) {
-  tab.click("Seal")
-  tab.click("Seal it")
-}
-
 test "a member renames a lot, and removes it after confirming" {
   play(() => {
     Ridge { ann, id, .. } = north_ridge()
@@ -213,7 +209,7 @@ test "a sealed lot's screen stays as it was, and its copy follows the table" {
     tab.click("Seal")
     tab.click("Cancel")
     expect tab.is_visible("ann · Not sealed")
-    seal(tab)
+    try_to_seal(tab)
     for tree_id in tree_ids { fern.send(Server.trees.remove(seen(fern, tree_id))) }
     tab.reload()
     expect tab.is_visible("ann · Sealed on Mar 1, 2027")
@@ -255,7 +251,7 @@ test "a seal is stopped once if a label changes, and the new tally is shown" {
     expect tab.has_text(css("body"), "has changed since") and tab.is_visible("ann · Not sealed")
     expect tab.texts(css(".parts > div"))[3] == "Suspicious 16 trees 4.260 m³"
 
-    seal(tab)
+    try_to_seal(tab)
     expect tab.is_visible("ann · Sealed on Mar 1, 2027")
   })
 }
@@ -269,7 +265,7 @@ test "a member's own changes on the screen don't stop a seal, which is saved onc
     tab.type("Height (m)", "16")
     tab.click("Add the line")
     tab.set_network(:lost_reply(1))
-    seal(tab)
+    try_to_seal(tab)
     wait(45s)
     expect tab.is_visible("ann · Sealed on Mar 1, 2027")
       and not tab.has_text(css("body"), "is sealed")
@@ -305,7 +301,7 @@ test "the day that a lot was sealed reads the same in another time zone" {
     tab.set_time_zone("Pacific/Honolulu")
     tab.visit("/lots/{id}")
     sign_in_by_form(tab, "ann", "a-password")
-    seal(tab)
+    try_to_seal(tab)
     for reader in [tab, ann.open_tab("/lots/{id}")] {
       expect reader.is_visible("ann · Sealed on Feb 28, 2027")
     }
@@ -321,9 +317,7 @@ test "a lot prints its name, member, seal, totals and tally, and nothing to pres
   play(() => {
     Ridge { ann, id, .. } = north_ridge()
     if is_sealed { ann.send(sealing(ann, id)) }
-    tab = ann.open_tab("/lots/{id}")
-    tab.resize(718, 1047)
-    tab.set_printing(true)
+    tab = open_on_paper(ann, "/lots/{id}")
     status = if is_sealed { "Sealed on Mar 1, 2027" } else { "Not sealed" }
     expect tab.texts(css("hgroup")) == ["North ridge ann · {status}"]
     expect_first_tally(tab)
@@ -375,9 +369,9 @@ test "no figure, label or caveat of the largest lot is cut off, on a phone, a la
     (address, parts) =
       each(("/lots", "html, td, .total"), ("/lots/{id}", "html, td, .total, .tally, .lines"))
     tab = ann.open_tab(address)
-    for width in [390, 1366, 718] {
+    for width in [390, 1366, sheet_width] {
       tab.resize(width, 800)
-      tab.set_printing(width == 718)
+      tab.set_printing(width == sheet_width)
       expect tab.texts(css(".total"))[0]
         == "197,312,490.000 m³ 196,318,485.000 m³ estimated 994,005.000 m³ suspicious incomplete: 9,990 trees with no figure"
       expect (width, tab.overflows_horizontally(css(parts))) == (width, false)

@@ -3,7 +3,7 @@ import server/scenarios { TestClient, anonymous, kill, start, wait }
 import ../share/tree { Details }
 import ./helpers {
   Ridge, accept, correction, day, enter, felled, joined, kept_line, line, lines_of, north_ridge,
-  north_ridge_lines, play, play_on_old_data, remeasure, removal, sealing, seen, set_price,
+  north_ridge_lines, old_data, play, play_on_saved, remeasure, removal, sealing, seen, set_price,
   signed_in, total_of,
 }
 import ./lot_lines
@@ -82,7 +82,7 @@ test "with 100 lots, a member can't make or copy another until they remove one" 
 }
 
 test "data from before there were lots opens with none, and takes one" {
-  play_on_old_data(() => {
+  play_on_saved(old_data, () => {
     ann = signed_in("ann")
     expect names(ann).is_empty()
     _ = ann.send(Server.lots.add("North ridge"))

@@ -1,13 +1,12 @@
 import tasks
-import test_tabs { BrowserTab, css, open_blank_tab }
+import test_tabs { BrowserTab, css }
 import server/scenarios { TestClient, anonymous, becomes_true, kill, start, wait }
 import ./helpers {
-  Ridge, accept, enter, joined, north_ridge, play, price_of, sealing, set_price, sign_in_by_form,
-  signed_in,
+  Ridge, accept, enter, joined, north_ridge, open_in, play, play_on_saved, price_of, sealing,
+  set_price, sheet_width, signed_in, try_to_seal,
 }
 import ./lot_lines
 import ./lots
-import ./main { play_on }
 
 with scenarios, test_tabs
 
@@ -59,10 +58,7 @@ test "anything else is refused, whether it's typed or sent, and the price stays"
 
 test "where a comma marks a decimal, a third decimal isn't read as thousands" {
   play(() => {
-    (ann, tab) = (joined("ann"), open_blank_tab())
-    tab.set_language("de")
-    tab.visit("/lots")
-    sign_in_by_form(tab, "ann", "a-password")
+    (ann, tab) = (joined("ann"), open_in("de", "/lots"))
     save_price(tab, "85,5")
     save_price(tab, each("85.555", "85,555"))
     expect tab.texts(css(".field-error")) == [rule] and price_of(ann) == 85.5
@@ -71,10 +67,7 @@ test "where a comma marks a decimal, a third decimal isn't read as thousands" {
 
 test "a price with a point for thousands is refused, even in German" {
   play(() => {
-    (ann, tab) = (joined("ann"), open_blank_tab())
-    tab.set_language("de")
-    tab.visit("/lots")
-    sign_in_by_form(tab, "ann", "a-password")
+    (ann, tab) = (joined("ann"), open_in("de", "/lots"))
     save_price(tab, "1.332,00")
     expect tab.texts(css(".field-error")) == [rule] and price_of(ann) is none
     save_price(tab, "1332,00")
@@ -225,8 +218,7 @@ test "a sealed lot keeps its value or its lack of one, and its copy follows the 
     ann.send(sealing(ann, unpriced_id))
     set_price(ann, 85.5)
     tab = ann.open_tab("/lots/{id}")
-    tab.click("Seal")
-    tab.click("Seal it")
+    try_to_seal(tab)
     _ = ann.send(Server.lots.duplicate(id))
 
     set_price(ann, 200)
@@ -238,29 +230,19 @@ test "a sealed lot keeps its value or its lack of one, and its copy follows the 
   })
 }
 
-// A scene of commit efc67ca saved these, with idempotency keys of its own. Ann has a sealed lot of
-// 2.400 m³, and an open copy of it.
-const old_state_0: [u8] = embed "old_lots/state.0"
-const old_state_1: [u8] = embed "old_lots/state.1"
-const old_state_end: [u8] = embed "old_lots/state.end"
+// A scene of commit efc67ca saved this. Ann has a sealed lot of 2.400 m³, and an open copy of it.
+const old_lots = embed "old_lots/"
 
 test "of the lots from before there were prices, only an open one gets a value" {
-  play_on(
-    [
-      ("data/state.0", old_state_0),
-      ("data/state.1", old_state_1),
-      ("data/state.end", old_state_end),
-    ],
-    () => {
-      tab = signed_in("ann").open_tab("/lots")
-      expect tab.value(field) == "" and tab.texts(css(".total")) == ["2.400 m³", "2.400 m³"]
-      save_price(tab, "70")
-      expect tab.texts(css("td")) == [
-        "North ridge", "10 trees", "2.400 m³ Value 168.00 at 70.00 per m³", "Not sealed",
-        "North ridge", "10 trees", "2.400 m³", "Sealed on Mar 1, 2027",
-      ]
-    },
-  )
+  play_on_saved(old_lots, () => {
+    tab = signed_in("ann").open_tab("/lots")
+    expect tab.value(field) == "" and tab.texts(css(".total")) == ["2.400 m³", "2.400 m³"]
+    save_price(tab, "70")
+    expect tab.texts(css("td")) == [
+      "North ridge", "10 trees", "2.400 m³ Value 168.00 at 70.00 per m³", "Not sealed",
+      "North ridge", "10 trees", "2.400 m³", "Sealed on Mar 1, 2027",
+    ]
+  })
 }
 
 test "a seal is stopped once if the price changes while it asks" {
@@ -273,8 +255,7 @@ test "a seal is stopped once if the price changes while it asks" {
     wait(5s)
     tab.click("Seal it")
     expect tab.has_text(css("body"), "has changed since") and tab.is_visible("ann · Not sealed")
-    tab.click("Seal")
-    tab.click("Seal it")
+    try_to_seal(tab)
     expect tab.is_visible("ann · Sealed on Mar 1, 2027")
     expect values(tab) == ["Value 1,332.00 at 200.00 per m³"]
   })
@@ -289,9 +270,9 @@ test "the largest value is exact, and isn't cut off on a phone, a laptop or pape
     save_price(tab, "99999.99")
     for address in ["/lots", "/lots/{id}"] {
       tab.visit(address)
-      for width in [320, 390, 1366, 718] {
+      for width in [320, 390, 1366, sheet_width] {
         tab.resize(width, 800)
-        tab.set_printing(width == 718)
+        tab.set_printing(width == sheet_width)
         expect values(tab)[0] == "Value 19,979,998,002,000.00 at 99,999.99 per m³"
         box = tab.bounding_box(
           css(".value", text: "Value 19,979,998,002,000.00 at 99,999.99 per m³")

@@ -1,28 +1,19 @@
 // The table on paper. These see the print styles, and test/sheets.py sees where the sheets end.
 import calls { Edit }
 import test_tabs { BrowserTab, css }
-import server/scenarios { TestClient }
+import server/scenarios
 import ../share/cells { Cell }
 import ../share/plan { Plan }
 import ../share/sizes { Extent, TreeSize }
 import ./helpers {
-  DrawnStand, accept, accept_drawn_stand, accept_extremes, enter, forester, play, seen, signed_in,
+  DrawnStand, accept, accept_drawn_stand, accept_extremes, enter, forester, open_on_paper, play,
+  seen, signed_in,
 }
 import ./planning
 import ./trees
 import ./volumes
 
 with scenarios, test_tabs
-
-// This is the width of an A4 sheet in pixels, inside margins of 1 cm.
-const sheet_width = 718
-
-fn print(reader: TestClient) -> BrowserTab {
-  tab = reader.open_tab("/")
-  tab.resize(sheet_width, 1047)
-  tab.set_printing(true)
-  tab
-}
 
 fn headings(first: Int, last: Int) -> Text {
   "Height " + List.filled_by((last - first) / 4 + 1, i => "{first + i * 4} cm").join(" ")
@@ -38,11 +29,11 @@ test "a wide table prints in bands of 12 widths, as large as a narrow one" {
     accept(fern, enter(fern, 40, 28, 1.6))
     narrow_id = enter(fern, 48, 28, 2.2)
     accept(fern, narrow_id)
-    usual_size = estimate_sizes(print(fern))[0]
+    usual_size = estimate_sizes(open_on_paper(fern, "/"))[0]
 
     fern.send(Server.trees.remove(seen(fern, narrow_id)))
     accept(fern, enter(fern, 152, 28, 19))
-    tab = print(fern)
+    tab = open_on_paper(fern, "/")
     expect estimate_sizes(tab) == List.filled(27, usual_size)
     expect tab.texts(css("thead tr:last-child"))
       == [headings(12, 56), headings(60, 104), headings(108, 152)]
@@ -61,7 +52,7 @@ test "the largest table prints in four bands, and its largest figure is whole" {
   play(() => {
     fern = forester()
     accept_extremes(fern)
-    tab = print(fern)
+    tab = open_on_paper(fern, "/")
     expect tab.texts(css("thead tr:last-child"))
       == [headings(8, 52), headings(56, 100), headings(104, 148), "Height 152 cm"]
     expect tab.texts(css("td .tile")).size == 1073
@@ -89,7 +80,7 @@ test "any table prints each cell once, with its labels, and at one size" (
   set_time_limit(5m)
   play(() => {
     fern = signed_in("admin")
-    usual = print(fern).bounding_boxes(css("td .tile"))[0]
+    usual = open_on_paper(fern, "/").bounding_boxes(css("td .tile"))[0]
     extent = Extent {
       narrowest: min(first, last) * 4,
       widest: max(first, last) * 4,
@@ -100,7 +91,7 @@ test "any table prints each cell once, with its labels, and at one size" (
     _ = fern.send(Server.planning.update(Edit.of(Plan {}, Plan { extent })))
     accept_drawn_stand(fern, stand)
 
-    (tab, current) = (print(fern), fern.send(Server.volumes.current()))
+    (tab, current) = (open_on_paper(fern, "/"), fern.send(Server.volumes.current()))
     var titles = List<Text>(), words = List<Text>()
     for widths in current.extent.widths().chunks(12) {
       titles.push(headings(widths[0], widths[widths.size - 1]))

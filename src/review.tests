@@ -1,8 +1,8 @@
 import test_tabs { css }
 import server/scenarios
-import ../share/measures { Centimeters, CubicMeters }
 import ./helpers {
-  Ridge, accept_small_stand, enter, forester, joined, north_ridge, play, seen, signed_in, status_of,
+  Ridge, accept_small_stand, enter, enter_drawn, forester, joined, north_ridge, play, seen,
+  signed_in, status_of,
 }
 import ./trees
 import ./volumes
@@ -72,10 +72,7 @@ test "each preview is what accepting that tree then does" (stand: Stand) {
   set_time_limit(5m)
   play(() => {
     fern = signed_in("admin")
-    ids = stand.map(((column, tenths)) => {
-      enter(fern, Centimeters.units(column * 40), 16, CubicMeters.units(tenths * 100))
-    })
-
+    ids = stand.map(((column, tenths)) => enter_drawn(fern, column, row: 8, liters: tenths * 100))
     for id in ids {
       (queued, before) = (fern.send(Server.review.queue()), fern.send(Server.volumes.current()))
       helpers.accept(fern, id)

@@ -2,9 +2,10 @@
 import calls { Edit }
 import test_tabs { BrowserTab, css }
 import server/scenarios { wait }
-import ../share/measures { Centimeters, CubicMeters }
 import ../share/price { Money }
-import ./helpers { Ridge, accept, enter, line, north_ridge, play, seen, set_price }
+import ./helpers {
+  Ridge, accept, enter, enter_drawn, line, north_ridge, play, seen, set_price, try_to_seal,
+}
 import ./lot_lines
 import ./lots
 import ./trees
@@ -18,8 +19,7 @@ fn add_line(tab: BrowserTab, width: Str, height: Str) {
 }
 
 fn is_try_stopped(tab: BrowserTab) -> Bool {
-  tab.click("Seal")
-  tab.click("Seal it")
+  try_to_seal(tab)
   wait(1s)
   if tab.has_text(css("hgroup"), "Sealed on") { return false }
   expect tab.has_text(css("#notices"), "has changed since")
@@ -226,7 +226,7 @@ fn do_other(edit ridge: Ridge, other: Other) -> Bool {
   match other {
     :nothing => {}
     :tree(n) => {
-      tree_id = enter(fern, Centimeters.units(320 + n * 40), 16, CubicMeters.units(600 + n * 200))
+      tree_id = enter_drawn(fern, column: 8 + n, row: 8, liters: 600 + n * 200)
       accept(fern, tree_id)
       ridge.tree_ids.push(tree_id)
     }

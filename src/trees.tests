@@ -1,8 +1,8 @@
 import test_tabs { BrowserTab, css, open_tab }
 import server/scenarios { TestClient, anonymous, served_routes, wait }
 import ./helpers {
-  accept, day, enter, felled, fill_in, forester, invited, joined, play, play_on_old_data, remeasure,
-  seen, sign_in_by_form, signed_in, status_of,
+  accept, day, enter, felled, fill_in, forester, invited, joined, old_data, play, play_on_saved,
+  remeasure, seen, sign_in_by_form, signed_in, status_of,
 }
 import ./review
 import ./roles { Role }
@@ -108,7 +108,7 @@ test "a tree can be felled on 1900-01-01, but no earlier" {
 }
 
 test "a tree that was saved with an earlier day can be excluded, accepted and removed" {
-  play_on_old_data(() => {
+  play_on_saved(old_data, () => {
     (ann, fern) = (signed_in("ann"), signed_in("fern"))
     for row in ann.send(Server.tree_lists.mine()) {
       expect row.status == :accepted and row.details.felled_on.year < 1900
@@ -261,7 +261,7 @@ test "a tree that was saved with an earlier day opens, and an edit has to correc
     ("24.0 cm × 18.0 m", "24 cm × 18 m", "0.400 m³"),
     ("40.0 cm × 22.0 m", "40 cm × 22 m", "1.250 m³"),
   )
-  play_on_old_data(() => {
+  play_on_saved(old_data, () => {
     (tab, status) = (open_tab("/trees"), css("main header .badge"))
     sign_in_by_form(tab, "ann", "a-password")
     tab.click(title)

@@ -1,24 +1,14 @@
 // How a tree's volume is read, whatever the device's language is.
-import test_tabs { BrowserTab, css, open_blank_tab }
+import test_tabs { BrowserTab, css }
 import server/scenarios { TestClient, wait }
 import ../share/measures { CubicMeters, Volume }
-import ./helpers {
-  accept, enter, fill_in, forester, joined, play, remeasure, sign_in_by_form, status_of,
-}
+import ./helpers { accept, enter, fill_in, forester, joined, open_in, play, remeasure, status_of }
 import ./tree_lists
 
 with scenarios, test_tabs
 
 const languages: List<Text> = ["en", "fr", "de", "es", "sv"]
 const field = "Measured volume (m³)"
-
-fn open_in(language: Str, address: Str) -> BrowserTab {
-  tab = open_blank_tab()
-  tab.set_language(language)
-  tab.visit(address)
-  sign_in_by_form(tab, "ann", "a-password")
-  tab
-}
 
 fn saved_volumes(grower: TestClient) -> List<Volume> {
   grower.send(Server.tree_lists.mine()).map(row => row.details.volume).reversed()

@@ -1,9 +1,9 @@
-import test_tabs { BrowserTab, css, open_blank_tab }
+import test_tabs { BrowserTab, css }
 import server/scenarios { TestClient, anonymous }
 import ../share/figure { Figure }
 import ./helpers {
   DrawnStand, accept, accept_drawn_stand, accept_extremes, accept_small_stand, enter, forester,
-  joined, play, remeasure, seen, sign_in_by_form, signed_in,
+  joined, open_in, play, remeasure, seen, signed_in,
 }
 import ./review
 import ./trees
@@ -118,10 +118,7 @@ test "a grower looks up a tree with the digits and the decimal mark of their lan
   (language, width, height) = each(("de-DE", "26,3", "15,5"), ("ja-JP", "２６．３", "１５"))
   play(() => {
     accept_small_stand(joined("ann"), forester())
-    tab = open_blank_tab()
-    tab.set_language(language)
-    tab.visit("/")
-    sign_in_by_form(tab, "ann", "a-password")
+    tab = open_in(language, "/")
     tab.type("Trunk width (cm)", width)
     tab.type("Height (m)", height)
     expect tab.texts(css(".answer strong, .answer .badge")) == ["0.480 m³", "Estimate"]
