@@ -1,11 +1,7 @@
 // The screens for lots.
 import test_tabs { BrowserTab, css, open_blank_tab }
 import server/scenarios { becomes_true, wait }
-import ./helpers {
-  Ridge, accept, correction, enter, forester, joined, kept_line, line, lines_of, north_ridge,
-  north_ridge_lines, open_on_paper, play, ragged_lines, sealing, seen, sheet_width, sign_in_by_form,
-  three_lines, try_to_seal,
-}
+import ./helpers { Ridge, accept, correction, enter, forester, joined, kept_line, line, lines_of, north_ridge, north_ridge_lines, open_on_paper, play, ragged_lines, sealing, seen, sheet_width, sign_in_by_form, three_lines, try_to_seal }
 import ./lot_lines
 import ./lots
 import ./trees

@@ -4,9 +4,7 @@ import tasks
 import test_tabs { css }
 import server/scenarios { becomes_true, kill, start, wait }
 import ../share/sizes { TreeSize }
-import ./helpers {
-  accept, enter, felled, fill_in, forester, joined, play, remeasure, seen, signed_in, status_of,
-}
+import ./helpers { accept, enter, felled, fill_in, forester, joined, play, remeasure, seen, signed_in, status_of }
 import ./review
 import ./tree_lists
 import ./trees

@@ -1,10 +1,7 @@
 import tasks
 import test_tabs { BrowserTab, css }
 import server/scenarios { TestClient, anonymous, becomes_true, kill, start, wait }
-import ./helpers {
-  Ridge, accept, enter, joined, north_ridge, open_in, play, play_on_saved, price_of, sealing,
-  set_price, sheet_width, signed_in, try_to_seal,
-}
+import ./helpers { Ridge, accept, enter, joined, north_ridge, open_in, play, play_on_saved, price_of, sealing, set_price, sheet_width, signed_in, try_to_seal }
 import ./lot_lines
 import ./lots
 

@@ -5,10 +5,7 @@ import server/scenarios
 import ../share/cells { Cell }
 import ../share/plan { Plan }
 import ../share/sizes { Extent, TreeSize }
-import ./helpers {
-  DrawnStand, accept, accept_drawn_stand, accept_extremes, enter, forester, open_on_paper, play,
-  seen, signed_in,
-}
+import ./helpers { DrawnStand, accept, accept_drawn_stand, accept_extremes, enter, forester, open_on_paper, play, seen, signed_in }
 import ./planning
 import ./trees
 import ./volumes

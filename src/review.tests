@@ -1,9 +1,6 @@
 import test_tabs { css }
 import server/scenarios
-import ./helpers {
-  Ridge, accept_small_stand, enter, enter_drawn, forester, joined, north_ridge, play, seen,
-  signed_in, status_of,
-}
+import ./helpers { Ridge, accept_small_stand, enter, enter_drawn, forester, joined, north_ridge, play, seen, signed_in, status_of }
 import ./trees
 import ./volumes
 

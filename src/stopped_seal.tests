@@ -3,9 +3,7 @@ import calls { Edit }
 import test_tabs { BrowserTab, css }
 import server/scenarios { wait }
 import ../share/price { Money }
-import ./helpers {
-  Ridge, accept, enter, enter_drawn, line, north_ridge, play, seen, set_price, try_to_seal,
-}
+import ./helpers { Ridge, accept, enter, enter_drawn, line, north_ridge, play, seen, set_price, try_to_seal }
 import ./lot_lines
 import ./lots
 import ./trees

@@ -1,9 +1,8 @@
-import test_tabs { BrowserTab, css }
+import test_tabs { css }
 import server/scenarios { TestClient, anonymous }
 import ../share/figure { Figure }
 import ./helpers {
-  DrawnStand, accept, accept_drawn_stand, accept_extremes, accept_small_stand, enter, forester,
-  joined, open_in, play, remeasure, seen, signed_in,
+  accept, accept_small_stand, enter, forester, joined, open_in, play, remeasure, seen,
 }
 import ./review
 import ./trees
@@ -193,72 +192,6 @@ test "the downloaded table labels its estimates and its suspicious figures" with
       "24,18,0.400,measured,1,no",
       "28,20,0.450,measured,1,yes",
     ]
-  })
-}
-
-// ## Copying cells
-
-// Selects a block whose first cell has this size, and gives the fields of each line that's copied.
-fn copy_block(tab: BrowserTab, corner: Str, keys: [Str]) -> List<List<Text>> {
-  tab.click(css(".tile[aria-label^='{corner}:']"))
-  for key in keys { tab.press(key) }
-  tab.press("ctrl+c")
-  (tab.copied() else "").lines().map(line => line.split('\t').list().map(field => Text(field)))
-}
-
-test "copied cells have their figures and their labels" with test_tabs {
-  (right, down): (Str, Str) = ("shift+arrowright", "shift+arrowdown")
-  play(() => {
-    fern = forester()
-    for id in [enter(fern, 20, 16, 0.24), enter(fern, 32, 16, 0.6)] { accept(fern, id) }
-    tab = fern.open_tab("/")
-    expect copy_block(tab, "16 cm × 16 m", [right, right, right, right])
-      == [["", "0.240", "0.360 estimate", "0.480 estimate", "0.600"]]
-    expect copy_block(tab, "20 cm × 16 m", ["shift+home"]) == [["16 m", "", "", "0.240"]]
-
-    accept(fern, enter(fern, 24, 18, 0.3))
-    tab.reload()
-    expect copy_block(tab, "20 cm × 16 m", [right, right, down])
-      == [["0.240", "0.360 estimate suspicious", "0.480 estimate"], ["", "0.300 suspicious", ""]]
-    expect copy_block(tab, "24 cm × 14 m", [down, down, down])
-      == [[""], ["0.360 estimate suspicious"], ["0.300 suspicious"], [""]]
-    expect copy_block(tab, "16 cm × 16 m", []) == [[""]]
-  })
-}
-
-fn expect_whole_table_copies(reader: TestClient) {
-  current = reader.send(Server.volumes.current())
-  lines =
-    copy_block(reader.open_tab("/"), current.cells[0].size.title(), ["home", "ctrl+shift+end"])
-  expect lines.map(fields => copy fields[0]) == current.extent.heights().map(it => "{it} m")
-
-  copied = lines.flat_map(fields => fields[1..])
-  expect copied.size == current.cells.size
-  for i, cell in current.cells {
-    flag = if cell.is_suspicious { " suspicious" } else { "" }
-    expect copied[i] == match cell.figure {
-      :measured(volume) => "{volume}{flag}"
-      :estimated(estimate) => "{estimate.volume} estimate{flag}"
-      :blank => ""
-    }
-  }
-}
-
-test "every cell of any table copies in its place, with its labels" (stand: DrawnStand)
-    with test_tabs {
-  set_time_limit(5m)
-  play(() => {
-    fern = signed_in("admin")
-    accept_drawn_stand(fern, stand)
-    expect_whole_table_copies(fern)
-  })
-}
-
-test "the largest table copies whole, even the rows that are out of view" with test_tabs {
-  play(() => {
-    fern = forester()
-    accept_extremes(fern)
-    expect_whole_table_copies(fern)
   })
 }
 

@@ -1,10 +1,13 @@
-// What's selected in the table, and what's copied, as it grows and shrinks.
+// Selecting and copying the table's cells.
 import calls { Edit }
 import test_tabs { BrowserTab, css }
 import server/scenarios { TestClient, wait }
 import ../share/plan { Plan }
 import ../share/sizes { Extent, TreeSize }
-import ./helpers { Ridge, accept, enter, north_ridge, play, seen }
+import ./helpers {
+  DrawnStand, Ridge, accept, accept_drawn_stand, accept_extremes, enter, forester, north_ridge,
+  play, seen, signed_in,
+}
 import ./planning
 import ./trees
 import ./volumes
@@ -20,12 +23,80 @@ fn select(tab: BrowserTab, first: Str, last: Str) {
   tab.key_up("shift")
 }
 
+fn select_by_keys(tab: BrowserTab, first: Str, keys: [Str]) {
+  tab.click(first)
+  for key in keys { tab.press(key) }
+}
+
 // This is none if the clipboard is left as it was.
 fn copy_selection(tab: BrowserTab) -> Text? {
   tab.set_clipboard("before")
   tab.press("ctrl+c")
   if tab.copied() == "before" { none } else { tab.copied() }
 }
+
+// ## What's copied
+
+test "copied cells have their figures and their labels" {
+  (right, down): (Str, Str) = ("shift+arrowright", "shift+arrowdown")
+  play(() => {
+    fern = forester()
+    for id in [enter(fern, 20, 16, 0.24), enter(fern, 32, 16, 0.6)] { accept(fern, id) }
+    tab = fern.open_tab("/")
+    select_by_keys(tab, tile("16 cm × 16 m"), [right, right, right, right])
+    expect copy_selection(tab) == "\t0.240\t0.360 estimate\t0.480 estimate\t0.600\r\n"
+    select_by_keys(tab, tile("20 cm × 16 m"), ["shift+home"])
+    expect copy_selection(tab) == "16 m\t\t\t0.240\r\n"
+
+    accept(fern, enter(fern, 24, 18, 0.3))
+    tab.reload()
+    select_by_keys(tab, tile("20 cm × 16 m"), [right, right, down])
+    expect copy_selection(tab)
+      == "0.240\t0.360 estimate suspicious\t0.480 estimate\r\n\t0.300 suspicious\t\r\n"
+    select_by_keys(tab, tile("24 cm × 14 m"), [down, down, down])
+    expect copy_selection(tab) == "\r\n0.360 estimate suspicious\r\n0.300 suspicious\r\n\r\n"
+    tab.click(tile("16 cm × 16 m"))
+    expect copy_selection(tab) == "\r\n"
+  })
+}
+
+fn expect_whole_table_copies(reader: TestClient) {
+  (current, tab) = (reader.send(Server.volumes.current()), reader.open_tab("/"))
+  select_by_keys(tab, tile(current.cells[0].size.title()), ["home", "ctrl+shift+end"])
+  text = copy_selection(tab) else panic("nothing was copied")
+  lines = text.lines().map(line => line.split('\t').list().map(field => Text(field)))
+  expect lines.map(fields => copy fields[0]) == current.extent.heights().map(it => "{it} m")
+
+  copied = lines.flat_map(fields => fields[1..])
+  expect copied.size == current.cells.size
+  for i, cell in current.cells {
+    flag = if cell.is_suspicious { " suspicious" } else { "" }
+    expect copied[i] == match cell.figure {
+      :measured(volume) => "{volume}{flag}"
+      :estimated(estimate) => "{estimate.volume} estimate{flag}"
+      :blank => ""
+    }
+  }
+}
+
+test "every cell of any table copies in its place, with its labels" (stand: DrawnStand) {
+  set_time_limit(5m)
+  play(() => {
+    fern = signed_in("admin")
+    accept_drawn_stand(fern, stand)
+    expect_whole_table_copies(fern)
+  })
+}
+
+test "the largest table copies whole, even the rows that are out of view" {
+  play(() => {
+    fern = forester()
+    accept_extremes(fern)
+    expect_whole_table_copies(fern)
+  })
+}
+
+// ## As the table grows and shrinks
 
 fn outlined(tab: BrowserTab) -> List<Text> { tab.texts(css("td[aria-selected=true] b")) }
 
