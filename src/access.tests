@@ -1,3 +1,4 @@
+// That nobody can see or change what's another's.
 import calls { Edit, Seen }
 import server/access_test { Customer }
 import server/scenarios { Reply, TestClient, anonymous }
@@ -5,7 +6,10 @@ import server/two_worlds
 import ../share/sizes { TreeSize }
 import ../share/statement { ShownLot }
 import ../share/tree { Details }
-import ./helpers { Ridge, accept, correction, enter, felled, forester, invited, joined, kept_line, line, north_ridge, play, remeasure, removal, sealing, seen, set_price, signed_in }
+import ./helpers {
+  Ridge, accept, correction, enter, felled, forester, invited, joined, kept_line, line, north_ridge,
+  play, remeasure, removal, sealing, seen, set_price, signed_in,
+}
 import ./lot_lines
 import ./lots
 import ./people

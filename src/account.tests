@@ -1,6 +1,10 @@
+// Signing in, and joining by invitation.
 import test_tabs { css, open_tab }
 import server/scenarios { Reply, TestClient, anonymous, checkpoint, wait }
-import ./helpers { fill_in, forester, invited, joined, mailed_code, old_code_to_join, old_data, play, play_on_saved, sign_in_by_form, signed_in }
+import ./helpers {
+  fill_in, forester, invited, joined, mailed_code, old_code_to_join, old_data, play, play_on_saved,
+  sign_in_by_form, signed_in,
+}
 import ./people
 import ./tree_lists
 

@@ -1,7 +1,4 @@
-import test_tabs { css }
-import server/scenarios
-import ../share/measures { Centimeters }
-import ./helpers { accept, accept_small_stand, enter, forester, open_on_paper, play, sheet_width }
+// The arithmetic of an estimate. Its label is in labels.tests.
 
 fn size(width: Int, height: Int = 16) -> TreeSize { TreeSize { width, height } }
 
@@ -32,65 +29,4 @@ test "nothing is estimated past the last measured cell, or from another height" 
 test "a line may fall, and half a liter is rounded up" {
   expect along_line(Anchor { width: 20, volume: 0.403 }, Anchor { width: 28, volume: 0.3 }, 24)
     == 0.352
-}
-
-// ## Its label
-// volumes.tests has the table, the lookup, the chart and the download on a wide screen.
-
-test "the forester's preview labels the estimate that a tree would replace"
-    with scenarios, test_tabs {
-  play(() => {
-    fern = forester()
-    accept_small_stand(fern, fern)
-    _ = enter(fern, 24, 16, 0.35)
-    tab = fern.open_tab("/review")
-    tab.resize(each(1280, 390), 800)
-    expect tab.texts(css(".effect dd")) == ["0.360 m³ Estimate", "0.350 m³ from 1 tree"]
-  })
-}
-
-test "the list of sizes to measure labels each estimate, even a suspicious one"
-    with scenarios, test_tabs {
-  play(() => {
-    fern = forester()
-    accept_small_stand(fern, fern)
-    accept(fern, enter(fern, 28, 20, 0.45))
-    tab = fern.open_tab("/to-measure")
-    tab.resize(each(1280, 390), 800)
-    tab.type("Search", "24 16")
-    expect tab.texts(css("td"))[2..] == ["Only estimated", "0.360 m³ Estimate", "3"]
-    tab.type("Search", "28 16")
-    expect tab.texts(css("td"))[2..] == ["Suspicious figure", "0.480 m³ Estimate", "3"]
-  })
-}
-
-test "on a phone, the table and the lookup keep their labels" with scenarios, test_tabs {
-  play(() => {
-    fern = forester()
-    accept_small_stand(fern, fern)
-    tab = fern.open_tab("/?width=24&height=16")
-    tab.resize(390, 800)
-    expect tab.texts(css(".tile.estimated :is(b, small)"))
-      == ["0.360", "estimate", "0.480", "estimate"]
-    expect tab.texts(css(".answer strong, .answer .badge")) == ["0.360 m³", "Estimate"]
-  })
-}
-
-test "the printout has every estimate on the sheet, with its label" with scenarios, test_tabs {
-  // The usual table and the widest, each with a row that's all estimates between its ends.
-  (narrowest, widest) = each((12, 56), (8, 152))
-  play(() => {
-    fern = forester()
-    accept(fern, enter(fern, Centimeters.units(narrowest * 10), 28, 10))
-    accept(fern, enter(fern, Centimeters.units(widest * 10), 28, 40))
-    tab = open_on_paper(fern, "/")
-    labels = tab.texts(css(".tile b + small"))
-    expect labels.join(",") == "1 tree,{"estimate,".repeat((widest - narrowest) / 4 - 1)}1 tree"
-
-    frame = tab.bounding_box(css(".sheet"))
-    expect frame.x + frame.width <= F64(sheet_width)
-    for tile in tab.bounding_boxes(css(".tile:has(b)")) {
-      expect tile.x + tile.width <= frame.x + frame.width
-    }
-  })
 }

@@ -1,7 +1,11 @@
+// Adding, correcting and removing a lot's lines, on the server.
 import tasks
 import server/scenarios { kill, start }
 import ../share/tally { Totals }
-import ./helpers { Ridge, accept, correction, enter, forester, joined, kept_line, line, lines_of, north_ridge, north_ridge_lines, play, three_lines, total_of }
+import ./helpers {
+  Ridge, accept, correction, enter, forester, joined, kept_line, line, lines_of, north_ridge,
+  north_ridge_lines, play, three_lines, total_of,
+}
 import ./lots
 
 with scenarios

@@ -1,7 +1,11 @@
-// The screens for lots.
+// The screens for lots. Stopping a seal is in stopped_seal.tests, and values are in prices.tests.
 import test_tabs { BrowserTab, css, open_blank_tab }
 import server/scenarios { becomes_true, wait }
-import ./helpers { Ridge, accept, correction, enter, forester, joined, kept_line, line, lines_of, north_ridge, north_ridge_lines, open_on_paper, play, ragged_lines, sealing, seen, sheet_width, sign_in_by_form, three_lines, try_to_seal }
+import ./helpers {
+  Ridge, accept, correction, enter, joined, kept_line, line, lines_of, north_ridge,
+  north_ridge_lines, open_on_paper, play, ragged_lines, sealing, seen, sheet_width, sign_in_by_form,
+  three_lines, try_to_seal,
+}
 import ./lot_lines
 import ./lots
 import ./trees
@@ -228,65 +232,12 @@ test "a sealed lot's screen stays as it was, and its copy follows the table" {
   })
 }
 
-type Timing = before_asking | while_asking | in_flight
-
-test "a seal is stopped once if a label changes, and the new tally is shown" {
-  timing = each(Timing.all)
-  play(() => {
-    Ridge { ann, fern, id, .. } = north_ridge()
-    (tab, tree_id) = (ann.open_tab("/lots/{id}"), enter(fern, 20, 18, 0.2))
-    if timing is :before_asking { accept(fern, tree_id) }
-    wait(5s)
-    tab.click("Seal")
-    if timing is :while_asking { accept(fern, tree_id) }
-    wait(5s)
-    if timing is :in_flight { tab.set_network(:late_request(1s)) }
-    tab.click("Seal it")
-    if timing is :in_flight { accept(fern, tree_id) }
-    wait(5s)
-    expect tab.has_text(css("body"), "has changed since") and tab.is_visible("ann · Not sealed")
-    expect tab.texts(css(".parts > div"))[3] == "Suspicious 16 trees 4.260 m³"
-
-    try_to_seal(tab)
-    expect tab.is_visible("ann · Sealed on Mar 1, 2027")
-  })
-}
-
-test "a member's own changes on the screen don't stop a seal, which is saved once" {
-  play(() => {
-    Ridge { ann, id, .. } = north_ridge()
-    tab = ann.open_tab("/lots/{id}")
-    tab.click("Remove line 6")
-    tab.type("Width (cm)", "32")
-    tab.type("Height (m)", "16")
-    tab.click("Add the line")
-    tab.set_network(:lost_reply(1))
-    try_to_seal(tab)
-    wait(45s)
-    expect tab.is_visible("ann · Sealed on Mar 1, 2027")
-      and not tab.has_text(css("body"), "is sealed")
-    expect tab.texts(css(".total strong")) == ["7.260 m³"]
-  })
-}
-
 test "a link to someone else's lot shows a refusal, even to a forester" {
   play(() => {
     Ridge { fern, id, .. } = north_ridge()
     tab = fern.open_tab("/lots/{id}")
     expect tab.has_text(css("main"), "That lot has been removed, or isn't one of yours.")
     expect not tab.received_text().contains("North ridge")
-  })
-}
-
-test "a change elsewhere in the table doesn't stop a seal" {
-  play(() => {
-    Ridge { ann, fern, id, .. } = north_ridge()
-    tab = ann.open_tab("/lots/{id}")
-    tab.click("Seal")
-    accept(fern, enter(fern, 40, 28, 1.6))
-    wait(5s)
-    tab.click("Seal it")
-    expect tab.is_visible("ann · Sealed on Mar 1, 2027")
   })
 }
 
@@ -371,20 +322,6 @@ test "no figure, label or caveat of the largest lot is cut off, on a phone, a la
       expect tab.texts(css(".total"))[0]
         == "197,312,490.000 m³ 196,318,485.000 m³ estimated 994,005.000 m³ suspicious incomplete: 9,990 trees with no figure"
       expect (width, tab.overflows_horizontally(css(parts))) == (width, false)
-    }
-  })
-}
-
-test "a forester's six links fit in the bar at any width" {
-  play(() => {
-    fern = forester()
-    _ = enter(fern, 24, 16, 0.35)
-    tab = fern.open_tab("/lots")
-    for width in [360, 768, 769, 1088] {
-      tab.resize(width, 800)
-      last = tab.bounding_box("Review (1)")
-      expect last.x + last.width <= F64(width)
-        and not last.overlaps(tab.bounding_box("Account: fern"))
     }
   })
 }

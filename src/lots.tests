@@ -1,7 +1,12 @@
+// Making, removing and sealing lots, on the server.
 import tasks
 import server/scenarios { TestClient, anonymous, kill, start, wait }
 import ../share/tree { Details }
-import ./helpers { Ridge, accept, correction, day, enter, felled, joined, kept_line, line, lines_of, north_ridge, north_ridge_lines, old_data, play, play_on_saved, remeasure, removal, sealing, seen, set_price, signed_in, total_of }
+import ./helpers {
+  Ridge, accept, correction, day, enter, felled, joined, kept_line, line, lines_of, north_ridge,
+  north_ridge_lines, old_data, play, play_on_saved, remeasure, removal, sealing, seen, set_price,
+  signed_in, total_of,
+}
 import ./lot_lines
 import ./prices
 import ./review

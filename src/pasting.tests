@@ -1,3 +1,4 @@
+// Reading pasted lines.
 import ./helpers { line, ragged_lines, three_lines }
 
 test "a paste takes tabs or spaces, and a point or a comma, and skips blank lines" {

@@ -1,3 +1,4 @@
+// Inviting and disabling people, and giving out roles.
 import test_tabs
 import server/scenarios { anonymous, checkpoint }
 import ../share/sizes { TreeSize }

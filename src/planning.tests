@@ -1,9 +1,31 @@
+// The measuring plan, and the sizes that it asks for.
 import test_tabs { css }
 import server/scenarios
 import ../share/sizes { Extent }
 import ./helpers { accept_small_stand, forester, joined, play }
 
 with scenarios
+
+test "the sizes to measure are marked in the table, and listed with the most urgent first"
+    with test_tabs {
+  play(() => {
+    ann = joined("ann")
+    accept_small_stand(ann, forester())
+
+    // From 10 m up, the rows have 3, 4, 4, 5, 6, 7, 7, 8, 8 and 8 sizes of a likely shape, which
+    // makes 60. Five of those have a figure, and one has enough trees.
+    tab = ann.open_tab("/?width=32&height=16")
+    expect tab.is_visible("59 to measure") and tab.count(css("[role=grid] .wanted")) == 59
+    expect tab.is_visible("Wanted: 1 felled tree of this size.")
+    tab.click("To measure")
+    expect tab.texts(css(".stats dd")) == ["0", "55", "2", "2"]
+    expect tab.texts(css("td"))[..5]
+      == ["12 cm × 10 m", "10–13.9 cm, 9–10.9 m", "Nothing to go by", "No figure", "3"]
+
+    tab.type("Search", "24 18")
+    expect tab.texts(css("td"))[2..] == ["Too few trees", "0.400 m³ from 1 tree", "2"]
+  })
+}
 
 test "a forester narrows the plan, which changes what's wanted but hides no figure" with test_tabs {
   play(() => {

@@ -1,7 +1,11 @@
+// A member's price, and the values of their lots.
 import tasks
 import test_tabs { BrowserTab, css }
-import server/scenarios { TestClient, anonymous, becomes_true, kill, start, wait }
-import ./helpers { Ridge, accept, enter, joined, north_ridge, open_in, play, play_on_saved, price_of, sealing, set_price, sheet_width, signed_in, try_to_seal }
+import server/scenarios { TestClient, anonymous, becomes_true, kill, start }
+import ./helpers {
+  Ridge, accept, enter, joined, north_ridge, open_in, play, play_on_saved, price_of, sealing,
+  set_price, sheet_width, signed_in, try_to_seal,
+}
 import ./lot_lines
 import ./lots
 
@@ -239,22 +243,6 @@ test "of the lots from before there were prices, only an open one gets a value" 
       "North ridge", "10 trees", "2.400 m³ Value 168.00 at 70.00 per m³", "Not sealed",
       "North ridge", "10 trees", "2.400 m³", "Sealed on Mar 1, 2027",
     ]
-  })
-}
-
-test "a seal is stopped once if the price changes while it asks" {
-  play(() => {
-    Ridge { ann, id, .. } = north_ridge()
-    set_price(ann, 85.5)
-    tab = ann.open_tab("/lots/{id}")
-    tab.click("Seal")
-    set_price(ann, 200)
-    wait(5s)
-    tab.click("Seal it")
-    expect tab.has_text(css("body"), "has changed since") and tab.is_visible("ann · Not sealed")
-    try_to_seal(tab)
-    expect tab.is_visible("ann · Sealed on Mar 1, 2027")
-    expect values(tab) == ["Value 1,332.00 at 200.00 per m³"]
   })
 }
 

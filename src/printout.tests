@@ -3,9 +3,13 @@ import calls { Edit }
 import test_tabs { BrowserTab, css }
 import server/scenarios
 import ../share/cells { Cell }
+import ../share/measures { Centimeters }
 import ../share/plan { Plan }
 import ../share/sizes { Extent, TreeSize }
-import ./helpers { DrawnStand, accept, accept_drawn_stand, accept_extremes, enter, forester, open_on_paper, play, seen, signed_in }
+import ./helpers {
+  DrawnStand, accept, accept_drawn_stand, accept_extremes, enter, forester, open_on_paper, play,
+  seen, sheet_width, signed_in,
+}
 import ./planning
 import ./trees
 import ./volumes
@@ -55,6 +59,25 @@ test "the largest table prints in four bands, and its largest figure is whole" {
     expect tab.texts(css("td .tile")).size == 1073
       and tab.texts(css("td b")) == ["0.005", "100.000"]
     expect not tab.overflows_horizontally(css("html, td, th, .tile"))
+  })
+}
+
+test "the printout has every estimate on the sheet, with its label" {
+  // The usual table and the widest, each with a row that's all estimates between its ends.
+  (narrowest, widest) = each((12, 56), (8, 152))
+  play(() => {
+    fern = forester()
+    accept(fern, enter(fern, Centimeters.units(narrowest * 10), 28, 10))
+    accept(fern, enter(fern, Centimeters.units(widest * 10), 28, 40))
+    tab = open_on_paper(fern, "/")
+    labels = tab.texts(css(".tile b + small"))
+    expect labels.join(",") == "1 tree,{"estimate,".repeat((widest - narrowest) / 4 - 1)}1 tree"
+
+    frame = tab.bounding_box(css(".sheet"))
+    expect frame.x + frame.width <= F64(sheet_width)
+    for tile in tab.bounding_boxes(css(".tile:has(b)")) {
+      expect tile.x + tile.width <= frame.x + frame.width
+    }
   })
 }
 

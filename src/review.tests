@@ -1,6 +1,9 @@
+// Accepting and excluding trees, and the preview of what that would do.
 import test_tabs { css }
 import server/scenarios
-import ./helpers { Ridge, accept_small_stand, enter, enter_drawn, forester, joined, north_ridge, play, seen, signed_in, status_of }
+import ./helpers {
+  accept_small_stand, enter, enter_drawn, forester, joined, play, seen, signed_in, status_of,
+}
 import ./trees
 import ./volumes
 
@@ -120,36 +123,6 @@ test "a waiting tree isn't blamed for flags that are there already" with test_ta
     _ = enter(fern, 28, 20, 0.39)
     tab = fern.open_tab("/review")
     expect tab.texts(css(".effect p")) == ["The cell would still be suspicious."]
-  })
-}
-
-test "a suspicious figure is labeled, now and if accepted, on the screen and on paper"
-    with test_tabs {
-  play(() => {
-    Ridge { ann, fern, .. } = north_ridge()
-    _ = [
-      enter(ann, 24, 18, 0.5),
-      enter(ann, 24, 18, 0.32),
-      enter(ann, 24, 16, 0.29),
-      enter(ann, 28, 18, 0.2),
-    ]
-    tab = fern.open_tab("/review")
-    for is_printing in [false, true] {
-      tab.set_printing(is_printing)
-      expect tab.texts(css(".effect dd")) == [
-        "0.300 m³ from 1 tree Suspicious", "0.400 m³ from 2 trees",
-        "0.300 m³ from 1 tree Suspicious", "0.310 m³ from 2 trees Suspicious",
-        "0.360 m³ Estimate Suspicious", "0.290 m³ from 1 tree",
-        "No figure", "0.200 m³ from 1 tree Suspicious",
-      ]
-
-      expect tab.texts(css(".effect p")) == [
-        "It would raise no flag.",
-        "The cell would still be suspicious.",
-        "It would raise no flag.",
-        "It would make 3 figures suspicious.",
-      ]
-    }
   })
 }
 

@@ -1,9 +1,12 @@
-// When a try at sealing is stopped, so that its member can look again.
+// When a lot's screen stops a try at sealing, so that its member can look again. What the server
+// refuses is in lots.tests.
 import calls { Edit }
 import test_tabs { BrowserTab, css }
 import server/scenarios { wait }
 import ../share/price { Money }
-import ./helpers { Ridge, accept, enter, enter_drawn, line, north_ridge, play, seen, set_price, try_to_seal }
+import ./helpers {
+  Ridge, accept, enter, enter_drawn, line, north_ridge, play, seen, set_price, try_to_seal,
+}
 import ./lot_lines
 import ./lots
 import ./trees
@@ -34,6 +37,48 @@ fn stops_before_sealed(tab: BrowserTab) -> Int {
 }
 
 fn total(tab: BrowserTab) -> List<Text> { tab.texts(css(".total strong, .total .value")) }
+
+// ## What stops a try
+
+type Stage = before_asking | while_asking | in_flight
+
+test "a seal is stopped once if a label changes, and the new tally is shown" {
+  stage = each(Stage.all)
+  play(() => {
+    Ridge { ann, fern, id, .. } = north_ridge()
+    (tab, tree_id) = (ann.open_tab("/lots/{id}"), enter(fern, 20, 18, 0.2))
+    if stage is :before_asking { accept(fern, tree_id) }
+    wait(5s)
+    tab.click("Seal")
+    if stage is :while_asking { accept(fern, tree_id) }
+    wait(5s)
+    if stage is :in_flight { tab.set_network(:late_request(1s)) }
+    tab.click("Seal it")
+    if stage is :in_flight { accept(fern, tree_id) }
+    wait(5s)
+    expect tab.has_text(css("body"), "has changed since") and tab.is_visible("ann · Not sealed")
+    expect tab.texts(css(".parts > div"))[3] == "Suspicious 16 trees 4.260 m³"
+
+    try_to_seal(tab)
+    expect tab.is_visible("ann · Sealed on Mar 1, 2027")
+  })
+}
+
+test "a seal is stopped once if the price changes while it asks" {
+  play(() => {
+    Ridge { ann, id, .. } = north_ridge()
+    set_price(ann, 85.5)
+    tab = ann.open_tab("/lots/{id}")
+    tab.click("Seal")
+    set_price(ann, 200)
+    wait(5s)
+    tab.click("Seal it")
+    expect tab.has_text(css("body"), "has changed since") and tab.is_visible("ann · Not sealed")
+    try_to_seal(tab)
+    expect tab.is_visible("ann · Sealed on Mar 1, 2027")
+    expect tab.texts(css(".total .value")) == ["Value 1,332.00 at 200.00 per m³"]
+  })
+}
 
 test "a seal is stopped once by an old change, though the member has removed a line since" {
   set_time_limit(5m)
@@ -71,18 +116,6 @@ test "a seal is stopped once by a price that's changed while a line is on its wa
     wait(5s)
     expect stops_before_sealed(tab) == 1
     expect total(tab) == ["6.900 m³", "Value 483.00 at 70.00 per m³"]
-  })
-}
-
-test "a seal isn't stopped by the member's own lines, or a tree that leaves the tally as it was" {
-  play(() => {
-    Ridge { ann, fern, id, .. } = north_ridge()
-    tab = ann.open_tab("/lots/{id}")
-    add_line(tab, "20", "16")
-    tab.click("Remove line 1")
-    accept(fern, enter(fern, 56, 28, 3.5))
-    wait(11m)
-    expect stops_before_sealed(tab) == 0 and total(tab) == ["4.500 m³"]
   })
 }
 
@@ -152,6 +185,49 @@ test "a lot isn't sealed with a line that wasn't on the screen when it asked" {
     tab.click("Seal it")
     expect tab.has_text(css("#notices"), "has changed since")
     expect stops_before_sealed(tab) == 0 and total(tab) == ["6.900 m³"]
+  })
+}
+
+// ## What doesn't
+
+test "a member's own changes on the screen don't stop a seal, which is saved once" {
+  play(() => {
+    Ridge { ann, id, .. } = north_ridge()
+    tab = ann.open_tab("/lots/{id}")
+    tab.click("Remove line 6")
+    tab.type("Width (cm)", "32")
+    tab.type("Height (m)", "16")
+    tab.click("Add the line")
+    tab.set_network(:lost_reply(1))
+    try_to_seal(tab)
+    wait(45s)
+    expect tab.is_visible("ann · Sealed on Mar 1, 2027")
+      and not tab.has_text(css("body"), "is sealed")
+    expect tab.texts(css(".total strong")) == ["7.260 m³"]
+  })
+}
+
+test "a seal isn't stopped by the member's own lines, or a tree that leaves the tally as it was" {
+  play(() => {
+    Ridge { ann, fern, id, .. } = north_ridge()
+    tab = ann.open_tab("/lots/{id}")
+    add_line(tab, "20", "16")
+    tab.click("Remove line 1")
+    accept(fern, enter(fern, 56, 28, 3.5))
+    wait(11m)
+    expect stops_before_sealed(tab) == 0 and total(tab) == ["4.500 m³"]
+  })
+}
+
+test "a change elsewhere in the table doesn't stop a seal" {
+  play(() => {
+    Ridge { ann, fern, id, .. } = north_ridge()
+    tab = ann.open_tab("/lots/{id}")
+    tab.click("Seal")
+    accept(fern, enter(fern, 40, 28, 1.6))
+    wait(5s)
+    tab.click("Seal it")
+    expect tab.is_visible("ann · Sealed on Mar 1, 2027")
   })
 }
 

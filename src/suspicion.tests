@@ -1,3 +1,4 @@
+// Which figures are flagged, and the screens that explain why.
 import test_tabs { css }
 import server/scenarios
 import ../share/plan { Plan }

@@ -1,6 +1,10 @@
+// Entering, editing, listing and removing trees.
 import test_tabs { BrowserTab, css, open_tab }
 import server/scenarios { TestClient, anonymous, served_routes, wait }
-import ./helpers { accept, day, enter, felled, fill_in, forester, invited, joined, old_data, play, play_on_saved, remeasure, seen, sign_in_by_form, signed_in, status_of }
+import ./helpers {
+  accept, day, enter, felled, fill_in, forester, invited, joined, old_data, play, play_on_saved,
+  remeasure, seen, sign_in_by_form, signed_in, status_of,
+}
 import ./review
 import ./roles { Role }
 import ./tree_lists

@@ -1,5 +1,6 @@
+// The table as the server sends it, and the screen where a tree is looked up.
 import test_tabs { css }
-import server/scenarios { TestClient, anonymous }
+import server/scenarios { TestClient, anonymous, becomes_true }
 import ../share/figure { Figure }
 import ./helpers {
   accept, accept_small_stand, enter, forester, joined, open_in, play, remeasure, seen,
@@ -89,6 +90,17 @@ test "the table shows each figure in its place, and labels each estimate" with t
   })
 }
 
+test "an open table follows what other members do" with test_tabs {
+  play(() => {
+    (ann, fern, tab) = (joined("ann"), forester(), joined("bo").open_tab("/"))
+    id = enter(ann, 24, 16, 0.35)
+    accept(fern, id)
+    expect becomes_true(15s, () => tab.texts(css(".tile b")) == ["0.350"])
+    remeasure(ann, id, 0.4)
+    expect becomes_true(15s, () => tab.count(css(".tile b")) == 0)
+  })
+}
+
 test "a grower looks up a standing tree, by its measurements or by its cell" with test_tabs {
   play(() => {
     ann = joined("ann")
@@ -152,46 +164,6 @@ test "the chart draws a row to scale, with its estimates hollow" with test_tabs 
 
     // This cell is 3/11 of the way from 34 to 264, and 0.36/0.6 of the way up from 120 to 20.
     expect tab.attribute(css(".ring"), "cx") == "97" and tab.attribute(css(".ring"), "cy") == "60"
-  })
-}
-
-test "the sizes to measure are marked in the table, and listed with the most urgent first"
-    with test_tabs {
-  play(() => {
-    ann = joined("ann")
-    accept_small_stand(ann, forester())
-
-    // From 10 m up, the rows have 3, 4, 4, 5, 6, 7, 7, 8, 8 and 8 sizes of a likely shape, which
-    // makes 60. Five of those have a figure, and one has enough trees.
-    tab = ann.open_tab("/?width=32&height=16")
-    expect tab.is_visible("59 to measure") and tab.count(css("[role=grid] .wanted")) == 59
-    expect tab.is_visible("Wanted: 1 felled tree of this size.")
-    tab.click("To measure")
-    expect tab.texts(css(".stats dd")) == ["0", "55", "2", "2"]
-    expect tab.texts(css("td"))[..5]
-      == ["12 cm × 10 m", "10–13.9 cm, 9–10.9 m", "Nothing to go by", "No figure", "3"]
-
-    tab.type("Search", "24 18")
-    expect tab.texts(css("td"))[2..] == ["Too few trees", "0.400 m³ from 1 tree", "2"]
-  })
-}
-
-test "the downloaded table labels its estimates and its suspicious figures" with test_tabs {
-  play(() => {
-    fern = forester()
-    accept_small_stand(fern, fern)
-    accept(fern, enter(fern, 28, 20, 0.45))
-    tab = fern.open_tab("/")
-    tab.click("Download")
-    expect tab.downloads()[0].text().lines() == [
-      "Width (cm),Height (m),Volume (m3),Basis,Trees,Suspicious",
-      "20,16,0.240,measured,3,no",
-      "24,16,0.360,estimate,0,no",
-      "28,16,0.480,estimate,0,yes",
-      "32,16,0.600,measured,2,no",
-      "24,18,0.400,measured,1,no",
-      "28,20,0.450,measured,1,yes",
-    ]
   })
 }
 
