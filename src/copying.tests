@@ -29,9 +29,9 @@ fn select_by_keys(tab: BrowserTab, first: Str, keys: [Str]) {
 }
 
 // This is none if the clipboard is left as it was.
-fn copy_selection(tab: BrowserTab) -> Text? {
+fn copy_selection(tab: BrowserTab, keys: Str = "ctrl+c") -> Text? {
   tab.set_clipboard("before")
-  tab.press("ctrl+c")
+  tab.press(keys)
   if tab.copied() == "before" { none } else { tab.copied() }
 }
 
@@ -122,6 +122,19 @@ test "a selection stays on its sizes as the table grows" {
     wait(2s)
     expect copy_selection(tab) == "0.360 estimate suspicious\t0.480 estimate\t0.600\r\n"
     expect outlined(tab) == ["0.360", "0.480", "0.600"]
+  })
+}
+
+test "Ctrl+C and Cmd+C copy the new figures of the chosen sizes" {
+  play(() => {
+    Ridge { ann, fern, .. } = north_ridge()
+    tab = ann.open_tab("/")
+    select(tab, tile("24 cm × 16 m"), tile("32 cm × 16 m"))
+    for id in [enter(fern, 8, 10, 0.025), enter(fern, 28, 16, 0.5)] { accept(fern, id) }
+    wait(2s)
+    for keys in ["ctrl+c", "meta+c"] {
+      expect copy_selection(tab, keys) == "0.370 estimate suspicious\t0.500\t0.600\r\n"
+    }
   })
 }
 

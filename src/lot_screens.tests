@@ -290,6 +290,25 @@ test "a lot downloads as just its tally" {
   })
 }
 
+test "thousands have commas on a lot's screen and in a search, but not in its download" {
+  play(() => {
+    ann = north_ridge().ann
+    id = ann.send(Server.lots.add("Valley"))
+    for _ in 0..2 {
+      ann.send(Server.lot_lines.add(id, line(32, 16, 999).typed()))
+    }
+
+    tab = ann.open_tab("/lots/{id}")
+    expect tab.texts(css(".summary")) == ["Total for 1,998 trees 1,198.800 m³"]
+    tab.click("Download")
+    expect tab.downloads()[0].text().lines()[1..] == ["32,16,1998,0.600,1198.800,measured,no"]
+
+    tab.click("My lots")
+    tab.type("Search", "1,198.800 m³")
+    expect tab.texts(css(".row-link")) == ["Valley"]
+  })
+}
+
 test "a lot downloads whatever its name is" {
   play(() => {
     ann = joined("ann")

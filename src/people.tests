@@ -1,8 +1,11 @@
 // Inviting and disabling people, and giving out roles.
-import test_tabs
+import test_tabs { css, open_tab }
 import server/scenarios { anonymous, checkpoint }
 import ../share/sizes { TreeSize }
-import ./helpers { accept, enter, forester, id_of, invited, mailed_code, play, signed_in }
+import ./helpers {
+  Ridge, accept, enter, forester, id_of, invited, mailed_code, north_ridge, play, set_price,
+  sign_in_by_form, signed_in,
+}
 import ./people
 import ./reset
 import ./volumes
@@ -39,6 +42,39 @@ test "a forester invites and disables a grower, whose trees stay in the table" w
     fern.send(Server.people.set_disabled(id_of(fern, "ann"), true))
     expect ann.send(Server.volumes.current()) fails e and e.kind is :signed_out
     expect fern.send(Server.volumes.behind(TreeSize { width: 24, height: 16 })) == [0.35]
+  })
+}
+
+test "a forester deletes an invitation, and its link stops working" with scenarios, test_tabs {
+  play(() => {
+    (office, since) = (forester().open_tab("/people"), checkpoint())
+    office.type("Their name", "Bo")
+    office.type("Their email", "bo@example.com")
+    office.click("Invite")
+    code = mailed_code("bo", since)
+    office.click("Delete bo@example.com")
+    expect not office.has_text(css(".list"), "bo@example.com")
+
+    tab = open_tab("/reset#{code}", browser: "phone")
+    tab.type("Password", "a-password")
+    tab.click("Set password")
+    expect tab.has_text(css("main"), "This link has been used or has expired.")
+  })
+}
+
+test "a member who's enabled again has their password, lots and price" with scenarios, test_tabs {
+  play(() => {
+    Ridge { ann, fern, .. } = north_ridge()
+    set_price(ann, 85.5)
+    (office, tab) = (fern.open_tab("/people"), open_tab("/lots", browser: "phone"))
+    office.click("Disable ann@example.com")
+    sign_in_by_form(tab, "ann", "a-password")
+    expect tab.is_visible("That account has been disabled.")
+
+    office.click("Enable ann@example.com")
+    sign_in_by_form(tab, "ann", "a-password")
+    expect tab.texts(css(".row-link, .total strong, .total .value"))
+      == ["North ridge", "6.660 m³", "Value 569.43 at 85.50 per m³"]
   })
 }
 

@@ -2,7 +2,7 @@
 import test_tabs { css }
 import server/scenarios
 import ../share/sizes { Extent }
-import ./helpers { accept_small_stand, forester, joined, play }
+import ./helpers { accept_small_stand, forester, joined, north_ridge, play }
 
 with scenarios
 
@@ -49,6 +49,26 @@ test "a forester narrows the plan, which changes what's wanted but hides no figu
     expect tab.texts(css("td:last-child")) == ["4", "4", "1", "3"]
     tab.click("Table")
     expect tab.texts(css(".tile b")) == ["0.240", "0.360", "0.480", "0.600", "0.400"]
+  })
+}
+
+test "the plan's ratios choose which blanks are wanted, and can't cross" with test_tabs {
+  play(() => {
+    (tab, counts) = (north_ridge().fern.open_tab("/to-measure"), css(".stats > div"))
+    expect tab.texts(counts)
+      == ["Suspicious figure 2", "Nothing to go by 55", "Only estimated 1", "Too few trees 2"]
+    tab.click("Change the plan")
+    tab.type("Stoutest (height ÷ width)", "101")
+    tab.click("Save")
+    expect tab.has_text(css("form"), "The stoutest trees need the lower ratio.")
+
+    tab.type("Stoutest (height ÷ width)", "100")
+    tab.click("Save")
+    expect tab.texts(counts)
+      == ["Suspicious figure 2", "Nothing to go by 5", "Only estimated 1", "Too few trees 2"]
+    tab.type("Search", "Nothing to go by")
+    expect tab.texts(css("td a"))
+      == ["12 cm × 12 m", "16 cm × 16 m", "20 cm × 20 m", "24 cm × 24 m", "28 cm × 28 m"]
   })
 }
 

@@ -1,8 +1,11 @@
 // Accepting and excluding trees, and the preview of what that would do.
+import calls { Edit }
 import test_tabs { css }
 import server/scenarios
+import ../share/tree { Details }
 import ./helpers {
-  accept_small_stand, enter, enter_drawn, forester, joined, play, seen, signed_in, status_of,
+  Ridge, accept_small_stand, enter, enter_drawn, felled, forester, joined, north_ridge, play, seen,
+  signed_in, status_of,
 }
 import ./trees
 import ./volumes
@@ -123,6 +126,20 @@ test "a waiting tree isn't blamed for flags that are there already" with test_ta
     _ = enter(fern, 28, 20, 0.39)
     tab = fern.open_tab("/review")
     expect tab.texts(css(".effect p")) == ["The cell would still be suspicious."]
+  })
+}
+
+test "a forester sees that only the note of an accepted tree has changed" with test_tabs {
+  play(() => {
+    Ridge { ann, fern, .. } = north_ridge()
+    (id, was) = (enter(ann, 40, 20, 1.25), felled(40, 20, 1.25))
+    helpers.accept(fern, id)
+    _ = ann.send(Server.trees.update(id, Edit.of(was, Details { ..was, note: "By the stream" })))
+    tab = fern.open_tab("/review")
+    expect tab.is_visible("“By the stream”") and tab.is_visible("The note has changed.")
+    expect tab.is_visible("Accepted by fern on Mar 1, 2027, and edited since.")
+    expect tab.texts(css(".effect dt, .effect dd"))
+      == ["Now", "No figure", "If accepted", "1.250 m³ from 1 tree"]
   })
 }
 

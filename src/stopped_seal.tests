@@ -188,6 +188,23 @@ test "a lot isn't sealed with a line that wasn't on the screen when it asked" {
   })
 }
 
+test "a stop waits for its own lot, while a copy is sealed at the first try" {
+  play(() => {
+    Ridge { ann, fern, id, .. } = north_ridge()
+    tab = ann.open_tab("/lots/{id}")
+    accept(fern, enter(fern, 40, 16, 1))
+    wait(5s)
+    expect total(tab) == ["9.860 m³"]
+    tab.click("More")
+    tab.click("Copy to a new lot")
+    expect stops_before_sealed(tab) == 0
+
+    tab.click("My lots")
+    tab.click(css("a[href='/lots/{id}']"))
+    expect stops_before_sealed(tab) == 1 and total(tab) == ["9.860 m³"]
+  })
+}
+
 // ## What doesn't
 
 test "a member's own changes on the screen don't stop a seal, which is saved once" {
@@ -228,6 +245,33 @@ test "a change elsewhere in the table doesn't stop a seal" {
     wait(5s)
     tab.click("Seal it")
     expect tab.is_visible("ann · Sealed on Mar 1, 2027")
+  })
+}
+
+test "a reload forgets a stop that was due" {
+  play(() => {
+    Ridge { ann, fern, id, .. } = north_ridge()
+    tab = ann.open_tab("/lots/{id}")
+    accept(fern, enter(fern, 40, 16, 1))
+    wait(5s)
+    tab.reload()
+    expect stops_before_sealed(tab) == 0 and total(tab) == ["9.860 m³"]
+  })
+}
+
+test "a refused paste stops nothing, and doesn't hide a line from another device" {
+  is_changed = each(false, true)
+  play(() => {
+    Ridge { ann, id, .. } = north_ridge()
+    tab = ann.open_tab("/lots/{id}")
+    tab.click("Paste many lines")
+    tab.paste("Lines to add", "20 16\n20 99")
+    tab.click("Add these lines")
+    expect tab.has_text(css(".field-error"), "because of line 2.")
+    if is_changed { ann.send(Server.lot_lines.add(id, line(20, 16).typed())) }
+    wait(5s)
+    expect stops_before_sealed(tab) == if is_changed { 1 } else { 0 }
+    expect total(tab) == [if is_changed { "6.900 m³" } else { "6.660 m³" }]
   })
 }
 

@@ -2,8 +2,8 @@
 import test_tabs { BrowserTab, css, open_tab }
 import server/scenarios { TestClient, anonymous, served_routes, wait }
 import ./helpers {
-  accept, day, enter, felled, fill_in, forester, invited, joined, old_data, play, play_on_saved,
-  remeasure, seen, sign_in_by_form, signed_in, status_of,
+  accept, day, enter, felled, fill_in, forester, invited, joined, north_ridge, old_data, play,
+  play_on_saved, remeasure, seen, sign_in_by_form, signed_in, status_of,
 }
 import ./review
 import ./roles { Role }
@@ -215,6 +215,21 @@ test "a grower enters a day's trees, and finds them listed" with test_tabs {
       "24.5 cm × 16.0 m", "0.350 m³", "Waiting", "Feb 20, 2027", "",
       "40.0 cm × 22.0 m", "1.250 m³", "Accepted", "Feb 10, 2027", "",
     ]
+  })
+}
+
+test "a grower's list starts with the newest, and sorts by number" with test_tabs {
+  play(() => {
+    ann = north_ridge().ann
+    _ = [enter(ann, 100, 30, 10), enter(ann, 9, 8, 0.025), enter(ann, 48, 24, 2)]
+    (tab, sizes) = (ann.open_tab("/trees"), css("td a"))
+    expect tab.texts(sizes) == ["48.0 cm × 24.0 m", "9.0 cm × 8.0 m", "100.0 cm × 30.0 m"]
+    tab.click("Volume")
+    expect tab.texts(css("td:nth-child(2)")) == ["0.025 m³", "2.000 m³", "10.000 m³"]
+    tab.click("Width × height")
+    expect tab.texts(sizes) == ["9.0 cm × 8.0 m", "48.0 cm × 24.0 m", "100.0 cm × 30.0 m"]
+    tab.click("Width × height")
+    expect tab.texts(sizes) == ["100.0 cm × 30.0 m", "48.0 cm × 24.0 m", "9.0 cm × 8.0 m"]
   })
 }
 
