@@ -1,7 +1,7 @@
 // The table on paper, in bands that each fit across an A4 sheet.
 import ../../share/cells { VolumeTable }
 import ../../share/sizes { Extent, TreeSize, band_columns }
-import ./volume_grid { CellButton }
+import ./tiles { CellButton }
 
 pub view Printout(current: VolumeTable) {
   <div class="printout" style.--room="{band_columns}">

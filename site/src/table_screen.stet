@@ -10,7 +10,8 @@ import ./figure_views { FigureBadges }
 import ./printout { Printout }
 import ./shell { Shell }
 import ./table_file
-import ./volume_grid { Legend, VolumeGrid }
+import ./tiles { Legend }
+import ./volume_grid { VolumeGrid }
 
 // The tree that's being looked up is kept in the address, so other screens can link to a cell.
 view TableScreen(edit width: Centimeters? = none, edit height: Meters? = none) at "/" in Shell {
