@@ -1,40 +1,51 @@
-// A block of the grid's cells, known by their sizes, which stay the same as the table changes.
-import extra/data_table/cells { Block, Cell }
-import ../../share/sizes { ColumnWidth, Extent, RowHeight }
+// The cells that a member has chosen. They're known by their sizes, which stay the same as the
+// table changes, and not by their places in the grid, which don't.
+import extra/data_table/cells as places { Block }
+import ../../share/cells { VolumeTable }
+import ../../share/sizes { Extent, RowHeight }
+import ./grid_layout { GridColumn, are_parted, columns_in, row_at }
 
-// The grid's first column has the heights, and the others have the widths. The cursor is at the
-// corner where a selection ends.
+// A line and a column of the grid.
+pub type Place = places.Cell
+
+// The grid's cursor is at the corner where a selection ends.
 pub data Selection {
   heights: List<RowHeight>,
-  widths: List<ColumnWidth>,
-  has_height_column: Bool,
+  columns: List<GridColumn>,
   ends_at_top: Bool,
   ends_at_left: Bool,
 }
 
-pub fn Selection.of(block: Block, cursor: Cell, extent: Extent) -> Selection {
+pub fn Selection.of(block: Block, end: Place, extent: Extent) -> Selection {
   Selection {
     heights: extent.heights()[block.top..=block.bottom],
-    widths: extent.widths()[max(block.left, 1) - 1..block.right],
-    has_height_column: block.left == 0,
-    ends_at_top: cursor.line == block.top,
-    ends_at_left: cursor.column == block.left,
+    columns: columns_in(extent)[block.left..=block.right],
+    ends_at_top: end.line == block.top,
+    ends_at_left: end.column == block.left,
   }
 }
 
-// The cells at which it starts and ends, or none if any of its sizes isn't in the table. They leave
-// out the column of heights if a width that wasn't chosen has come between.
-pub fn Selection.corners_in(self, extent: Extent) -> (Cell, Cell)? {
-  (heights, widths) = (extent.heights(), extent.widths())
-  (top, bottom) = (try heights.find(try @heights.first()), try heights.find(try @heights.last()))
-  var left: Size = 0, right: Size = 0
-  if @widths.first() is some(narrowest) {
-    left = 1 + try widths.find(narrowest)
-    right = 1 + try widths.find(try @widths.last())
-    if @has_height_column and left == 1 { left = 0 }
-  }
+// Where its outline starts and ends, or none if any of its sizes isn't in the table. An outline is
+// one block, so it leaves out the heights if they're parted from the sizes.
+pub fn Selection.corners_in(self, extent: Extent) -> (Place, Place)? {
+  is_parted = are_parted(@columns, extent)
+  outlined = @columns.filter(column => not (is_parted and column is :heights))
+  (first_line, last_line) = try ends_of(@heights, extent.heights(), @ends_at_top)
+  (first_column, last_column) = try ends_of(outlined, columns_in(extent), @ends_at_left)
+  (Place { line: first_line, column: first_column }, Place { line: last_line, column: last_column })
+}
 
-  lines = if @ends_at_top { (bottom, top) } else { (top, bottom) }
-  columns = if @ends_at_left { (right, left) } else { (left, right) }
-  (Cell { line: lines.0, column: columns.0 }, Cell { line: lines.1, column: columns.1 })
+fn ends_of<T: Equal>(run: [T], all: [T], is_reversed: Bool) -> (Size, Size)? {
+  (low, high) = (try all.find(try run.first()), try all.find(try run.last()))
+  if is_reversed { (high, low) } else { (low, high) }
+}
+
+// What's copied, with a line for each height.
+pub fn Selection.lines_in(self, current: VolumeTable) -> List<Text> {
+  all = columns_in(current.extent)
+  chosen = @columns.map(column => all.find(column) else panic("a chosen size is in the table"))
+  @heights.map(height => {
+    texts = row_at(current, height).texts
+    chosen.map(i => texts[i][..]).join("\t")
+  })
 }
