@@ -19,6 +19,8 @@ limits src/main.stet
 // The sites that the page may load from or send to. It checks each address against this as it runs (stet doc NEEDS, Pages).
 limits site
   may connect to self
+  // A change that went another way would stop the next seal, as if someone else had made it.
+  only site/src/lot_saves may use src/lot_lines.stet, src/lots.rename, src/lots.seal
 
 ui site/
 shared share/  // Both the server and the page may import these files, so anyone can read them.

@@ -99,7 +99,7 @@ pub fn State.add_lot(edit self, member_id: Text, id: Text, take lot: Lot) {
   @lots.insert((member_id, id), Private(member_id, lot))
 }
 
-// A lot's screen relies on the revision going up by just one (site/src/watch.stet).
+// A lot's screen relies on the revision going up by just one (site/src/seal_stop.stet).
 pub fn State.put_lot(edit self, member_id: Text, id: Text, lot: Lot) {
   @lots.put((member_id, id), Private(member_id, Lot { ..lot, revision: lot.revision + 1 }))
 }

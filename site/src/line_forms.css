@@ -1,3 +1,3 @@
 .measurements { display: grid; grid-template-columns: repeat(3, minmax(0, 1fr)); gap: .75rem }
 textarea { min-height: 6rem; max-height: 40vh }
-.news:empty { margin-block-start: calc(-1 * var(--gap, 1rem)) }
+.confirmation:empty { margin-block-start: calc(-1 * var(--gap, 1rem)) }

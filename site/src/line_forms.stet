@@ -2,25 +2,23 @@
 import editing { Draft }
 import widgets/dialog
 import ../../share/lot { KeptLine, TypedLine }
-import ../../src/lot_lines
 import ./layout { Field }
-import ./lot_watch
+import ./lot_saves
 
 pub view AddLines(lot_id: Text) {
   var draft = Draft<TypedLine>.blank()
-  var news = ""
+  var confirmation = ""
 
   <div class="card stack adding">
     <form
       edits={edit @draft}
       key={lot_id}
       on.submit={
-        @news = ""
+        @confirmation = ""
         added = @draft.value()?.line()
-        await Server.lot_lines.add(lot_id, form)
-        lot_watch.count_own_change(lot_id)
+        await lot_saves.add_line(lot_id, form)
         form.reset()
-        if added is some(line) { @news = "Added {line.count} of {line.title()}." }
+        if added is some(line) { @confirmation = "Added {line.count} of {line.title()}." }
         Window.focus("new-line")
       }
     >
@@ -32,11 +30,10 @@ pub view AddLines(lot_id: Text) {
       <form
         key={lot_id}
         on.submit={
-          @news = ""
-          added = await Server.lot_lines.paste(lot_id, form)
-          lot_watch.count_own_change(lot_id)
+          @confirmation = ""
+          added = await lot_saves.paste_lines(lot_id, form)
           form.reset()
-          @news = "Added {added.with_noun("line", "lines")}."
+          @confirmation = "Added {added.with_noun("line", "lines")}."
         }
       >
         <div>
@@ -50,7 +47,7 @@ pub view AddLines(lot_id: Text) {
         <footer><button>"Add these lines"</button></footer>
       </form>
     </details>
-    <p class="muted news" role="status">{@news}</p>
+    <p class="muted confirmation" role="status">{@confirmation}</p>
   </div>
 }
 
@@ -62,9 +59,7 @@ pub view LineEditor(lot_id: Text, kept: KeptLine, on.close) {
       edits={edit @draft}
       key={kept.id}
       on.submit={
-        is_change = @draft.typed.value()?.line() != kept.line
-        await Server.lot_lines.correct(lot_id, kept.id, form)
-        if is_change { lot_watch.count_own_change(lot_id) }
+        await lot_saves.correct_line(lot_id, kept, form)
         on.close()
       }
     >

@@ -5,9 +5,8 @@ import icons { Icon }
 import extra/data_table
 import ../../share/lot { KeptLine }
 import ../../share/statement { ShownLot }
-import ../../src/lot_lines
 import ./line_forms { LineEditor }
-import ./lot_watch
+import ./lot_saves
 
 data NumberedLine { number: Int, kept: KeptLine }
 NumberedLine is fields.Fields
@@ -55,10 +54,7 @@ view LineButtons(lot_id: Text, row: NumberedLine, on.correct) {
   <button
     class="ghost icon danger"
     aria-label="Remove line {row.number}"
-    on.click={
-      await Server.lot_lines.remove(lot_id, @decision.seen)
-      lot_watch.count_own_change(lot_id)
-    }
+    on.click={await lot_saves.remove_line(lot_id, @decision.seen)}
   >
     <Icon name={icons.trash_2}/>
   </button>

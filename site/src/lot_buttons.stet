@@ -1,49 +1,28 @@
 // What a member can do with a whole lot.
-import calls { Seen }
+import calls
 import editing { Draft }
 import icons { Icon }
-import locale
 import router
 import widgets/dialog
 import widgets/menus
 import widgets/toasts
-import ../../share/statement { ShownLot, ZoneMinutes, changed_since_seen }
+import ../../share/statement { ShownLot }
 import ../../src/lots
 import ./layout { Field }
-import ./lot_watch { LotWatcher }
+import ./lot_saves
 
 pub view SealButton(lot: ShownLot) {
+  // A handler keeps the `lot` that it began with, so a change behind the question isn't sealed.
   fn seal() {
-    // This is read before asking, since the question covers the tally.
-    // allow(unchecked-edit): lot_watch stops a try after a change that has been shown.
-    seen = Seen.of(lot.statement())
     detail = "It will keep its name, lines, figures, labels and any value for good, whatever happens to the table or your price. You can't reopen it, though you can copy it."
-    if not await dialog.confirm("Seal this lot?", detail: detail, accept: "Seal it") { return }
-    if lot_watch.has_news(lot.version.id) {
-      lot_watch.mark_warned(lot)
-      fail calls.invalid(changed_since_seen)
-    }
-
-    await Server.lots.seal(seen, device_zone()) catch e {
-      // The refusal comes with the change that caused it, which mustn't stop another try.
-      if e.code == "changed_elsewhere" {
-        await next_draw()
-        lot_watch.mark_warned(lot)
-      }
-
-      fail e
+    if await dialog.confirm("Seal this lot?", detail: detail, accept: "Seal it") {
+      await lot_saves.try_to_seal(lot)
     }
   }
 
-  <LotWatcher lot={lot}/>
   <button disabled={lot.lines.is_empty()} on.click={await seal()}>
     <Icon name={icons.lock}/>"Seal"
   </button>
-}
-
-fn device_zone() -> ZoneMinutes {
-  ahead = locale.utc_offset(Clock.now()) else panic("a page knows its device's zone")
-  ahead.ms() / 60_000
 }
 
 pub view LotMenu(lot: ShownLot) {
@@ -87,9 +66,7 @@ view Renamer(lot: ShownLot, on.close) {
       edits={edit @draft}
       key={lot.version.id}
       on.submit={
-        is_change = @draft.value() != lot.name
-        await Server.lots.rename(lot.version.id, form)
-        if is_change { lot_watch.count_own_change(lot.version.id) }
+        await lot_saves.rename(lot, form)
         on.close()
       }
     >

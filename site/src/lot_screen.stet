@@ -6,6 +6,7 @@ import ../../src/lots
 import ./line_forms { AddLines }
 import ./line_list { LineList }
 import ./lot_buttons { LotMenu, SealButton }
+import ./lot_saves { ChangeWatcher }
 import ./shell { Shell }
 import ./tally_file
 import ./tally_views { Parts, TallyTable }
@@ -20,6 +21,7 @@ view LotScreen(id: Text) at "/lots/{id}" in Shell {
   }
 
   <title>{@lot.name}</title>
+  if @lot.sealed_on is none { <ChangeWatcher lot={@lot}/> }
   <main class="flow">
     <header>
       <hgroup>
