@@ -135,126 +135,156 @@ pub State is saved_state.Stored {
   staff_role = Role.forester.rank()  // The lowest rank for an export that takes `Staff`.
 
   // This runs after every change, whichever mutation, job or sign-up made it. If a rule is broken,
-  // nothing is saved.
+  // nothing is saved. Each `proved require` has its rule proved of every change too, and those in
+  // the functions below can only be proved so long as this one has some of its own.
   fn rules(before: State, after: State, edit tx: saved_state.Tx) {
-    State { names, trees, plan, lots, prices } = after
+    // A new table doesn't compile until it's listed here.
+    State { names, plan, trees: _, lots: _, prices: _ } = after
 
-    only_own_name = names.all_changes(before.names, (member_id, _, _) => member_id == tx.user_id)
-    kept_names = tx.keeps_rule(
+    only_own_name = tx.keeps_rule(
       "only a forester can set someone else's name",
-      only_own_name or tx.role >= Role.forester.rank(),
+      names.all_changes(before.names, (member_id, _, _) => member_id == tx.user_id)
+        or tx.role >= Role.forester.rank(),
     )
-    proved require kept_names
+    proved require only_own_name
 
-    kept_plan = tx.keeps_rule(
+    only_foresters_plan = tx.keeps_rule(
       "only a forester changes the plan",
       plan == before.plan or tx.role >= Role.forester.rank(),
     )
-    proved require kept_plan
+    proved require only_foresters_plan
 
-    only_own_trees = trees.all_changes(
-      before.trees,
-      (_, was, now) => match (was?.owner, now?.owner) {
-        (some(grower), none) | (none, some(grower)) => grower == tx.user_id
-        (old_grower, new_grower) => old_grower == new_grower
-      },
-    )
-    kept_own_trees =
-      tx.keeps_rule("only its grower enters or removes a tree, and it stays theirs", only_own_trees)
-    proved require kept_own_trees
+    tree_rules(before, after, edit tx)
+    lot_rules(before, after, edit tx)
+    price_rules(before, after, edit tx)
+  }
+}
 
-    edits_wait = trees.all_changes(before.trees, (_, was, now) => {
+fn tree_rules(before: State, after: State, edit tx: saved_state.Tx) {
+  only_own_trees = tx.keeps_rule(
+    "only its grower enters or removes a tree, and it stays theirs",
+    after.trees.all_changes(before.trees, (_, was, now) => match (was?.owner, now?.owner) {
+      (some(grower), none) | (none, some(grower)) => grower == tx.user_id
+      (old_grower, new_grower) => old_grower == new_grower
+    }),
+  )
+  proved require only_own_trees
+
+  edits_wait = tx.keeps_rule(
+    "only its grower edits a tree, and a new or edited one waits",
+    after.trees.all_changes(before.trees, (_, was, now) => {
       tree = contents(now) else return true
       if tree.status is :waiting {
         now?.owner == tx.user_id
       } else {
         contents(was)?.details == tree.details
       }
-    })
+    }),
+  )
+  proved require edits_wait
 
-    kept_edits =
-      tx.keeps_rule("only its grower edits a tree, and a new or edited one waits", edits_wait)
-    proved require kept_edits
-
-    only_foresters = trees.all_changes(before.trees, (_, was, now) => {
+  only_foresters_decide = tx.keeps_rule(
+    "only a forester accepts or excludes, in their own name",
+    after.trees.all_changes(before.trees, (_, was, now) => {
       tree = contents(now) else return true
       not is_decided(contents(was), tree)
         or (tx.role >= Role.forester.rank() and tree.last_review?.forester_id == tx.user_id)
-    })
+    }),
+  )
+  proved require only_foresters_decide
 
-    kept_decisions =
-      tx.keeps_rule("only a forester accepts or excludes, in their own name", only_foresters)
-    proved require kept_decisions
-
-    // A revision that only differed from the last could come round again, and match an old screen.
-    revisions_advance = trees.all_changes(before.trees, (_, was, now) => {
+  // A revision that only differed from the last could come round again, and match an old screen.
+  revisions_advance = tx.keeps_rule(
+    "each change gives a tree a later revision",
+    after.trees.all_changes(before.trees, (_, was, now) => {
       (some(earlier), some(later)) = (contents(was), contents(now)) else return true
       later == earlier or later.revision > earlier.revision
-    })
+    }),
+  )
+  proved require revisions_advance
 
-    kept_revisions = tx.keeps_rule("each change gives a tree a later revision", revisions_advance)
-    proved require kept_revisions
-
-    // This isn't in the type, because some trees were saved with an earlier day, and have to open.
-    days_are_recent = trees.all_changes(before.trees, (_, was, now) => {
+  // This isn't in the type, because some trees were saved with an earlier day, and have to open.
+  days_are_recent = tx.keeps_rule(
+    "a new or edited tree was felled in 1900 or later",
+    after.trees.all_changes(before.trees, (_, was, now) => {
       tree = contents(now) else return true
       tree.details.felled_on.year >= 1900 or contents(was)?.details == tree.details
-    })
+    }),
+  )
+  proved require days_are_recent
 
-    kept_days = tx.keeps_rule("a new or edited tree was felled in 1900 or later", days_are_recent)
-    proved require kept_days
-
-    // An edit isn't held to this, so that a mistake can always be corrected.
-    has_room = trees.all_changes(before.trees, (_, was, now) => {
+  // An edit isn't held to this, so that a mistake can always be corrected.
+  few_waiting = tx.keeps_rule(
+    "a new tree doesn't leave its grower with too many waiting",
+    after.trees.all_changes(before.trees, (_, was, now) => {
       (none, some(entered)) = (was, now) else return true
-      trees.count_by(it => it.waiting, entered.owner) <= max_waiting_trees
-    })
+      after.trees.count_by(it => it.waiting, entered.owner) <= max_waiting_trees
+    }),
+  )
+  proved require few_waiting
+}
 
-    kept_room = tx.keeps_rule("a new tree doesn't leave its grower with too many waiting", has_room)
-    proved require kept_room
-
-    only_own_lots = lots.all_changes(before.lots, (key, _, now) => {
+fn lot_rules(before: State, after: State, edit tx: saved_state.Tx) {
+  only_own_lots = tx.keeps_rule(
+    "only its member makes, changes or removes a lot",
+    after.lots.all_changes(before.lots, (key, _, now) => {
       key.0 == tx.user_id and (now is none or now?.owner == tx.user_id)
-    })
+    }),
+  )
+  proved require only_own_lots
 
-    kept_own_lots = tx.keeps_rule("only its member makes, changes or removes a lot", only_own_lots)
-    proved require kept_own_lots
+  few_lots = tx.keeps_rule(
+    "a new lot doesn't leave its member with too many",
+    after.lots.all_changes(before.lots, (key, was, _) => {
+      was is not none or after.lots.count_under(key.0) <= max_lots
+    }),
+  )
+  proved require few_lots
 
-    few_lots = lots.all_changes(before.lots, (key, was, _) => {
-      was is not none or lots.count_under(key.0) <= max_lots
-    })
-
-    kept_few_lots = tx.keeps_rule("a new lot doesn't leave its member with too many", few_lots)
-    proved require kept_few_lots
-
-    seals_last = lots.all_changes(before.lots, (_, was, now) => {
+  seals_last = tx.keeps_rule(
+    "a sealed lot can only be removed",
+    after.lots.all_changes(before.lots, (_, was, now) => {
       contents(was)?.seal is none or now is none or now == was
-    })
+    }),
+  )
+  proved require seals_last
 
-    kept_seals = tx.keeps_rule("a sealed lot can only be removed", seals_last)
-    proved require kept_seals
-
-    sealed_as_it_was = lots.all_changes(before.lots, (_, was, now) => {
+  sealed_as_it_was = tx.keeps_rule(
+    "a lot is sealed with the name and lines that it had",
+    after.lots.all_changes(before.lots, (_, was, now) => {
       later = contents(now) else return true
       later.seal is none
         or (contents(was) is some(earlier)
           and earlier.name == later.name
           and earlier.lines == later.lines)
-    })
-
-    kept_sealing =
-      tx.keeps_rule("a lot is sealed with the name and lines that it had", sealed_as_it_was)
-    proved require kept_sealing
-
-    only_own_price = prices.all_changes(before.prices, (member_id, _, now) => {
-      member_id == tx.user_id and (now is none or now?.owner == tx.user_id)
-    })
-
-    kept_own_price =
-      tx.keeps_rule("only its member sets, changes or clears a price", only_own_price)
-    proved require kept_own_price
-  }
+    }),
+  )
+  proved require sealed_as_it_was
 }
+
+fn price_rules(before: State, after: State, edit tx: saved_state.Tx) {
+  only_own_price = tx.keeps_rule(
+    "only its member sets, changes or clears a price",
+    after.prices.all_changes(before.prices, (member_id, _, now) => {
+      member_id == tx.user_id and (now is none or now?.owner == tx.user_id)
+    }),
+  )
+  proved require only_own_price
+}
+
+// The rules look inside everyone's trees and lots. The claim in main.stet keeps other code from
+// using this.
+fn contents<T: Copy>(row: Private<T>?) -> T? {
+  stored = try row
+  stored.read(private_rows.read_as(stored.owner))
+}
+
+// Whether a change gives a tree another review, or any new status but waiting.
+fn is_decided(was: Tree?, now: Tree) -> Bool {
+  now.last_review != was?.last_review or (now.status != :waiting and was?.status != now.status)
+}
+
+// ## For claims
 
 // What claims call the tree that's saved under an id, and its grower.
 pub spec fn State.tree_at(self, id: Str) -> Tree? { contents(@trees.row(id)) }
@@ -285,16 +315,4 @@ pub spec fn State.open_lot_at(self, member_id: Str, id: Str) -> Lot? {
 pub spec fn State.price_of(self, member_id: Str) -> Price? {
   stored = try @prices.row(member_id)
   stored.read(private_rows.read_as(member_id))
-}
-
-// The rules look inside everyone's trees and lots. The claim in main.stet keeps other code from
-// using this.
-fn contents<T: Copy>(row: Private<T>?) -> T? {
-  stored = try row
-  stored.read(private_rows.read_as(stored.owner))
-}
-
-// Whether a change gives a tree another review, or any new status but waiting.
-fn is_decided(was: Tree?, now: Tree) -> Bool {
-  now.last_review != was?.last_review or (now.status != :waiting and was?.status != now.status)
 }
