@@ -1,5 +1,6 @@
 // Signing in, and a user's own account.
 import server/backend { Password, Session, User }
+import ./access
 import ./roles { Role }
 import ./state { database, State }
 
@@ -9,7 +10,7 @@ pub fn name_of(db: State, user_id: Str) -> Text { db.names.get(user_id) else "" 
 
 export query my_name(user: User, db: State) -> Text { name_of(db, user.id) }
 
-export query is_forester(user: User) -> Bool { user.role >= Role.forester.rank() }
+export query is_forester(user: User) -> Bool { access.is_forester(user) }
 export query is_admin(user: User) -> Bool { user.role >= Role.admin.rank() }
 
 export mutation sign_in(edit session: Session, email: Text, password: Password) by anyone {

@@ -33,8 +33,8 @@ export query one(user: User, db: State, id: Text) -> ShownLot {
     name: saved.name,
     member: saved.seal?.member else account.name_of(db, user.id),
     lines: saved.lines,
-    rows: rows_of(saved, volumes.current(user, db)),
-    price: price_of(saved, access.own_price(db, user)),
+    rows: lot_rows(saved, volumes.current(user, db)),
+    price: lot_price(saved, access.own_price(db, user)),
     sealed_on: saved.seal?.day,
   }
 }
@@ -60,24 +60,28 @@ export query mine(user: User, db: State) -> List<ListedLot> {
     ListedLot {
       id,
       name: saved.name,
-      totals: Totals.of(rows_of(saved, current)),
-      price: price_of(saved, own_price),
+      totals: Totals.of(lot_rows(saved, current)),
+      price: lot_price(saved, own_price),
       sealed_on: saved.seal?.day,
     }
   })
 }
 
-fn rows_of(saved: Lot, current: VolumeTable) -> List<Row> {
-  if saved.seal is some(sealed) { sealed.rows } else { tally.rows_of(saved.typed_lines(), current) }
+fn lot_rows(saved: Lot, current: VolumeTable) -> List<Row> {
+  if saved.seal is some(sealed) {
+    sealed.rows
+  } else {
+    tally.rows_of(saved.lines_without_ids(), current)
+  }
 }
 
 // A sealed lot's rows are its own, and an open one's come from the table as it is now.
 spec fn rows_now(db: State, kept: Lot) -> [Row] {
   if kept.seal is some(sealed) { return sealed.rows }
-  tally.rows_of(kept.typed_lines(), tabulate.table_of(access.accepted_samples(db), db.plan))
+  tally.rows_of(kept.lines_without_ids(), tabulate.table_of(access.accepted_samples(db), db.plan))
 }
 
-fn price_of(saved: Lot, own_price: Price?) -> Price? {
+fn lot_price(saved: Lot, own_price: Price?) -> Price? {
   if saved.seal is some(sealed) { sealed.price } else { own_price }
 }
 
@@ -124,7 +128,7 @@ export mutation seal(
       and was.lines.size > 0
       and agreed.name == was.name
       and agreed.member == account.name_of(old db, user.id)
-      and agreed.lines == was.typed_lines()
+      and agreed.lines == was.lines_without_ids()
       and agreed.rows == rows_now(old db, was)
       and agreed.price == (old db).price_of(user.id))
 
@@ -132,7 +136,7 @@ export mutation seal(
   claim if succeeds {
     db.lot_at(user.id, agreed.id) is some(kept)
       and kept.name == agreed.name
-      and kept.typed_lines() == agreed.lines
+      and kept.lines_without_ids() == agreed.lines
       and kept.lines == (old db).lot_at(user.id, agreed.id)?.lines
       and kept.seal?.member == agreed.member
       and kept.seal?.rows == agreed.rows

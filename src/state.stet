@@ -68,7 +68,7 @@ pub data Lot {
   seal: Seal? = none,
 } where lines.size <= max_lines and (seal is none or lines.size > 0)
 
-pub fn Lot.typed_lines(self) -> List<Line> { @lines.map(kept => kept.line) }
+pub fn Lot.lines_without_ids(self) -> List<Line> { @lines.map(kept => kept.line) }
 
 pub type State {
   // By user id. Show these to others, and not email addresses.

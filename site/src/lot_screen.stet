@@ -1,8 +1,8 @@
 // One lot, which only its member can open.
 import browser
-import icons { Icon }
 import ../../share/tally { Totals }
 import ../../src/lots
+import ./download_and_print { DownloadAndPrint }
 import ./line_forms { AddLines }
 import ./line_list { LineList }
 import ./lot_buttons { LotMenu, SealButton }
@@ -29,12 +29,7 @@ view LotScreen(id: Text) at "/lots/{id}" in Shell {
         <p>"{@lot.member} · {seal_text(@lot.sealed_on)}"</p>
       </hgroup>
       <div class="row tools">
-        <button class="ghost" aria-label="Download" on.click={download()}>
-          <Icon name={icons.download}/><span class="wide-only">"Download"</span>
-        </button>
-        <button class="ghost" aria-label="Print" on.click={Window.print()}>
-          <Icon name={icons.printer}/><span class="wide-only">"Print"</span>
-        </button>
+        <DownloadAndPrint on.download={download()}/>
         if @lot.sealed_on is none { <SealButton lot={@lot}/> }
         <LotMenu lot={@lot}/>
       </div>

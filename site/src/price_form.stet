@@ -1,13 +1,19 @@
 // The form in which a member sets, changes or clears their price.
 import editing { Draft }
+import json
 import widgets/toasts
 import ../../share/price { Price }
 import ../../src/prices
 import ./layout { Field }
 
-// Price's own message is only for a number that's out of range. This gives it for any other text
-// too.
-const price_rule = "Enter a price from 0.01 to 99,999.99, with at most two decimals."
+// A form gives Price's own message only for a number that's out of range, and this one gives it for
+// any other text too. That message can't be named, so the build gets it by having 0 refused.
+const price_rule = refusal_of("0")
+
+fn refusal_of(number: Str) -> Text {
+  _ = json.decode<Price>(number) catch refusal { return "{refusal.reason}" }
+  panic("that's a price")
+}
 
 pub view PriceForm(saved: Price?) {
   var draft = Draft.of(saved)

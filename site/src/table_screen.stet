@@ -6,6 +6,7 @@ import ../../share/measures { Centimeters, Height, Meters, Width }
 import ../../share/sizes { TreeSize }
 import ../../src/volumes
 import ./cell_details { CellDetails }
+import ./download_and_print { DownloadAndPrint }
 import ./figure_views { FigureBadges }
 import ./printout { Printout }
 import ./shell { Shell }
@@ -37,12 +38,7 @@ view TableScreen(edit width: Centimeters? = none, edit height: Meters? = none) a
         </p>
       </hgroup>
       <div class="row tools">
-        <button class="ghost" aria-label="Download" on.click={download()}>
-          <Icon name={icons.download}/><span class="wide-only">"Download"</span>
-        </button>
-        <button class="ghost" aria-label="Print" on.click={Window.print()}>
-          <Icon name={icons.printer}/><span class="wide-only">"Print"</span>
-        </button>
+        <DownloadAndPrint on.download={download()}/>
         <a class="button primary" href="/trees/new">
           <Icon name={icons.plus}/>"Enter a felled tree"
         </a>

@@ -31,7 +31,7 @@ pub view TallyTable(rows: List<Row>) {
         <tr>
           <td>{row.size.title()}</td>
           <td class="number">{row.trees.with_commas()}</td>
-          <td class="each"><Figure row={row}/></td>
+          <td class="each"><LabeledEach row={row}/></td>
           <td class="number">
             if row.volume() is some(volume) { "{volume_text(volume)}" }
           </td>
@@ -41,7 +41,7 @@ pub view TallyTable(rows: List<Row>) {
   </table>
 }
 
-view Figure(row: Row) {
+view LabeledEach(row: Row) {
   <span class="figure">
     if row.each.volume() is some(volume) { <span>{volume_text(volume)}</span> }
     <span class="badge {tone(row.each)}">{row.each.basis()}</span>
