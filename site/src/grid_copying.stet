@@ -1,12 +1,12 @@
 // The grid copies its outlined block by itself. This steps in where that isn't what was chosen.
 import browser
 import widgets/toasts
-import ../../share/cells { VolumeTable }
-import ./grid_layout { are_parted }
+import ../../share/sizes { Extent }
+import ./grid_layout { GridRow, are_parted }
 import ./selection { Selection }
 
 // This has to hear each key before the grid does.
-pub fn mend_copy(press: KeyboardEvent, selection: Selection?, current: VolumeTable) {
+pub fn mend_copy(press: KeyboardEvent, selection: Selection?, rows: [GridRow], extent: Extent) {
   if not ((press.ctrl_key or press.meta_key) and press.key is "c" | "C") { return }
   chosen = selection else {
     press.stop_propagation()
@@ -19,8 +19,8 @@ pub fn mend_copy(press: KeyboardEvent, selection: Selection?, current: VolumeTab
   }
 
   // The grid would leave out parted heights, and put quotes for a blank that's alone on its line.
-  lines = chosen.lines_in(current)
-  if are_parted(chosen.columns, current.extent) or lines.has("") {
+  lines = chosen.lines_in(rows, extent)
+  if are_parted(chosen.columns, extent) or lines.has("") {
     copy_after_grid(lines.join("\r\n") + "\r\n")
   }
 }

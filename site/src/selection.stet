@@ -1,9 +1,8 @@
 // The cells that a member has chosen. They're known by their sizes, which stay the same as the
 // table changes, and not by their places in the grid, which don't.
 import extra/data_table/cells as places { Block }
-import ../../share/cells { VolumeTable }
 import ../../share/sizes { Extent, RowHeight }
-import ./grid_layout { GridColumn, are_parted, columns_in, row_at }
+import ./grid_layout { GridColumn, GridRow, are_parted, columns_in }
 
 // A line and a column of the grid.
 pub type Place = places.Cell
@@ -41,11 +40,12 @@ fn ends_of<T: Equal>(run: [T], all: [T], is_reversed: Bool) -> (Size, Size)? {
 }
 
 // What's copied, with a line for each height.
-pub fn Selection.lines_in(self, current: VolumeTable) -> List<Text> {
-  all = columns_in(current.extent)
+pub fn Selection.lines_in(self, rows: [GridRow], extent: Extent) -> List<Text> {
+  all = columns_in(extent)
   chosen = @columns.map(column => all.find(column) else panic("a chosen size is in the table"))
-  @heights.map(height => {
-    texts = row_at(current, height).texts
-    chosen.map(i => texts[i][..]).join("\t")
+  rows.filter_map(row => if @heights.has(row.height) {
+    chosen.map(i => row.texts[i][..]).join("\t")
+  } else {
+    none
   })
 }
