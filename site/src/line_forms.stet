@@ -59,7 +59,7 @@ pub view LineEditor(lot_id: Text, kept: KeptLine, on.close) {
       edits={edit @draft}
       key={kept.id}
       on.submit={
-        await lot_saves.correct_line(lot_id, kept, form)
+        await lot_saves.correct_line(lot_id, kept, @draft.typed.value(), form)
         on.close()
       }
     >

@@ -66,7 +66,7 @@ view Renamer(lot: ShownLot, on.close) {
       edits={edit @draft}
       key={lot.version.id}
       on.submit={
-        await lot_saves.rename(lot, form)
+        await lot_saves.rename(lot, @draft.value(), form)
         on.close()
       }
     >

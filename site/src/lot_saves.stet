@@ -4,7 +4,6 @@
 // calls.deciding_on can't do this. It forgets an old change, and takes whatever comes with the
 // answer to a save for the member's own.
 import calls { Edit, Seen }
-import form_state
 import locale
 import router
 import ../../share/lot { KeptLine, LineForm, LotName, TypedLine }
@@ -36,9 +35,11 @@ pub view ChangeWatcher(lot: ShownLot) {
 
 // ## The member's own changes
 
-pub fn rename(lot: ShownLot, change: Edit<LotName>) {
+// Here and in `correct_line`, `typed` is the draft's value. form_state could read that from
+// `change`, but importing it has the page search for forms at each key press, which slows the grid.
+pub fn rename(lot: ShownLot, typed: LotName?, change: Edit<LotName>) {
   await Server.lots.rename(lot.version.id, change)
-  count_edit(lot.version.id, was: lot.name, now: form_state.typed(change))
+  count_edit(lot.version.id, was: lot.name, now: typed)
 }
 
 pub fn add_line(lot_id: Text, typed: TypedLine) {
@@ -53,9 +54,9 @@ pub fn paste_lines(lot_id: Text, text: Text) -> Int {
   added
 }
 
-pub fn correct_line(lot_id: Text, kept: KeptLine, change: Edit<LineForm>) {
+pub fn correct_line(lot_id: Text, kept: KeptLine, typed: TypedLine?, change: Edit<LineForm>) {
   await Server.lot_lines.correct(lot_id, kept.id, change)
-  count_edit(lot_id, was: kept.line, now: form_state.typed(change).typed.line())
+  count_edit(lot_id, was: kept.line, now: typed?.line())
 }
 
 pub fn remove_line(lot_id: Text, seen: Seen<KeptLine>) {
@@ -64,7 +65,7 @@ pub fn remove_line(lot_id: Text, seen: Seen<KeptLine>) {
 }
 
 // Saving a form as it was leaves the lot's revision alone.
-fn count_edit<T: Equal>(lot_id: Str, was: T, now: T) {
+fn count_edit<T: Equal>(lot_id: Str, was: T, now: T?) {
   if now != was { count_change(lot_id) }
 }
 
