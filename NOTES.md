@@ -1,7 +1,7 @@
 # Notes
 
 ## Open questions for the owner
-None.
+- May this fault in stopping a seal be fixed? It was found while tidying, which wasn't to change any behavior. If someone else's change comes while "Seal this lot?" is open, that try is rightly stopped. But the screen then counts later changes from the lot as it was before the question. So the member's own next line stops a second try, and if the other's change is undone, that stops none. What's sealed is still what was on the screen when they pressed Seal. The fix is for `SealStop.use_up` to count from the lot that's shown now.
 
 ## Rules that must always hold
 
