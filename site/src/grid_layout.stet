@@ -2,12 +2,12 @@
 import fields
 import extra/data_table
 import ../../share/cells { VolumeTable }
-import ../../share/sizes { ColumnWidth, Extent }
+import ../../share/sizes { ColumnWidth, Extent, RowHeight }
 
 pub type GridColumn = heights | width(ColumnWidth)
 
 // The grid copies a row's fields, and not what's drawn. `texts` has one for each column.
-pub data GridRow { height: Int, texts: List<Text> }
+pub data GridRow { height: RowHeight, texts: List<Text> }
 pub GridRow is fields.Fields
 
 pub fn columns_in(extent: Extent) -> List<GridColumn> {
@@ -19,7 +19,7 @@ pub fn are_parted(chosen: [GridColumn], extent: Extent) -> Bool {
   chosen.has(:heights) and not columns_in(extent).starts_with(chosen)
 }
 
-pub fn row_at(current: VolumeTable, height: Int) -> GridRow {
+pub fn row_at(current: VolumeTable, height: RowHeight) -> GridRow {
   GridRow { height, texts: ["{height} m"] + current.row(height).map(cell => cell.text()) }
 }
 
