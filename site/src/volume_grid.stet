@@ -33,7 +33,10 @@ pub view VolumeGrid(current: VolumeTable, chosen: TreeSize?, on.choose: TreeSize
 
   fn listen(element: HTMLElement) {
     focus_in_place_when_pressed(element)
-    element.on_keydown(press => mend_copy(press, @kept.selection, @rows, current.extent), capture: true)
+    element.on_keydown(
+      press => mend_copy(press, @kept.selection, @rows, current.extent),
+      capture: true,
+    )
 
     // A click is a new choice, even on the cell that the cursor is already at.
     element.on_click(click => if click.target?.as<Element>()?.closest("td") is not none {
