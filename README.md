@@ -31,6 +31,10 @@ People join only by invitation. To let a grower in, choose People in the account
 
 Together they take about a quarter of an hour. After changing a type that's saved, also run `stet accept`.
 
+To try something with no test to write, use `stet eval` as `stet doc WEB.trying` shows. Its lines can use everything that's `pub` in src/helpers.tests, and its first run takes a few minutes to build.
+
+    echo 'tab = joined("ann").open_tab("/"); tab.texts(css("h1"))' | stet eval src/main.stet
+
 ### What's proved
 
 The proofs cover what the server saves and works out, for any request that it finishes. They trust Stet's store, and that signing in gives a request its real user and role.
@@ -68,7 +72,7 @@ The compiler also checks that only an invitation or the server's settings can ma
 - **That a good request isn't refused** is tested for a paste, a copy of a lot, a rename, correcting or removing a line, and a change of price.
 - **Races, lost replies, crashes and restarts** are simulated, and data that older versions saved is opened.
 
-The table, a lot's tally and value, and the server's trees are also compared with plain models, on generated input. The scripts in test/ run the built server at full size. They fill and print the largest table and the largest lots, and flood it with trees that nobody accepts.
+The table, a lot's tally and value, and the server's trees are also compared with plain models, on generated input. The scripts in test/ run the built server at full size. They fill and print the largest table and the largest lots, and flood it with trees that nobody accepts. One more tries the app with `stet eval`.
 
 `stet test` notes that the access test has nothing to compare in `review/waiting_count`. That's expected, since it gives every grower 0.
 

@@ -17,6 +17,10 @@ pub fn play_on(files: [(Str, [u8])], scene: fn()) {
   scenarios.run(main, settings: settings, files: files, scene)
 }
 
+// `stet eval` runs its lines in the function of this file that takes just a scene. With none, it
+// would start the server with no settings, and nobody could sign in.
+fn play_for_eval(scene: fn()) { play(scene) }
+
 test "the server starts with no settings and no data" with scenarios {
   scenarios.run(main, () => { expect scenarios.anonymous().get("/healthz").status() == 200 })
 }
