@@ -275,6 +275,66 @@ test "a refused paste stops nothing, and doesn't hide a line from another device
   })
 }
 
+// ## The try after one that was stopped
+
+// Presses Seal, lets the change reach the screen behind the question, and expects a stop.
+fn stop_while_asking(tab: BrowserTab, change: fn()) {
+  tab.click("Seal")
+  change()
+  wait(5s)
+  tab.click("Seal it")
+  expect tab.has_text(css("#notices"), "has changed since") and tab.is_visible("ann · Not sealed")
+}
+
+test "a tree that stopped a try while it asked stops one more only by being removed" {
+  is_removed = each(false, true)
+  play(() => {
+    Ridge { ann, fern, id, .. } = north_ridge()
+    (tab, tree_id) = (ann.open_tab("/lots/{id}"), enter(fern, 40, 16, 1))
+    stop_while_asking(tab, () => accept(fern, tree_id))
+    expect total(tab) == ["9.860 m³"]
+    if is_removed { fern.send(Server.trees.remove(seen(fern, tree_id))) }
+    wait(5s)
+    expect stops_before_sealed(tab) == if is_removed { 1 } else { 0 }
+    expect total(tab) == [if is_removed { "6.660 m³" } else { "9.860 m³" }]
+  })
+}
+
+test "a price that stopped a try while it asked stops one more by being set back" {
+  play(() => {
+    Ridge { ann, id, .. } = north_ridge()
+    set_price(ann, 85.5)
+    tab = ann.open_tab("/lots/{id}")
+    stop_while_asking(tab, () => set_price(ann, 70))
+    expect total(tab) == ["6.660 m³", "Value 466.20 at 70.00 per m³"]
+    set_price(ann, 85.5)
+    wait(5s)
+    expect stops_before_sealed(tab) == 1
+    expect total(tab) == ["6.660 m³", "Value 569.43 at 85.50 per m³"]
+  })
+}
+
+test "the member's own line stops no more tries, after a tree stopped one while it asked" {
+  play(() => {
+    Ridge { ann, fern, id, .. } = north_ridge()
+    tab = ann.open_tab("/lots/{id}")
+    stop_while_asking(tab, () => accept(fern, enter(fern, 40, 16, 1)))
+    add_line(tab, "20", "16")
+    expect stops_before_sealed(tab) == 0 and total(tab) == ["10.100 m³"]
+  })
+}
+
+test "the member's own line stops no more tries, after her other device's stopped one" {
+  play(() => {
+    Ridge { ann, id, .. } = north_ridge()
+    tab = ann.open_tab("/lots/{id}")
+    stop_while_asking(tab, () => ann.send(Server.lot_lines.add(id, line(20, 16).typed())))
+    expect total(tab) == ["6.900 m³"]
+    add_line(tab, "20", "16")
+    expect stops_before_sealed(tab) == 0 and total(tab) == ["7.140 m³"]
+  })
+}
+
 // ## Any mix of the member's doing and others'
 
 type Own =
