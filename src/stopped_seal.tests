@@ -1,6 +1,6 @@
 // When a lot's screen stops a try at sealing, so that its member can look again. What the server
 // refuses is in lots.tests.
-import calls { Edit }
+import calls { Edit, Seen }
 import test_tabs { BrowserTab, css }
 import server/scenarios { wait }
 import ../share/price { Money }
@@ -351,7 +351,17 @@ type Own =
   | idle
 
 type Small = Int where 0 <= it <= 2
-type Other = nothing | tree(Small) | far_tree | last_tree_removed | price(Small) | line | name
+
+type Other =
+  | nothing
+  | tree(Small)
+  | far_tree
+  | last_tree_removed
+  | price(Small)
+  | line
+  | line_removed
+  | name
+  | name_restored
 
 // Whether the other's change comes before the member's, or while hers or its answer is on its way.
 type Timing = before | request_late | reply_late
@@ -414,20 +424,30 @@ fn do_other(edit ridge: Ridge, other: Other) -> Bool {
     }
     :price(n) => set_price(ann, if n > 0 { Money.units(n * 7000) } else { none })
     :line => ann.send(Server.lot_lines.add(id, line(20, 16).typed()))
+    :line_removed => if was.lines.last_where(it => it.line == line(20, 16)) is some(kept) {
+      ann.send(Server.lot_lines.remove(id, Seen.of(kept)))
+    }
     :name => _ = ann.send(Server.lots.rename(id, Edit.of(was.name, "{was.name}!")))
+    :name_restored => _ = ann.send(Server.lots.rename(id, Edit.of(was.name, "North ridge")))
   }
 
   now = ann.send(Server.lots.one(id))
   (now.name, now.rows, now.price) != (was.name, was.rows, was.price)
 }
 
-fn expect_stops_for_others_alone(steps: [Step]) {
-  var ridge = north_ridge(), is_changed = false
+// Its lines from the seventh on are for `do_own` to correct and remove.
+fn ridge_with_spare_lines() -> Ridge {
+  ridge = north_ridge()
   _ = ridge.ann.send(Server.lot_lines.paste(ridge.id, "20 22\n24 22\n28 22\n32 22"))
+  ridge
+}
+
+fn expect_stops_for_others_alone(steps: [Step]) {
+  var ridge = ridge_with_spare_lines(), is_changed = false
   tab = ridge.ann.open_tab("/lots/{ridge.id}")
   for number, step in steps {
     // Of two names at once, the form would ask which to keep.
-    is_clash = step.other is :name and step.own is :rename | :save_name_unchanged
+    is_clash = step.other is :name | :name_restored and step.own is :rename | :save_name_unchanged
     if step.timing is :before or not is_saved(step.own) or is_clash {
       if do_other(edit ridge, step.other) { is_changed = true }
       wait(2s)
@@ -462,4 +482,84 @@ test "no doing of the member's stops a seal, or hides another's change" {
   (own, other) = (each(Own.all), each(Other.nothing, Other.tree(2), Other.line))
   timing = each(Timing.before, Timing.request_late)
   play(() => expect_stops_for_others_alone([Step { other, own, timing, tries_if_changed: false }]))
+}
+
+// ## Any run of tries, with changes during them
+
+// The other's change comes at `stage`, and the member's own doing comes before she presses Seal.
+data Try { other: Other, stage: Stage, own: Own }
+type Tries = List<Try> where it.size <= 4
+
+fn name_and_tally(tab: BrowserTab) -> List<Text> {
+  tab.texts(css("h1, .total, .parts > div, .tally tbody tr"))
+}
+
+// Makes the try, and returns whether it sealed the lot. Any earlier one was stopped, so only this
+// one's change can stop it.
+fn expect_answer(edit ridge: Ridge, tab: BrowserTab, attempt: Try, number: Int) -> Bool {
+  var is_changed = false
+  if attempt.stage is :before_asking { is_changed = do_other(edit ridge, attempt.other) }
+  wait(2s)
+  do_own(tab, attempt.own, number)
+  wait(5s)
+
+  on_pressing = name_and_tally(tab)
+  tab.click("Seal")
+  if attempt.stage is :while_asking { is_changed = do_other(edit ridge, attempt.other) }
+  wait(5s)
+  if attempt.stage is :in_flight { tab.set_network(:late_request(1s)) }
+  tab.click("Seal it")
+  if attempt.stage is :in_flight { is_changed = do_other(edit ridge, attempt.other) }
+  wait(5s)
+
+  if is_changed {
+    expect tab.has_text(css("#notices"), "has changed since") and tab.is_visible("ann · Not sealed")
+  } else {
+    expect tab.has_text(css("hgroup"), "Sealed on") and name_and_tally(tab) == on_pressing
+  }
+
+  not is_changed
+}
+
+fn expect_each_change_stops_one_try(tries: [Try]) {
+  var ridge = ridge_with_spare_lines()
+  tab = ridge.ann.open_tab("/lots/{ridge.id}")
+  for number, attempt in tries {
+    if expect_answer(edit ridge, tab, attempt, number) { return }
+  }
+
+  expect stops_before_sealed(tab) == 0
+}
+
+test "in any run of tries, each is stopped exactly when it meets a new change of another's" (
+  tries: Tries,
+) {
+  set_time_limit(10m)
+  play(() => expect_each_change_stops_one_try(tries))
+}
+
+// Each kind of change, and what undoes it.
+const undoings: List<(Other, Other)> = [
+  (:tree(2), :last_tree_removed), (:price(1), :price(0)), (:line, :line_removed),
+  (:name, :name_restored),
+]
+
+test "whenever a change stopped a try, undoing it stops one more, and her own line stops none" {
+  set_time_limit(10m)
+  ((change, undoing), stage, is_undone) = (each(undoings), each(Stage.all), each(false, true))
+  stopped = Try { other: change, stage, own: :nothing }
+  next = if is_undone {
+    Try { other: undoing, stage: :before_asking, own: each(Own.nothing, Own.add) }
+  } else {
+    Try { other: :nothing, stage: :before_asking, own: :add }
+  }
+
+  play(() => expect_each_change_stops_one_try([stopped, next]))
+}
+
+test "no doing of the member's stops the try after a stopped one" {
+  set_time_limit(10m)
+  stopped = Try { other: :tree(2), stage: each(Stage.while_asking, Stage.in_flight), own: :nothing }
+  next = Try { other: :nothing, stage: :before_asking, own: each(Own.all) }
+  play(() => expect_each_change_stops_one_try([stopped, next]))
 }
