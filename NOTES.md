@@ -1,8 +1,5 @@
 # Notes
 
-## Open questions for the owner
-- May this fault in stopping a seal be fixed? It was found while tidying, which wasn't to change any behavior. If someone else's change comes while "Seal this lot?" is open, that try is rightly stopped. But the screen then counts later changes from the lot as it was before the question. So the member's own next line stops a second try, and if the other's change is undone, that stops none. What's sealed is still what was on the screen when they pressed Seal. The fix is for `SealStop.use_up` to count from the lot that's shown now.
-
 ## Rules that must always hold
 
 ### Who may see and do what
@@ -33,6 +30,7 @@
 - An open lot follows the table and its member's price. A sealed one shows exactly what its member saw when sealing it, including its price and value or that it had none, and names no felled tree. It can only be removed, or copied to a new, open lot.
 - A lot is sealed only if it has lines, and its name, lines, price, figures and labels are the ones that its member saw on pressing Seal. If a lot's screen shows a change to any of those that the member didn't make there, their next try is stopped once, however old the change is and whatever they've done since.
   - A try is a press of Seal it, so Cancel doesn't use up a stop. Nor does a visit to other screens, but a reload starts afresh.
+  - A stopped try uses up the stop for every change that the screen has shown by then, whether it came before the question or while that was open. A later change that the member didn't make there stops one more try, even if it puts things back as they were.
   - Their own change stops a try only if it was still on its way when they pressed Seal. A size that their own line brings into the tally is taken at the figure that it first shows.
   - A change to the table that leaves the tally as it was stops nothing.
 - Nobody corrects or removes a line, removes a lot, or changes a price, that has changed since they saw it. A lot changes when it's renamed or sealed, or its lines change.

@@ -335,6 +335,25 @@ test "the member's own line stops no more tries, after her other device's stoppe
   })
 }
 
+test "her line that's on its way through a stopped try stops no more, and hides no later change" {
+  set_time_limit(5m)
+  is_changed = each(false, true)
+  play(() => {
+    Ridge { ann, fern, id, .. } = north_ridge()
+    tab = ann.open_tab("/lots/{id}")
+    accept(fern, enter(fern, 40, 16, 1))
+    wait(5s)
+    tab.set_network(each(:lost_request(3), :lost_reply(3)))
+    add_line(tab, "20", "16")
+    expect is_try_stopped(tab) and total(tab) == ["9.860 m³"]
+    wait(20s)
+    if is_changed { ann.send(Server.lot_lines.add(id, line(20, 16).typed())) }
+    wait(5s)
+    expect stops_before_sealed(tab) == if is_changed { 1 } else { 0 }
+    expect total(tab) == [if is_changed { "10.340 m³" } else { "10.100 m³" }]
+  })
+}
+
 // ## Any mix of the member's doing and others'
 
 type Own =

@@ -78,7 +78,7 @@ fn count_change(lot_id: Str) {
 // `lot` is what the screen showed when the member pressed Seal.
 pub fn try_to_seal(lot: ShownLot) {
   if is_stop_due(lot.version.id) {
-    use_up_stop(lot)
+    use_up_stop(lot.version.id)
     fail calls.invalid(changed_since_seen)
   }
 
@@ -87,7 +87,7 @@ pub fn try_to_seal(lot: ShownLot) {
     // The refusal comes with the change that caused it, which mustn't stop another try.
     if e.code == "changed_elsewhere" {
       await next_draw()
-      use_up_stop(lot)
+      use_up_stop(lot.version.id)
     }
 
     fail e
@@ -96,8 +96,8 @@ pub fn try_to_seal(lot: ShownLot) {
 
 fn is_stop_due(lot_id: Str) -> Bool { @stops.get(lot_id)?.is_due() == true }
 
-fn use_up_stop(lot: ShownLot) {
-  if edit @stops.get(lot.version.id) is some(stop) { stop.use_up(lot) }
+fn use_up_stop(lot_id: Str) {
+  if edit @stops.get(lot_id) is some(stop) { stop.use_up() }
 }
 
 fn device_zone() -> ZoneMinutes {

@@ -35,10 +35,11 @@ pub fn SealStop.see(edit self, lot: ShownLot) {
 
 pub fn SealStop.count_own_change(edit self) { @own_revision += 1 }
 
-// Later changes are counted from `lot`. One of the member's own may have been counted already, and
-// not be shown yet.
-pub fn SealStop.use_up(edit self, lot: ShownLot) {
-  self = SealStop { shown: lot, own_revision: max(@own_revision, lot.version.revision) }
+// A stopped try has warned of all that's been shown, even behind its question. One of the member's
+// own changes may have been counted already, and not be shown yet.
+pub fn SealStop.use_up(edit self) {
+  @has_outside_change = false
+  @own_revision = max(@own_revision, @shown.version.revision)
 }
 
 // A row that has come or gone, or has more or fewer trees, is due to the lines.
