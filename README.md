@@ -31,7 +31,7 @@ People join only by invitation. To let a grower in, choose People in the account
 
 Together they take about a quarter of an hour. After changing a type that's saved, also run `stet accept`.
 
-To try something with no test to write, use `stet eval` as `stet doc WEB.trying` shows. Its lines can use everything that's `pub` in src/helpers.tests, and its first run takes a few minutes to build.
+To try something with no test to write, use `stet eval` as `stet doc WEB.trying` shows. Its first run takes a few minutes to build. Its lines can use the helpers in src/helpers.tests with no import, though one that shares a library's name needs its prefix, as in `helpers.day`.
 
     echo 'tab = joined("ann").open_tab("/"); tab.texts(css("h1"))' | stet eval src/main.stet
 
